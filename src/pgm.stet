@@ -1,6 +1,84 @@
 // Netpbm's greyscale format, PGM.
-import ./picture { Picture }
+import ./picture { Darkness, Picture, Side }
+
+pub table Problem | message: LogLine {
+  not_pgm         | "it isn't a greyscale PGM picture"
+  bad_number      | "it has something else where a number should be"
+  bad_size        | "its shorter side has to be from 1 to 16384 pixels"
+  bad_white       | "its greatest grey level has to be from 1 to 65535"
+  above_white     | "a pixel is above its greatest grey level"
+  cut_short       | "it ends before its last pixel"
+}
+
+const digits = ascii_set("0123456789")
+const blanks = ascii_set(" \t\r\n\u{b}\u{c}")
+const line_ends = ascii_set("\r\n")
 
 pub fn encode(image: Picture) -> List<u8> {
   concat(["P5\n{image.side} {image.side}\n255\n", image.greys()])
+}
+
+// Reads a binary (P5) or a text (P2) picture, and returns the largest square in its middle. A file
+// may hold several pictures, so whatever follows the first is ignored.
+pub fn decode(file: [u8]) -> Picture {
+  is_text = file.starts_with("P2")
+  if not is_text and not file.starts_with("P5") { fail Problem.not_pgm }
+
+  var reader = Reader { rest: file[2..] }
+  width = reader.number()
+  height = reader.number()
+  side = Side.of(min(width, height)) else fail Problem.bad_size
+  white = u16.of(reader.number()) else fail Problem.bad_white
+  if white == 0 { fail Problem.bad_white }
+  if not is_text { reader.end_header() }
+
+  (left, top) = ((width - side) / 2, (height - side) / 2)
+  var pixels = List<Darkness>()
+  for y in 0..height {
+    for x in 0..width {
+      grey = if is_text { reader.number() } else { reader.binary_grey(white) }
+      if grey > white { fail Problem.above_white }
+      if 0 <= x - left < side and 0 <= y - top < side {
+        pixels.push(picture.darkness_of(u16(grey), white))
+      }
+    }
+  }
+
+  Picture { side, pixels }
+}
+
+type Reader { rest: [u8] }
+
+// Reads a decimal number, after any blanks and comments.
+fn Reader.number(edit self) -> Size {
+  loop {
+    @rest = @rest[@rest.skip(0, blanks)..]
+    if not @rest.starts_with("#") { break }
+    @skip_comment()
+  }
+
+  if @rest.is_empty() { fail Problem.cut_short }
+  end = @rest.skip(0, digits)
+  number = @rest[..end].parse_digits(10) else fail Problem.bad_number
+  @rest = @rest[end..]
+  Size.of(number) else fail Problem.bad_number
+}
+
+fn Reader.skip_comment(edit self) { @rest = @rest[(@rest.find_in(line_ends) else @rest.size)..] }
+
+// Exactly one blank comes before binary pixels, since the first of them may look like another.
+fn Reader.end_header(edit self) {
+  if @rest.starts_with("#") { @skip_comment() }
+  if not blanks.has(@byte()) { fail Problem.bad_number }
+}
+
+fn Reader.binary_grey(edit self, white: u16) -> Size {
+  first = Int(@byte())
+  if white < 256 { first } else { 256 * first + @byte() }
+}
+
+fn Reader.byte(edit self) -> u8 {
+  byte = @rest.first() else fail Problem.cut_short
+  @rest = @rest[1..]
+  byte
 }

@@ -1,0 +1,36 @@
+fn pixels_of(file: [u8]) -> List<Int> { decode(file).pixels.map(darkness => Int(darkness)) }
+
+fn binary(header: Str, pixels: [u8]) -> List<u8> { concat([header, pixels]) }
+
+test "text, 8-bit and 16-bit pictures" {
+  expect pixels_of("P2 # a dog\n2 2\n#\r4\n0 1\n2 4") == [10_000, 7500, 5000, 0]
+  expect pixels_of(binary("P5 2 2 4\n", [0, 1, 2, 4])) == [10_000, 7500, 5000, 0]
+  expect pixels_of(binary("P5 1 1 1000# a dog\n", [1, 4])) == [7400]
+  expect pixels_of(binary("P5 1 1 65535\n", [255, 255])) == [0]
+}
+
+test "a first pixel that looks like a blank or a comment is a pixel" {
+  expect pixels_of("P5 1 1 100\n\n") == [9000]
+  expect pixels_of("P5 1 1 100\n#") == [6500]
+}
+
+test "a wide or a tall picture gives the square in its middle" {
+  expect pixels_of("P2 4 2 10  0 1 2 3  4 5 6 7") == [9000, 8000, 5000, 4000]
+  expect pixels_of("P2 1 4 10  0 1 2 3") == [9000]
+}
+
+test "a damaged picture is refused" {
+  expect decode(each("", "P", "P6 1 1 255\nabc")) fails :not_pgm
+  expect decode(
+    each("P2 1 x", "P2 -1 1", "P5 1 1 9xy", "P2 99999999999999999999 1")
+  ) fails :bad_number
+  expect decode(each("P2 0 1 9", "P2 1 0 9", "P5 16385 16385 9 ")) fails :bad_size
+  expect decode(each("P2 1 1 0 0", "P2 1 1 65536 0")) fails :bad_white
+  expect decode(each("P2 1 1 9 10", "P5 1 1 9 a", "P2 3 1 9 0 0 10")) fails :above_white
+  expect decode(each("P2", "P2 2 1 9 0", "P5 1 1 256 a", "P5 1 99999999999 255 a")) fails :cut_short
+}
+
+test "a saved picture reads back the same" (greys: [u8; 9]) {
+  image = Picture { side: 3, pixels: greys.map(grey => picture.darkness_of(grey, 255)) }
+  expect decode(encode(image)) == image
+}
