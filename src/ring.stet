@@ -1,0 +1,59 @@
+// Where the nails are. Sines come from integers, so no computer rounds a nail to another pixel.
+import ./picture { Side, max_side }
+
+// The planner counts the uses of every chord, in a table with this many rows and columns at most.
+pub const max_nails = 4096
+
+pub type NailCount = Int where 2 <= it <= max_nails, "has to be from 2 to 4096"
+pub type Nail = Int where 0 <= it < max_nails
+pub type Coordinate = Int where 0 <= it < max_side
+
+pub data Point { x: Coordinate, y: Coordinate }
+
+// Fractions here have 30 bits.
+const one = 1 << 30
+const quarter_turn = 1_686_629_713  // Half of pi.
+
+type Sine = Int where -one <= it <= one
+
+// Returns each nail's pixel. Nail 0 is at the top, and the rest follow clockwise, on the circle
+// through the middles of the picture's outermost pixels.
+pub fn nail_points(side: Side, count: NailCount) -> List<Point> {
+  List.filled_by(count, nail => Point {
+    x: to_pixel(sine(4 * nail, count), side),
+    y: to_pixel(sine(4 * nail + 3 * count, count), side),
+  })
+}
+
+// Whether a pixel's middle is inside the circle that touches the picture's edges.
+pub fn encloses(side: Side, x: Coordinate, y: Coordinate) -> Bool {
+  (across, down) = (2 * x + 1 - side, 2 * y + 1 - side)
+  across * across + down * down <= side * side
+}
+
+// Maps -1 to the first pixel and 1 to the last.
+fn to_pixel(position: Sine, side: Side) -> Coordinate {
+  ((side - 1) * (one + position) + one) / (2 * one)
+}
+
+// Returns the sine of an angle that's measured in steps, with `per_quarter` to a right angle.
+fn sine(steps: Size, per_quarter: NailCount) -> Sine {
+  (quarter, past) = (steps / per_quarter % 4, steps % per_quarter)
+  from_axis = if quarter % 2 == 0 { past } else { per_quarter - past }
+  height = acute_sine(quarter_turn * from_axis / per_quarter)
+  if quarter < 2 { height } else { -height }
+}
+
+// Sums the Taylor series from the inside out. Each level's factor is between 0 and 1.
+fn acute_sine(angle: Int) -> Sine {
+  require 0 <= angle <= quarter_turn
+
+  square = angle * angle / one
+  var factor: Int = one
+  for level in reverse 1..8 {
+    factor = one - square * factor / one / (2 * level * (2 * level + 1))
+  }
+
+  // At a right angle, rounding can leave the sum a hair above 1.
+  min(angle * factor / one, one)
+}

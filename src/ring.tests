@@ -1,0 +1,27 @@
+import math { tau }
+
+test "four nails go clockwise from the top" {
+  expect nail_points(5, 4).map(point => (point.x, point.y)) == [(2, 0), (4, 2), (2, 4), (0, 2)]
+}
+
+fn expect_nearest_pixels(side: Side, count: NailCount) {
+  radius = F64(side - 1) / 2.0
+  for nail, point in nail_points(side, count) {
+    angle = tau * F64(nail) / F64(count)
+    expect (F64(point.x) - radius * (1.0 + angle.sin())).abs() < 0.5001
+    expect (F64(point.y) - radius * (1.0 - angle.cos())).abs() < 0.5001
+  }
+}
+
+test "each nail is on the pixel nearest to its true place" (side: Side, count: NailCount) {
+  expect_nearest_pixels(side, count)
+}
+
+test "the smallest and the largest rings" {
+  expect_nearest_pixels(each(1, 2, max_side), each(2, 3, max_nails))
+}
+
+test "the ring encloses all but the corners" {
+  expect encloses(1, 0, 0) and encloses(4, 1, 0) and encloses(4, 3, 2)
+  expect not encloses(4, 0, 0) and not encloses(4, 3, 3)
+}
