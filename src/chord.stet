@@ -1,0 +1,68 @@
+// The pixels under one straight length of thread, and how much it darkens them.
+//
+// A chord has one pixel in each column that it spans, or in each row if it's steep. "Along" is the
+// axis that it steps on, and "across" is the other one.
+import ./picture { Side, black }
+import ./ring { Coordinate, Point }
+
+// How much a level thread darkens a pixel.
+pub type Thread = Int where 1 <= it <= black, "has to be from 1 to 10000"
+
+// A black thread on the diagonal, which is black times the square root of 2.
+pub const max_ink = 14_143
+pub type Ink = Int where 0 <= it <= max_ink
+
+// Positions across a chord have 16 bits of fraction.
+const fraction_bits = 16
+const one = 1 << fraction_bits
+
+type Slope = Int where -one <= it <= one
+
+pub type Chord {
+  pub readonly side: Side,
+  is_steep: Bool,
+  along: Coordinate,
+  across: Coordinate,
+  slope: Slope,
+  pub readonly steps: Coordinate,  // It has one more pixel than this.
+  pub readonly ink: Ink,           // How much it darkens each of its pixels.
+}
+
+pub fn Chord.new(side: Side, a: Point, b: Point, thread: Thread) -> Chord {
+  require a.x < side, a.y < side, b.x < side, b.y < side
+
+  is_steep = (a.y - b.y).abs() > (a.x - b.x).abs()
+  (from, to) = if is_steep { (transposed(a), transposed(b)) } else { (a, b) }
+
+  // Always starting at the lower end gives the same pixels whichever way the thread runs.
+  (low, high) = if from.x <= to.x { (from, to) } else { (to, from) }
+  (steps, rise) = (high.x - low.x, high.y - low.y)
+  slope = if steps == 0 { 0 } else { rise * one / steps }
+  Chord { side, is_steep, along: low.x, across: low.y, slope, steps, ink: ink_of(thread, slope) }
+}
+
+fn transposed(point: Point) -> Point { Point { x: point.y, y: point.x } }
+
+// A slanted thread is longer in each pixel than a level one, and so darkens it more.
+fn ink_of(thread: Thread, slope: Slope) -> Ink {
+  length_of_step = (one * one + slope * slope).isqrt()
+  (thread * length_of_step + one / 2) / one
+}
+
+// Returns where the chord's pixel at a step is, in a picture that goes row by row.
+pub fn Chord.pixel(self, step: Coordinate) -> Int {
+  require step <= @steps
+
+  along = @along + step
+  across = (@across * one + one / 2 + step * @slope) >> fraction_bits
+  if @is_steep { along * @side + across } else { across * @side + along }
+}
+
+// Adds up the values at the chord's pixels.
+pub fn Chord.sum(self, values: [i32]) -> Int {
+  require values.size == @side * @side
+
+  var total = 0
+  for step in 0..@steps + 1 { total += values[@pixel(step)] }
+  total
+}
