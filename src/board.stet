@@ -1,0 +1,72 @@
+// A ring of nails over a picture, the thread that's been wound on it, and the darkness still owed.
+import ./chord { Chord, Thread }
+import ./picture { Picture, black }
+import ./ring { Nail, NailCount, Point }
+
+// This many of the darkest threads can cross one pixel, and its residual still fits in an i32.
+pub const max_hops = 100_000
+pub type HopCount = Int where 0 <= it <= max_hops, "has to be from 0 to 100000"
+
+pub type Board {
+  pub readonly image: Picture,
+  pub readonly thread: Thread,
+  pub readonly nail_count: NailCount,
+  points: List<Point>,
+
+  // The nails that the thread has been to, in order.
+  pub readonly path: List<Nail>,
+
+  // The darkness that each pixel is still owed, which is negative where it has too much. It's never
+  // clamped, so it's exactly the picture less the thread.
+  pub readonly residual: List<i32>,
+}
+
+// Ties the thread to nail 0.
+pub fn Board.new(take image: Picture, nail_count: NailCount, thread: Thread) -> Board {
+  points = ring.nail_points(image.side, nail_count)
+  residual = image.pixels.map(darkness => i32(darkness))
+  Board { image, thread, nail_count, points, path: [0], residual }
+}
+
+pub fn Board.hops(self) -> HopCount { @path.size - 1 }
+
+pub fn Board.current_nail(self) -> Nail { @path[@path.size - 1] }
+
+pub fn Board.chord(self, from: Nail, to: Nail) -> Chord {
+  require from < @nail_count, to < @nail_count
+
+  Chord(@image.side, @points[from], @points[to], @thread)
+}
+
+// Takes the thread to another nail, and subtracts that chord from the residual.
+pub fn Board.wind(edit self, to: Nail) {
+  require to < @nail_count, to != @current_nail(), @hops() < max_hops
+
+  laid = @chord(@current_nail(), to)
+  for step in 0..laid.steps + 1 { @residual[laid.pixel(step)] -= i32(laid.ink) }
+  @path.push(to)
+}
+
+// Returns how the thread looks on a white board.
+pub fn Board.preview(self) -> Picture {
+  pixels = List.filled_by(@residual.size, at => {
+    picture.Darkness(min(Int(@image.pixels[at]) - @residual[at], black))
+  })
+
+  Picture { side: @image.side, pixels }
+}
+
+// Returns the root mean square of the residual inside the ring.
+pub fn Board.error(self) -> Int {
+  var squares = i128(0), count = 0
+  for y in 0..@image.side {
+    for x in 0..@image.side {
+      if not ring.encloses(@image.side, x, y) { continue }
+      owed = Int(@residual[y * @image.side + x])
+      squares += owed * owed
+      count += 1
+    }
+  }
+
+  Int(squares / count).isqrt()
+}
