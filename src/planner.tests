@@ -1,0 +1,121 @@
+import ./dog
+import ./picture { Darkness, black }
+import ./ring { Point }
+
+// The plain search. It has one thread, draws its own lines, and squares every residual. It takes
+// only the nails' places from the real code.
+
+fn plain_pixels(side: Int, a: Point, b: Point) -> List<Int> {
+  if (a.y - b.y).abs() > (a.x - b.x).abs() {
+    flipped = plain_pixels(side, Point { x: a.y, y: a.x }, Point { x: b.y, y: b.x })
+    return flipped.map(at => at % side * side + at / side)
+  }
+
+  if a.x > b.x { return plain_pixels(side, b, a) }
+  slope = (b.y - a.y) * 65_536 / max(b.x - a.x, 1)
+  List.filled_by(
+    b.x - a.x + 1,
+    i => (a.y + (i * slope + 32_768).floor_div(65_536)) * side + a.x + i,
+  )
+}
+
+fn plain_ink(thread: Int, a: Point, b: Point) -> Int {
+  (wide, tall) = ((a.x - b.x).abs(), (a.y - b.y).abs())
+  slope = min(wide, tall) * 65_536 / max(max(wide, tall), 1)
+  (thread * (65_536 * 65_536 + slope * slope).isqrt() + 32_768) / 65_536
+}
+
+fn plain_plan(
+  image: Picture,
+  nail_count: NailCount,
+  thread: Int,
+  hops: Int,
+) -> (List<Int>, List<Int>) {
+  points = ring.nail_points(image.side, nail_count)
+  var path: List<Int> = [0], residual = image.pixels.map(darkness => Int(darkness))
+  for hop in 0..hops {
+    from = path[hop]
+    var best: (Int, Int)? = none
+    for to in 0..nail_count {
+      if to == from { continue }
+      ink = plain_ink(thread, points[from], points[to])
+      var repeats = 0, gain = 0
+      for i in 0..hop {
+        if (path[i], path[i + 1]) == (from, to) or (path[i], path[i + 1]) == (to, from) {
+          repeats += 1
+        }
+      }
+
+      for at in plain_pixels(image.side, points[from], points[to]) {
+        owed = residual[at] - repeats * ink
+        gain += owed * owed - (owed - ink) * (owed - ink)
+      }
+
+      if best is some((_, most)) and most >= gain { continue }
+      best = (to, gain)
+    }
+
+    (next, _) = best else panic("no other nail")
+    for at in plain_pixels(image.side, points[from], points[next]) {
+      residual[at] -= plain_ink(thread, points[from], points[next])
+    }
+
+    path.push(next)
+  }
+
+  (path, residual)
+}
+
+fn outcome(wound: Board) -> (List<Int>, List<Int>) {
+  (wound.path.map(nail => Int(nail)), wound.residual.map(owed => Int(owed)))
+}
+
+fn flat(side: picture.Side, darkness: Darkness) -> Picture {
+  Picture { side, pixels: List.filled(side * side, darkness) }
+}
+
+type Few = Int where 1 <= it <= 24
+
+// A short pattern that repeats makes many chords tie.
+test "any number of workers matches the plain search" (
+  side: Few,
+  pattern: List<Darkness>,
+  other_nails: Few,
+  thread: Thread,
+  hops: Few,
+  workers: Workers,
+) {
+  pixels = List.filled_by(side * side, at => {
+    if pattern.is_empty() { Darkness(0) } else { pattern[at % pattern.size] }
+  })
+
+  image = Picture { side, pixels }
+  expect outcome(plan(image, other_nails + 1, thread, hops, workers))
+    == plain_plan(image, other_nails + 1, thread, hops)
+}
+
+test "the dog's plan matches the plain search, past the point where chords help" {
+  image = dog.draw(48)
+  expected = plain_plan(image, 23, 900, 300)
+  for workers in [1, 2, 3, 7, 23, 100] {
+    expect outcome(plan(image, 23, 900, 300, workers)) == expected
+  }
+}
+
+// On one pixel, every chord is the same but for its repeats.
+test "a tie goes to the lowest nail, and an unused chord comes before a used one" {
+  expect plan(flat(1, black), 4, 1, 6, each(1..6)).path == [0, 1, 2, 0, 3, 1, 0]
+}
+
+test "the thread goes where the picture is dark" {
+  var image = flat(9, 0)
+  for step in 0..5 { image.pixels[(4 - step) * 9 + step] = black }
+  expect plan(image, 4, 1000, 1, 2).path == [0, 3]
+}
+
+test "a white picture gets only the shortest chords" {
+  path = plan(flat(41, 0), 8, 100, 8, 3).path
+  for hop in 0..8 { expect (path[hop + 1] - path[hop]).floor_mod(8) is 1 | 7 }
+}
+
+test "a plan may have no hops" { expect plan(flat(3, black), 2, 1, 0, 1).path == [0] }
