@@ -1,0 +1,22 @@
+import codec
+
+// The expected bytes were made with Python's zlib.
+test "a small picture, byte for byte" {
+  expected = [
+    "89504e470d0a1a0a0000000d494844520000000200000002080000000057dd52f8",
+    "00000011494441547801010600f9ff00ff00007fff06fe027eb9bb52b2",
+    "0000000049454e44ae426082",
+  ]
+
+  expect codec.hex(encode(Picture { side: 2, pixels: [0, 10_000, 5000, 0] })) == expected.join("")
+}
+
+test "only the last block is marked as the last" {
+  expect zlib_stored(List.filled(max_block_size, u8(7)))[2..7] == [1, 255, 255, 0, 0]
+
+  stream = zlib_stored(List.filled(max_block_size + 1, u8(7)))
+  expect stream[2..7] == [0, 255, 255, 0, 0]
+  expect stream[7 + max_block_size..stream.size - 4] == [1, 1, 0, 254, 255, 7]
+}
+
+expect adler32("Wikipedia") == 0x11e6_0398
