@@ -1,19 +1,80 @@
 // The command line. This is the only module that reads or writes files.
 import cli
+import cores
+import error
 import io
+import ./board { Board, HopCount }
+import ./chord { Thread }
 import ./dog
 import ./pgm
+import ./picture { Picture }
+import ./plan_file
+import ./planner { Workers }
+import ./png
+import ./ring { NailCount }
 
 const sample_side = 500
 
 // Plans a portrait that's wound from one thread around a ring of nails.
 type Command =
-  | sample(file: cli.File)  // save the sample dog as a PGM picture
+  | plan(picture: cli.File?, PlanOptions)  // plan a PGM picture, or else the sample dog
+  | sample(file: cli.File)                 // save the sample dog as a PGM picture
+
+data PlanOptions {
+  out: cli.File?,           // where to save the plan (default nails.txt)
+  preview: cli.File?,       // where to save the preview, as a PNG (default preview.png)
+  nails: NailCount = 200,   // how many nails the ring has
+  hops: HopCount = 10_000,  // how many chords to wind
+  darkness: Thread = 300,   // how much one thread darkens a pixel, where 10000 is black
+  workers: Workers?,        // how many workers score the chords (default one for each core)
+}
 
 Command is cli.Cli
+PlanOptions is cli.Cli { out as "-o --out" }
+
+fn read_picture(file: cli.File?) -> Picture {
+  named = file else return dog.draw(sample_side)
+  pgm.decode(io.read(named.path())) catch pgm.Problem(problem) {
+    fail error.other("{named}: {problem.message}")
+  }
+}
+
+// `is_same_file` sees hard links, and `is_within` sees two names for a file that doesn't exist yet.
+fn clash(a: Path, b: Path) -> Bool {
+  io.is_same_file(a, b) or (io.is_within(a, b) and io.is_within(b, a))
+}
+
+fn plan(source: cli.File?, options: PlanOptions) {
+  plan_path: Path = options.out?.path() else "nails.txt"
+  preview_path: Path = options.preview?.path() else "preview.png"
+  if source is some(file) and (clash(file.path(), plan_path) or clash(file.path(), preview_path)) {
+    fail error.other("the plan or the preview would overwrite the picture")
+  }
+
+  if clash(plan_path, preview_path) {
+    fail error.other("the plan and the preview need different files")
+  }
+
+  workers = options.workers else cores.count()
+  cores.at_most(workers)
+  wound = planner.plan(read_picture(source), options.nails, options.darkness, options.hops, workers)
+
+  io.save(plan_path, plan_file.encode(wound))
+  io.save(preview_path, png.encode(wound.preview()))
+  Console.print(summary(wound))
+}
+
+fn summary(wound: Board) -> Text {
+  hops = wound.hops().with_noun("hop", "hops")
+  miss = percent(wound.error())
+  "{hops} among {wound.nail_count} nails at darkness {wound.thread}, with an error of {miss}"
+}
+
+fn percent(darkness: Int) -> Text { "{darkness / 100}.{(darkness % 100).zero_pad(2)}%" }
 
 fn run(command: Command) {
   match command {
+    :plan(source, options) => plan(source, options)
     :sample(file) => io.save(file.path(), pgm.encode(dog.draw(sample_side)))
   }
 }

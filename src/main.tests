@@ -1,12 +1,60 @@
 // These tests run the real main on a simulated machine.
-import server/scenarios { CommandResult, read_file_bytes, run_command }
+import server/scenarios { CommandResult, read_file, read_file_bytes, run_command }
 
-fn with_tool(scene: fn()) { scenarios.run(main, autostart: false, scene) }
+// A black stroke from the top nail to the bottom one, of four.
+const stroke = "P2 3 3 9\n9 0 9\n9 0 9\n9 0 9\n"
+
+fn with_tool(scene: fn()) {
+  scenarios.run(main, autostart: false, files: [("in.pgm", stroke), ("bad.pgm", "P5 9")], scene)
+}
+
+fn refusal(message: Str) -> CommandResult {
+  CommandResult { exit_code: 1, stderr: "string-art: {message}\n" }
+}
+
+fn saved_text(name: Str) -> Text { read_file(name) else panic("{name} wasn't saved") }
 
 test "sample saves the dog" with scenarios {
   with_tool(() => {
     expect run_command("sample dog.pgm") == CommandResult {}
     saved = read_file_bytes("dog.pgm") else panic("nothing was saved")
     expect saved.starts_with("P5\n500 500\n255\n") and saved.size == 15 + 500 * 500
+  })
+}
+
+test "plan saves the nails and a preview" with scenarios {
+  with_tool(() => {
+    expect run_command("plan in.pgm --nails 4 --hops 1 --darkness 10000")
+      == CommandResult { stdout: "1 hop among 4 nails at darkness 10000, with an error of 0.00%\n" }
+    expect saved_text("nails.txt").ends_with("nails 4\ndarkness 10000\nhops 1\n0\n2\n")
+    expect read_file_bytes("preview.png") == png.encode(pgm.decode(stroke))
+  })
+}
+
+test "a picture that can't be read is refused, and nothing is saved" with scenarios {
+  with_tool(() => {
+    expect run_command("plan bad.pgm") == refusal("bad.pgm: it ends before its last pixel")
+    expect run_command("plan none.pgm") == refusal("\"none.pgm\": no such file or folder")
+    expect read_file("nails.txt") is none and read_file_bytes("preview.png") is none
+  })
+}
+
+test "no output overwrites the picture or the other output" with scenarios {
+  with_tool(() => {
+    expect run_command("plan in.pgm {each("--out", "--preview")} ./in.pgm")
+      == refusal("the plan or the preview would overwrite the picture")
+    expect run_command("plan in.pgm --out new --preview ./new")
+      == refusal("the plan and the preview need different files")
+    expect read_file("in.pgm") == stroke
+  })
+}
+
+test "an option that's out of range is refused" with scenarios {
+  with_tool(() => {
+    for option in [
+      "nails 1", "nails 4097", "hops 100001", "darkness 0", "darkness 10001", "workers 0",
+    ] {
+      expect run_command("plan in.pgm --{option}").exit_code == 2
+    }
   })
 }
