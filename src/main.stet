@@ -17,8 +17,9 @@ const sample_side = 500
 
 // Plans a portrait that's wound from one thread around a ring of nails.
 type Command =
-  | plan(picture: cli.File?, PlanOptions)  // plan a PGM picture, or else the sample dog
-  | sample(file: cli.File)                 // save the sample dog as a PGM picture
+  | plan(picture: cli.File?, PlanOptions)       // plan a PGM picture, or else the sample dog
+  | replay(plan: cli.File, picture: cli.File?)  // check a plan against its picture, or else the dog
+  | sample(file: cli.File)                      // save the sample dog as a PGM picture
 
 data PlanOptions {
   out: cli.File?,           // where to save the plan (default nails.txt)
@@ -64,6 +65,16 @@ fn plan(source: cli.File?, options: PlanOptions) {
   Console.print(summary(wound))
 }
 
+fn replay(file: cli.File, source: cli.File?) {
+  text = io.read_text(file.path())
+  wound = plan_file.replay(text, read_picture(source)) catch plan_file.Problem(problem) {
+    fail error.other("{file}: {problem.message()}")
+  }
+
+  Console.print(summary(wound))
+  Console.print("The residual matches the plan's exactly.")
+}
+
 fn summary(wound: Board) -> Text {
   hops = wound.hops().with_noun("hop", "hops")
   miss = percent(wound.error())
@@ -75,6 +86,7 @@ fn percent(darkness: Int) -> Text { "{darkness / 100}.{(darkness % 100).zero_pad
 fn run(command: Command) {
   match command {
     :plan(source, options) => plan(source, options)
+    :replay(file, source) => replay(file, source)
     :sample(file) => io.save(file.path(), pgm.encode(dog.draw(sample_side)))
   }
 }

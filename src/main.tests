@@ -1,5 +1,5 @@
 // These tests run the real main on a simulated machine.
-import server/scenarios { CommandResult, read_file, read_file_bytes, run_command }
+import server/scenarios { CommandResult, read_file, read_file_bytes, run_command, write_file }
 
 // A black stroke from the top nail to the bottom one, of four.
 const stroke = "P2 3 3 9\n9 0 9\n9 0 9\n9 0 9\n"
@@ -56,5 +56,21 @@ test "an option that's out of range is refused" with scenarios {
     ] {
       expect run_command("plan in.pgm --{option}").exit_code == 2
     }
+  })
+}
+
+test "replay accepts a plan only for its own picture, and as it was saved" with scenarios {
+  with_tool(() => {
+    planned = run_command("plan in.pgm --nails 4 --hops 5 --darkness 2000 -o plan").stdout
+    expect run_command("replay plan in.pgm")
+      == CommandResult { stdout: "{planned}The residual matches the plan's exactly.\n" }
+
+    write_file("other.pgm", "P2 1 1 9 0")
+    expect run_command("replay plan other.pgm")
+      == refusal("plan: it was planned for another picture")
+
+    write_file("plan", saved_text("plan").replace("nails 4", "nails 2"))
+    expect run_command("replay plan in.pgm")
+      == refusal("plan: line 8 should be another nail on the ring")
   })
 }

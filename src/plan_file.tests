@@ -1,3 +1,7 @@
+import ./chord { Thread }
+import ./dog
+import ./planner
+
 fn grey_square() -> Picture { Picture { side: 3, pixels: List.filled(9, 1000) } }
 
 fn wound_board() -> Board {
@@ -22,3 +26,41 @@ const saved = """
   """
 
 expect encode(wound_board()) == saved
+
+test "a plan replays with either kind of line ending" {
+  expect replay(saved.replace("\n", each("\n", "\r\n")), grey_square()) == wound_board()
+}
+
+type Few = Int where 2 <= it <= 30
+
+test "a replay gives back the planner's board" (side: Few, nails: Few, thread: Thread, hops: u8) {
+  planned = planner.plan(dog.draw(side), nails, thread, hops, 3)
+  expect replay(encode(planned), dog.draw(side)) == planned
+}
+
+fn replay_edited(from: Str, to: Str) -> Board { replay(saved.replace(from, to), grey_square()) }
+
+test "a damaged header is refused" {
+  expect replay("", grey_square()) fails :bad_line(1, _)
+  expect replay_edited("plan 1", "plan 2") fails :bad_line(1, _)
+  expect replay_edited("picture", "pitcher") fails :bad_line(2, _)
+  expect replay_edited("residual", "") fails :bad_line(3, _)
+  expect replay_edited("nails 4", each("nails", "nails 1", "nails 4097")) fails :bad_line(4, _)
+  expect replay_edited("ness 600", each("ness x", "ness 0", "ness 10001")) fails :bad_line(5, _)
+  expect replay_edited("hops 3", each("hops -1", "hops 100001")) fails :bad_line(6, _)
+  expect replay_edited("hops 3", each("hops 2", "hops 4")) fails :wrong_length
+}
+
+test "a hop that can't be wound is refused" {
+  expect replay_edited("\n0\n", "\n1\n") fails :bad_line(7, _)
+  expect replay_edited("\n1\n", "\n{each("2", "4", "-1", "", "x")}\n") fails :bad_line(9, _)
+}
+
+test "another nail, thread or picture is noticed" {
+  expect replay_edited("\n1\n3\n", "\n1\n0\n") fails :other_residual
+  expect replay_edited("darkness 600", "darkness 601") fails :other_residual
+
+  var other = grey_square()
+  other.pixels[8] = 1001
+  expect replay(saved, other) fails :other_picture
+}
