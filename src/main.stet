@@ -22,12 +22,12 @@ type Command =
   | sample(file: cli.File)                      // save the sample dog as a PGM picture
 
 data PlanOptions {
-  out: cli.File?,           // where to save the plan (default nails.txt)
-  preview: cli.File?,       // where to save the preview, as a PNG (default preview.png)
-  nails: NailCount = 200,   // how many nails the ring has
+  out: cli.File?,  // where to save the plan (default nails.txt)
+  preview: cli.File?,  // where to save the preview, as a PNG (default preview.png)
+  nails: NailCount = 240,  // how many nails the ring has
   hops: HopCount = 10_000,  // how many chords to wind
-  darkness: Thread = 300,   // how much one thread darkens a pixel, where 10000 is black
-  workers: Workers?,        // how many workers score the chords (default one for each core)
+  darkness: Thread?,  // how much a thread darkens a pixel, of 10000 (default to suit the picture)
+  workers: Workers?,  // how many workers score the chords (default one for each core)
 }
 
 Command is cli.Cli
@@ -58,7 +58,9 @@ fn plan(source: cli.File?, options: PlanOptions) {
 
   workers = options.workers else cores.count()
   cores.at_most(workers)
-  wound = planner.plan(read_picture(source), options.nails, options.darkness, options.hops, workers)
+  image = read_picture(source)
+  thread = options.darkness else planner.thread_for(image, options.hops)
+  wound = planner.plan(image, options.nails, thread, options.hops, workers)
 
   io.save(plan_path, plan_file.encode(wound))
   io.save(preview_path, png.encode(wound.preview()))

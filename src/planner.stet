@@ -26,6 +26,20 @@ type Planner {
   uses: List<u32>,
 }
 
+// Returns a thread that, over this many hops, lays about as much darkness as the ring is owed. A
+// darker one would finish the picture early, and a lighter one would leave it pale.
+pub fn thread_for(image: Picture, hops: HopCount) -> Thread {
+  var owed = 0
+  for y in 0..image.side {
+    for x in 0..image.side {
+      if ring.encloses(image.side, x, y) { owed += image.pixels[y * image.side + x] }
+    }
+  }
+
+  // The search favors long chords, which average about nine tenths of the ring's width.
+  (10 * owed / (9 * image.side * max(hops, 1))).clamp(1, picture.black)
+}
+
 pub fn plan(
   take image: Picture,
   nail_count: NailCount,

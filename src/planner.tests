@@ -119,3 +119,16 @@ test "a white picture gets only the shortest chords" {
 }
 
 test "a plan may have no hops" { expect plan(flat(3, black), 2, 1, 0, 1).path == [0] }
+
+test "the chosen thread lays about as much darkness as the picture has" {
+  image = flat(60, each(2000, 8000))
+  hops = each(200, 800)
+  laid = plan(image, 40, thread_for(image, hops), hops, 1).preview().pixels.sum(d => Int(d))
+  owed = 2827 * Int(image.pixels[0])  // That many pixels are inside the ring.
+  expect 8 * owed < 10 * laid < 12 * owed
+}
+
+test "a thread can be chosen for any picture" {
+  expect thread_for(flat(9, 0), 10_000) == 1
+  expect thread_for(flat(9, black), each(0, 1)) == black
+}
