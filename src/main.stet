@@ -60,11 +60,18 @@ fn plan(source: cli.File?, options: PlanOptions) {
   cores.at_most(workers)
   image = read_picture(source)
   thread = options.darkness else planner.thread_for(image, options.hops)
-  wound = planner.plan(image, options.nails, thread, options.hops, workers)
+  outcome = planner.plan(image, options.nails, thread, options.hops, workers)
+  wound = outcome.board
 
   io.save(plan_path, plan_file.encode(wound))
   io.save(preview_path, png.encode(wound.preview()))
   Console.print(summary(wound))
+
+  // A few idle hops are normal, as the thread moves to where it's needed.
+  if outcome.idle_hops > options.hops / 10 {
+    idle = outcome.idle_hops.with_commas()
+    Console.print("No chord helped at {idle} of the hops. Try fewer hops or a lower darkness.")
+  }
 }
 
 fn replay(file: cli.File, source: cli.File?) {

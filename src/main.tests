@@ -61,7 +61,7 @@ test "an option that's out of range is refused" with scenarios {
 
 test "replay accepts a plan only for its own picture, and as it was saved" with scenarios {
   with_tool(() => {
-    planned = run_command("plan in.pgm --nails 4 --hops 5 --darkness 2000 -o plan").stdout
+    planned = run_command("plan in.pgm --nails 4 --hops 5 --darkness 500 -o plan").stdout
     expect run_command("replay plan in.pgm")
       == CommandResult { stdout: "{planned}The residual matches the plan's exactly.\n" }
 
@@ -72,5 +72,12 @@ test "replay accepts a plan only for its own picture, and as it was saved" with 
     write_file("plan", saved_text("plan").replace("nails 4", "nails 2"))
     expect run_command("replay plan in.pgm")
       == refusal("plan: line 8 should be another nail on the ring")
+  })
+}
+
+test "plan says when many hops are wasted" with scenarios {
+  with_tool(() => {
+    expect run_command("plan in.pgm --nails 4 --hops 3 --darkness 10000").stdout
+      .ends_with("No chord helped at 2 of the hops. Try fewer hops or a lower darkness.\n")
   })
 }

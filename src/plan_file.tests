@@ -34,7 +34,7 @@ test "a plan replays with either kind of line ending" {
 type Few = Int where 2 <= it <= 30
 
 test "a replay gives back the planner's board" (side: Few, nails: Few, thread: Thread, hops: u8) {
-  planned = planner.plan(dog.draw(side), nails, thread, hops, 3)
+  planned = planner.plan(dog.draw(side), nails, thread, hops, 3).board
   expect replay(encode(planned), dog.draw(side)) == planned
 }
 

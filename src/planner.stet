@@ -40,20 +40,31 @@ pub fn thread_for(image: Picture, hops: HopCount) -> Thread {
   (10 * owed / (9 * image.side * max(hops, 1))).clamp(1, picture.black)
 }
 
+pub data Outcome {
+  board: Board,
+  idle_hops: Size,  // The hops at which no chord scored above zero.
+}
+
 pub fn plan(
   take image: Picture,
   nail_count: NailCount,
   thread: Thread,
   hops: HopCount,
   workers: Workers,
-) -> Board {
+) -> Outcome {
   var planner = Planner {
     board: Board(image, nail_count, thread),
     uses: List.filled(nail_count * nail_count, 0),
   }
 
-  for _ in 0..hops { planner.wind(planner.elect(workers).nail) }
-  planner.board
+  var idle_hops: Size = 0
+  for _ in 0..hops {
+    winner = planner.elect(workers)
+    if winner.score <= 0 { idle_hops += 1 }
+    planner.wind(winner.nail)
+  }
+
+  Outcome { board: planner.board, idle_hops }
 }
 
 fn Planner.wind(edit self, to: Nail) {

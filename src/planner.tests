@@ -66,7 +66,8 @@ fn plain_plan(
   (path, residual)
 }
 
-fn outcome(wound: Board) -> (List<Int>, List<Int>) {
+fn outcome(planned: Outcome) -> (List<Int>, List<Int>) {
+  wound = planned.board
   (wound.path.map(nail => Int(nail)), wound.residual.map(owed => Int(owed)))
 }
 
@@ -104,26 +105,26 @@ test "the dog's plan matches the plain search, past the point where chords help"
 
 // On one pixel, every chord is the same but for its repeats.
 test "a tie goes to the lowest nail, and an unused chord comes before a used one" {
-  expect plan(flat(1, black), 4, 1, 6, each(1..6)).path == [0, 1, 2, 0, 3, 1, 0]
+  expect plan(flat(1, black), 4, 1, 6, each(1..6)).board.path == [0, 1, 2, 0, 3, 1, 0]
 }
 
 test "the thread goes where the picture is dark" {
   var image = flat(9, 0)
   for step in 0..5 { image.pixels[(4 - step) * 9 + step] = black }
-  expect plan(image, 4, 1000, 1, 2).path == [0, 3]
+  expect plan(image, 4, 1000, 1, 2).board.path == [0, 3]
 }
 
 test "a white picture gets only the shortest chords" {
-  path = plan(flat(41, 0), 8, 100, 8, 3).path
+  path = plan(flat(41, 0), 8, 100, 8, 3).board.path
   for hop in 0..8 { expect (path[hop + 1] - path[hop]).floor_mod(8) is 1 | 7 }
 }
 
-test "a plan may have no hops" { expect plan(flat(3, black), 2, 1, 0, 1).path == [0] }
+test "a plan may have no hops" { expect plan(flat(3, black), 2, 1, 0, 1).board.path == [0] }
 
 test "the chosen thread lays about as much darkness as the picture has" {
   image = flat(60, each(2000, 8000))
   hops = each(200, 800)
-  laid = plan(image, 40, thread_for(image, hops), hops, 1).preview().pixels.sum(d => Int(d))
+  laid = plan(image, 40, thread_for(image, hops), hops, 1).board.preview().pixels.sum(d => Int(d))
   owed = 2827 * Int(image.pixels[0])  // That many pixels are inside the ring.
   expect 8 * owed < 10 * laid < 12 * owed
 }
@@ -131,4 +132,8 @@ test "the chosen thread lays about as much darkness as the picture has" {
 test "a thread can be chosen for any picture" {
   expect thread_for(flat(9, 0), 10_000) == 1
   expect thread_for(flat(9, black), each(0, 1)) == black
+}
+
+test "hops are idle once the picture is dark enough" {
+  expect plan(flat(1, 300), 9, 100, 5, 1).idle_hops == 2
 }
