@@ -2,6 +2,7 @@
 //
 // A chord has one pixel in each column that it spans, or in each row if it's steep. "Along" is the
 // axis that it steps on, and "across" is the other one.
+import cpu/simd
 import ./picture { Side, black }
 import ./ring { Coordinate, Point }
 
@@ -15,6 +16,8 @@ pub type Ink = Int where 0 <= it <= max_ink
 // Positions across a chord have 16 bits of fraction.
 const fraction_bits = 16
 const one = 1 << fraction_bits
+
+const lanes = 8
 
 type Slope = Int where -one <= it <= one
 
@@ -58,8 +61,45 @@ pub fn Chord.pixel(self, step: Coordinate) -> Int {
   if @is_steep { along * @side + across } else { across * @side + along }
 }
 
-// Adds up the values at the chord's pixels.
-pub fn Chord.sum(self, values: [i32]) -> Int {
+// Adds up the values at the chord's pixels. Nearly all of a plan's time is spent here, so it
+// gathers eight at once. Each lane has its own position, and moves eight steps in each pass.
+pub simd fn Chord.sum(self, values: [i32]) -> Int {
+  require values.size == @side * @side
+  tested claim same as Chord.plain_sum
+
+  simd.enable_gathers()
+  (along_stride, across_stride) = if @is_steep {
+    (i32(@side), i32(1))
+  } else {
+    (i32(1), i32(@side))
+  }
+
+  slope = i32(@slope)
+  var along = [i32(0); lanes], across = [i32(0); lanes], totals = [0; lanes]
+  for k in 0..lanes { along[k] = i32(@along + k) *% along_stride }
+  for k in 0..lanes { across[k] = i32(@across * one + one / 2) +% i32(k) *% slope }
+
+  // On the largest picture, positions and indexes stay below 2^31 and totals below 2^45, so nothing
+  // here wraps. The wrapping operators only keep overflow tests out of the vector code.
+  passes = (@steps + 1) / lanes
+  for _ in 0..passes {
+    var at = [u32(0); lanes], found = [i32(0); lanes]
+    for k in 0..lanes {
+      at[k] = u32.wrap(along[k] +% (across[k] >> fraction_bits) *% across_stride)
+    }
+
+    for k in 0..lanes { found[k] = values[at[k]] }
+    for k in 0..lanes { totals[k] = totals[k] +% Int(found[k]) }
+    for k in 0..lanes { along[k] = along[k] +% lanes *% along_stride }
+    for k in 0..lanes { across[k] = across[k] +% lanes *% slope }
+  }
+
+  var total = totals.sum()
+  for step in passes * lanes..@steps + 1 { total += values[@pixel(step)] }
+  total
+}
+
+fn Chord.plain_sum(self, values: [i32]) -> Int {
   require values.size == @side * @side
 
   var total = 0

@@ -49,3 +49,15 @@ test "the longest chords end on their nails" {
 test "a sum takes each of the chord's pixels once" {
   expect between(3, (0, 2), (2, 0)).sum([1, 2, 4, 8, 16, 32, 64, 128, 256]) == 84
 }
+
+type Small = Int where 0 <= it < 40
+
+// The values are all different, and near the ends of their range.
+test "the vector sum matches the plain one" (a: (Small, Small), b: (Small, Small), is_low: Bool) {
+  values = List.filled_by(
+    40 * 40,
+    at => i32(if is_low { at * at - (1 << 31) } else { (1 << 31) - 1 - at * at }),
+  )
+  chord = between(40, (a.0, a.1), (b.0, b.1))
+  expect chord.sum(values) == chord.plain_sum(values)
+}
