@@ -1,6 +1,6 @@
 // A ring of nails over a picture, the thread that's been wound on it, and the darkness still owed.
 import ./chord { Chord, Thread }
-import ./picture { Picture, black }
+import ./picture { Picture, Side, black }
 import ./ring { Nail, NailCount, Point }
 
 // This many of the darkest threads can cross one pixel, and its residual still fits in an i32.
@@ -19,6 +19,30 @@ pub type Board {
   // The darkness that each pixel is still owed, which is negative where it has too much. It's never
   // clamped, so it's exactly the picture less the thread.
   pub readonly residual: List<i32>,
+}
+  claim @residual.size == @image.pixels.size, @points.size == @nail_count
+  claim every point in @points { point.x < @image.side and point.y < @image.side }
+
+  // The thread starts at nail 0, and each hop goes on to another nail of the ring.
+  claim 1 <= @path.size <= max_hops + 1, @path[0] == 0
+  claim every nail in @path { nail < @nail_count }
+  claim every hop in 1..@path.size { @path[hop] != @path[hop - 1] }
+
+  // Replaying the path against the picture gives exactly the residual.
+  claim every at in 0..@residual.size {
+    @residual[at] == @image.pixels[at] - ink_laid(@image.side, @points, @thread, @path, at)
+  }
+
+// How much all of a path's chords darken one pixel, in arithmetic that has no limits.
+spec fn ink_laid(side: Side, points: [Point], thread: Thread, path: [Nail], at: Int) -> Int {
+  claim 0 <= result <= max(path.size - 1, 0) * chord.max_ink
+
+  if path.size < 2 { return 0 }
+  from = points.get(path[path.size - 2]) else return 0
+  to = points.get(path[path.size - 1]) else return 0
+  if max(from.x, from.y) >= side or max(to.x, to.y) >= side { return 0 }
+  ink_laid(side, points, thread, path[..path.size - 1], at)
+    + Chord(side, from, to, thread).ink_at(at)
 }
 
 // Ties the thread to nail 0.
@@ -41,9 +65,10 @@ pub fn Board.chord(self, from: Nail, to: Nail) -> Chord {
 // Takes the thread to another nail, and subtracts that chord from the residual.
 pub fn Board.wind(edit self, to: Nail) {
   require to < @nail_count, to != @current_nail(), @hops() < max_hops
+  claim never panics
+  claim @path == old @path + [to]
 
-  laid = @chord(@current_nail(), to)
-  for step in 0..laid.steps + 1 { @residual[laid.pixel(step)] -= i32(laid.ink) }
+  @chord(@current_nail(), to).subtract_from(edit @residual)
   @path.push(to)
 }
 

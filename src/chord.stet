@@ -30,9 +30,14 @@ pub type Chord {
   pub readonly steps: Coordinate,  // It has one more pixel than this.
   pub readonly ink: Ink,           // How much it darkens each of its pixels.
 }
+  // Both of its ends are in the picture.
+  claim @along + @steps < @side, @across < @side
+  claim 0 <= @across * one + one / 2 + @steps * @slope < @side * one
 
 pub fn Chord.new(side: Side, a: Point, b: Point, thread: Thread) -> Chord {
   require a.x < side, a.y < side, b.x < side, b.y < side
+  claim never panics
+  claim result.side == side
 
   is_steep = (a.y - b.y).abs() > (a.x - b.x).abs()
   (from, to) = if is_steep { (transposed(a), transposed(b)) } else { (a, b) }
@@ -55,10 +60,38 @@ fn ink_of(thread: Thread, slope: Slope) -> Ink {
 // Returns where the chord's pixel at a step is, in a picture that goes row by row.
 pub fn Chord.pixel(self, step: Coordinate) -> Int {
   require step <= @steps
+  claim never panics
+  claim 0 <= result < @side * @side, @step_at(result) == step
 
   along = @along + step
   across = (@across * one + one / 2 + step * @slope) >> fraction_bits
   if @is_steep { along * @side + across } else { across * @side + along }
+}
+
+// The one step at which the chord could be on a pixel.
+spec fn Chord.step_at(self, at: Int) -> Int {
+  (if @is_steep { at / @side } else { at % @side }) - @along
+}
+
+// How much the chord darkens any pixel of the picture.
+pub spec fn Chord.ink_at(self, at: Int) -> Int {
+  step = @step_at(at)
+  if 0 <= step <= @steps and @pixel(step) == at { @ink } else { 0 }
+}
+
+pub fn Chord.subtract_from(self, edit values: [i32]) {
+  require values.size == @side * @side
+  proved require every value in values { value - max_ink >= -(1 << 31) }
+  claim never panics
+  claim every at in 0..values.size { values[at] == old values[at] - @ink_at(at) }
+
+  for step in 0..@steps + 1 {
+    invariant every at in 0..values.size {
+      values[at] == (old values)[at] - if @step_at(at) < step { @ink_at(at) } else { 0 }
+    }
+
+    values[@pixel(step)] -= i32(@ink)
+  }
 }
 
 // Adds up the values at the chord's pixels. Nearly all of a plan's time is spent here, so it
