@@ -98,44 +98,63 @@ pub fn Chord.subtract_from(self, edit values: [i32]) {
 // gathers eight at once. Each lane has its own position, and moves eight steps in each pass.
 pub simd fn Chord.sum(self, values: [i32]) -> Int {
   require values.size == @side * @side
-  tested claim same as Chord.plain_sum
+  claim never panics
+  claim result == @plain_sum(values, @steps + 1)
 
   simd.enable_gathers()
-  (along_stride, across_stride) = if @is_steep {
-    (i32(@side), i32(1))
-  } else {
-    (i32(1), i32(@side))
-  }
-
+  along_stride = i32(if @is_steep { @side } else { 1 })
+  across_stride = i32(if @is_steep { 1 } else { @side })
   slope = i32(@slope)
   var along = [i32(0); lanes], across = [i32(0); lanes], totals = [0; lanes]
   for k in 0..lanes { along[k] = i32(@along + k) *% along_stride }
   for k in 0..lanes { across[k] = i32(@across * one + one / 2) +% i32(k) *% slope }
 
-  // On the largest picture, positions and indexes stay below 2^31 and totals below 2^45, so nothing
-  // here wraps. The wrapping operators only keep overflow tests out of the vector code.
+  // The wrapping operators keep overflow tests out of the vector code. The invariants show that
+  // nothing wraps.
   passes = (@steps + 1) / lanes
-  for _ in 0..passes {
+  for pass in 0..passes {
+    invariant every k in 0..lanes { along[k] == (@along + pass * lanes + k) * along_stride }
+    invariant every k in 0..lanes {
+      across[k] == @across * one + one / 2 + (pass * lanes + k) * slope
+    }
+
+    invariant every k in 0..lanes { totals[k].abs() <= pass * (1 << 31) }
+    invariant lane_total(totals) == @plain_sum(values, pass * lanes)
+
     var at = [u32(0); lanes], found = [i32(0); lanes]
     for k in 0..lanes {
       at[k] = u32.wrap(along[k] +% (across[k] >> fraction_bits) *% across_stride)
     }
 
+    prove every k in 0..lanes { at[k] == @pixel(pass * lanes + k) }
     for k in 0..lanes { found[k] = values[at[k]] }
+    prove every k in 0..lanes {
+      @plain_sum(values, pass * lanes + k + 1) == @plain_sum(values, pass * lanes + k) + found[k]
+    }
+
     for k in 0..lanes { totals[k] = totals[k] +% Int(found[k]) }
     for k in 0..lanes { along[k] = along[k] +% lanes *% along_stride }
     for k in 0..lanes { across[k] = across[k] +% lanes *% slope }
   }
 
-  var total = totals.sum()
-  for step in passes * lanes..@steps + 1 { total += values[@pixel(step)] }
+  var total = lane_total(totals)
+  for step in passes * lanes..@steps + 1 {
+    invariant total == @plain_sum(values, step)
+
+    total += values[@pixel(step)]
+  }
+
   total
 }
 
-fn Chord.plain_sum(self, values: [i32]) -> Int {
-  require values.size == @side * @side
+inline fn lane_total(totals: [Int; lanes]) -> Int {
+  totals[0] + totals[1] + totals[2] + totals[3] + totals[4] + totals[5] + totals[6] + totals[7]
+}
 
-  var total = 0
-  for step in 0..@steps + 1 { total += values[@pixel(step)] }
-  total
+// Adds up the values at the chord's first `count` pixels.
+pub spec fn Chord.plain_sum(self, values: [i32], count: Int) -> Int {
+  claim result.abs() <= max(count, 0) * (1 << 31)
+
+  if count <= 0 or count > @steps + 1 { return 0 }
+  @plain_sum(values, count - 1) + (values.get(@pixel(count - 1)) else 0)
 }

@@ -59,5 +59,5 @@ test "the vector sum matches the plain one" (a: (Small, Small), b: (Small, Small
     at => i32(if is_low { at * at - (1 << 31) } else { (1 << 31) - 1 - at * at }),
   )
   chord = between(40, (a.0, a.1), (b.0, b.1))
-  expect chord.sum(values) == chord.plain_sum(values)
+  expect chord.sum(values) == chord.points().sum(point => Int(values[40 * point.y + point.x]))
 }
