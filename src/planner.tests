@@ -2,16 +2,16 @@ import ./dog
 import ./picture { Darkness, black }
 import ./ring { Point }
 
-// The plain search. It has one thread, draws its own lines, and squares every residual. It takes
-// only the nails' places from the real code.
+// A model of the whole search. It has one thread, draws its own lines, and squares every residual.
+// It takes only the nails' places from the real code.
 
-fn plain_pixels(side: Int, a: Point, b: Point) -> List<Int> {
+fn model_pixels(side: Int, a: Point, b: Point) -> List<Int> {
   if (a.y - b.y).abs() > (a.x - b.x).abs() {
-    flipped = plain_pixels(side, Point { x: a.y, y: a.x }, Point { x: b.y, y: b.x })
+    flipped = model_pixels(side, Point { x: a.y, y: a.x }, Point { x: b.y, y: b.x })
     return flipped.map(at => at % side * side + at / side)
   }
 
-  if a.x > b.x { return plain_pixels(side, b, a) }
+  if a.x > b.x { return model_pixels(side, b, a) }
   slope = (b.y - a.y) * 65_536 / max(b.x - a.x, 1)
   List.filled_by(
     b.x - a.x + 1,
@@ -19,13 +19,13 @@ fn plain_pixels(side: Int, a: Point, b: Point) -> List<Int> {
   )
 }
 
-fn plain_ink(thread: Int, a: Point, b: Point) -> Int {
+fn model_ink(thread: Int, a: Point, b: Point) -> Int {
   (wide, tall) = ((a.x - b.x).abs(), (a.y - b.y).abs())
   slope = min(wide, tall) * 65_536 / max(max(wide, tall), 1)
   (thread * (65_536 * 65_536 + slope * slope).isqrt() + 32_768) / 65_536
 }
 
-fn plain_plan(
+fn model_plan(
   image: Picture,
   nail_count: NailCount,
   thread: Int,
@@ -38,7 +38,7 @@ fn plain_plan(
     var best: (Int, Int)? = none
     for to in 0..nail_count {
       if to == from { continue }
-      ink = plain_ink(thread, points[from], points[to])
+      ink = model_ink(thread, points[from], points[to])
       var repeats = 0, gain = 0
       for i in 0..hop {
         if (path[i], path[i + 1]) == (from, to) or (path[i], path[i + 1]) == (to, from) {
@@ -46,7 +46,7 @@ fn plain_plan(
         }
       }
 
-      for at in plain_pixels(image.side, points[from], points[to]) {
+      for at in model_pixels(image.side, points[from], points[to]) {
         owed = residual[at] - repeats * ink
         gain += owed * owed - (owed - ink) * (owed - ink)
       }
@@ -56,8 +56,8 @@ fn plain_plan(
     }
 
     (next, _) = best else panic("no other nail")
-    for at in plain_pixels(image.side, points[from], points[next]) {
-      residual[at] -= plain_ink(thread, points[from], points[next])
+    for at in model_pixels(image.side, points[from], points[next]) {
+      residual[at] -= model_ink(thread, points[from], points[next])
     }
 
     path.push(next)
@@ -78,7 +78,7 @@ fn flat(side: picture.Side, darkness: Darkness) -> Picture {
 type Few = Int where 1 <= it <= 24
 
 // A short pattern that repeats makes many chords tie.
-test "any number of workers matches the plain search" (
+test "any number of workers matches the model" (
   side: Few,
   pattern: List<Darkness>,
   other_nails: Few,
@@ -92,12 +92,12 @@ test "any number of workers matches the plain search" (
 
   image = Picture { side, pixels }
   expect outcome(plan(image, other_nails + 1, thread, hops, workers))
-    == plain_plan(image, other_nails + 1, thread, hops)
+    == model_plan(image, other_nails + 1, thread, hops)
 }
 
-test "the dog's plan matches the plain search, past the point where chords help" {
+test "the dog's plan matches the model, past the point where chords help" {
   image = dog.draw(48)
-  expected = plain_plan(image, 23, 900, 300)
+  expected = model_plan(image, 23, 900, 300)
   for workers in [1, 2, 3, 7, 23, 100] {
     expect outcome(plan(image, 23, 900, 300, workers)) == expected
   }
