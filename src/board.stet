@@ -84,14 +84,14 @@ pub fn Board.preview(self) -> Picture {
 // Returns the root mean square of the residual inside the ring.
 pub fn Board.error(self) -> Int {
   var squares = i128(0), count = 0
-  for y in 0..@image.side {
-    for x in 0..@image.side {
-      if not ring.encloses(@image.side, x, y) { continue }
-      owed = Int(@residual[y * @image.side + x])
-      squares += owed * owed
-      count += 1
-    }
+  for at, owed in @residual {
+    invariant count <= at, 0 <= squares <= count * (1 << 62)
+
+    if not ring.encloses(@image.side, at % @image.side, at / @image.side) { continue }
+    squares += Int(owed) * owed
+    count += 1
   }
 
+  if count == 0 { panic("the ring encloses the middle pixel") }
   Int(squares / count).isqrt()
 }

@@ -5,14 +5,19 @@ import ./picture { Picture, Side }
 // Shapes are placed on a canvas of this width, with x measured from its middle and y from its top.
 const canvas = 1000
 
+type Place = Int where -2 * canvas <= it <= 2 * canvas
+type Length = Int where 1 <= it <= canvas
+type Grey = Int where 0 <= it <= 255
+type Percent = Int where 0 <= it <= 100
+
 data Ellipse {
-  x: Int,
-  y: Int,
-  x_radius: Int,
-  y_radius: Int,
-  grey: Int,
-  lean: Int = 0,             // How far it shifts to the right for each 100 units down.
-  blur: Int = 8,             // Roughly how wide its soft edge is.
+  x: Place,
+  y: Place,
+  x_radius: Length,
+  y_radius: Length,
+  grey: Grey,
+  lean: Percent = 0,         // How far it shifts to the right for each 100 units down.
+  blur: Length = 8,          // Roughly how wide its soft edge is.
   is_mirrored: Bool = true,  // Whether it has a twin on the other side of the face.
 }
 
@@ -65,10 +70,14 @@ pub fn draw(side: Side) -> Picture {
 }
 
 // Returns where the middle of a row or column of pixels is on the canvas.
-fn to_canvas(position: Int, side: Side) -> Int { (2 * position + 1) * canvas / (2 * side) }
+fn to_canvas(position: Size, side: Side) -> Place {
+  require position < side
 
-fn grey_at(x: Int, y: Int) -> Int {
-  var grey = backdrop
+  (2 * position + 1) * canvas / (2 * side)
+}
+
+fn grey_at(x: Place, y: Place) -> Grey {
+  var grey: Grey = backdrop
   for shape in shapes {
     grey += (shape.grey - grey) * shape.cover(if shape.is_mirrored { x.abs() } else { x }, y) / 100
   }
@@ -77,13 +86,14 @@ fn grey_at(x: Int, y: Int) -> Int {
 }
 
 // Returns how much of a point the ellipse hides, in percent.
-fn Ellipse.cover(self, x: Int, y: Int) -> Int {
+fn Ellipse.cover(self, x: Place, y: Place) -> Percent {
   down = y - @y
   across = x - @x - down * @lean / 100
   if across.abs() >= @x_radius or down.abs() >= @y_radius { return 0 }
 
-  // This is 0 at the center and 1000 on the outline.
-  distance = ((1000 * across / @x_radius).pow(2) + (1000 * down / @y_radius).pow(2)).isqrt()
+  // The distance is 0 at the center and 1000 on the outline.
+  (u, v) = (1000 * across / @x_radius, 1000 * down / @y_radius)
+  distance = (u * u + v * v).isqrt()
   ((1000 - distance) * min(@x_radius, @y_radius) / (10 * @blur)).clamp(0, 100)
 }
 

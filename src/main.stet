@@ -1,4 +1,6 @@
 // The command line. This is the only module that reads or writes files.
+must only panic explicitly
+
 import cli
 import cores
 import error

@@ -21,6 +21,8 @@ pub fn encode(image: Picture) -> List<u8> {
 // Reads a binary (P5) or a text (P2) picture, and returns the largest square in its middle. A file
 // may hold several pictures, so whatever follows the first is ignored.
 pub fn decode(file: [u8]) -> Picture {
+  claim never panics
+
   is_text = file.starts_with("P2")
   if not is_text and not file.starts_with("P5") { fail Problem.not_pgm }
 
@@ -35,7 +37,13 @@ pub fn decode(file: [u8]) -> Picture {
   (left, top) = ((width - side) / 2, (height - side) / 2)
   var pixels = List<Darkness>()
   for y in 0..height {
+    invariant pixels.size == (y - top).clamp(0, side) * side
+
     for x in 0..width {
+      invariant pixels.size
+        == (y - top).clamp(0, side) * side
+          + if 0 <= y - top < side { (x - left).clamp(0, side) } else { 0 }
+
       grey = if is_text { reader.number() } else { reader.binary_grey(white) }
       if grey > white { fail Problem.above_white }
       if 0 <= x - left < side and 0 <= y - top < side {

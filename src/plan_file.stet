@@ -39,6 +39,9 @@ pub fn encode(wound: Board) -> Text {
 
 // Winds a saved plan over its picture, and fails unless that leaves the residual that it records.
 pub fn replay(file: Str, take image: Picture) -> Board {
+  claim never panics
+  claim if succeeds { result.image == old image }
+
   lines = file.lines()
   if lines.first() != first_line { fail Problem.bad_line(1, first_line) }
   recorded_picture = field(lines, 2, "picture ") else fail Problem.bad_line(2, "picture DIGEST")

@@ -26,7 +26,7 @@ pub fn encode(image: Picture) -> List<u8> {
 }
 
 fn add_chunk(edit file: List<u8>, kind: [u8], contents: [u8]) {
-  file.put_be32(u32(contents.size))
+  file.put_be32(u32.of(contents.size) else panic("the largest picture is well under 4 GB"))
   file.extend(kind)
   file.extend(contents)
   file.put_be32(crc.crc32(crc.crc32(0, kind), contents))
