@@ -21,5 +21,31 @@ expect_text() {
 expect_exit 0 "$PROGRAM" sample dog.pgm
 expect_text dog.pgm '500 500'
 
+# The full-size plan, on real threads. Its digest is recorded here, so a computer that plans other
+# nails fails this test.
+expect_exit 0 "$PROGRAM" plan
+expect_text out '10,000 hops among 240 nails'
+python3 -c 'import hashlib; print(hashlib.sha256(open("nails.txt", "rb").read()).hexdigest())' > digest
+expect_text digest c78d79a5de8c5bb124e6cf08f7ca8de49a293cf8c9970f67dc1d683361dc3ab8
+
+for workers in 1 2 3 7 1000; do
+  expect_exit 0 "$PROGRAM" plan dog.pgm --workers $workers -o again.txt --preview again.png
+  cmp nails.txt again.txt
+  cmp preview.png again.png
+done
+
+expect_exit 0 "$PROGRAM" replay nails.txt
+expect_text out 'matches'
+
+ln dog.pgm link.pgm
+expect_exit 1 "$PROGRAM" plan dog.pgm -o link.pgm
+expect_text err 'would overwrite the picture'
+
+# The most nails, and then the most hops of the darkest thread.
+for options in '--nails 4096 --hops 500' '--nails 4 --hops 100000 --darkness 10000'; do
+  expect_exit 0 "$PROGRAM" plan $options
+  expect_exit 0 "$PROGRAM" replay nails.txt
+done
+
 expect_exit 0 "$PROGRAM" --help
 expect_text out usage

@@ -1,0 +1,15 @@
+#!/bin/sh
+# Plans and replays the largest picture, and then the longest plan on the most nails. Set PROGRAM to
+# the built program's full path. It takes about a minute, and 2.6 GB of memory.
+set -eu
+
+folder=$(mktemp -d)
+trap 'rm -r "$folder"' EXIT
+cd "$folder"
+
+{ printf 'P5 16384 16384 255\n'; head -c $((16384 * 16384)) /dev/urandom; } > large.pgm
+"$PROGRAM" plan large.pgm --nails 4096 --hops 100
+"$PROGRAM" replay nails.txt large.pgm
+
+"$PROGRAM" plan --nails 4096 --hops 100000
+"$PROGRAM" replay nails.txt
