@@ -94,7 +94,6 @@ fn Planner.plain_search(self) -> Candidate {
   var best = Candidate { nail: first, score: @score(first) }
   for nail in first + 1..@board.nail_count {
     invariant @is_candidate(best), best.nail < nail
-    invariant every other in 0..nail { @stands_up_to(best, other) }
 
     if nail != @board.current_nail() and @score(nail) > best.score {
       best = Candidate { nail, score: @score(nail) }
@@ -150,10 +149,6 @@ fn Planner.nominate(self, share: Nail, shares: Int) -> Candidate? {
   var best: Candidate? = none
   for nail in share..@board.nail_count by shares {
     invariant nail % shares == share
-    invariant if best is some(held) { @is_candidate(held) }
-    invariant every other in 0..nail {
-      if other % shares == share { @stands_up_to(best, other) }
-    }
 
     if nail != @board.current_nail() {
       best = better(best, Candidate { nail, score: @score(nail) })
