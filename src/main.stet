@@ -21,7 +21,7 @@ const sample_side = 500
 type Command =
   | plan(picture: cli.File?, PlanOptions)       // plan a PGM picture, or else the sample dog
   | replay(plan: cli.File, picture: cli.File?)  // check a plan against its picture, or else the dog
-  | sample(file: cli.File)                      // save the sample dog as a PGM picture
+  | sample(file: cli.File)                      // save the sample dog as a new PGM file
 
 data PlanOptions {
   out: cli.File?,  // where to save the plan (default nails.txt)
@@ -98,7 +98,8 @@ fn run(command: Command) {
   match command {
     :plan(source, options) => plan(source, options)
     :replay(file, source) => replay(file, source)
-    :sample(file) => io.save(file.path(), pgm.encode(dog.draw(sample_side)))
+    // The name may well be that of a real dog's picture, so it has to be free.
+    :sample(file) => io.save_new(file.path(), pgm.encode(dog.draw(sample_side)))
   }
 }
 

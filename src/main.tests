@@ -22,6 +22,13 @@ test "sample saves the dog" with scenarios {
   })
 }
 
+test "sample doesn't overwrite a picture" with scenarios {
+  with_tool(() => {
+    expect run_command("sample in.pgm").exit_code == 1
+    expect read_file("in.pgm") == stroke
+  })
+}
+
 test "plan saves the nails and a preview" with scenarios {
   with_tool(() => {
     expect run_command("plan in.pgm --nails 4 --hops 1 --darkness 10000")
