@@ -14,3 +14,15 @@
 4. Replaying my plan against my picture gives exactly the residual that planning ended with.
 5. No number overflows, however dark the thread or long the plan.
 6. A damaged picture or plan is refused with a reason, and my picture is never overwritten.
+
+## Other rules that a user would notice
+- A picture's shorter side may have at most 16,384 pixels. That and the limit on hops keep the
+  arithmetic within 32 bits. The limit on nails bounds the table of used chords.
+- `plan` replaces an earlier plan and preview, but refuses to save either over the picture or over
+  each other. `sample` only saves to a name that's free.
+- Any chord may be chosen, even one to the next nail or straight back to the last.
+- If no chord scores above zero at more than a tenth of the hops, `plan` says so.
+- Overlapping threads add their darkness, in the search and in the preview. Real ones partly hide
+  each other, so the darkest parts will come out somewhat lighter than the preview shows.
+- Whatever follows the first picture in a PGM file is ignored.
+- The exit code is 1 if a file is refused or can't be read or saved, and 2 for a wrong command line.
