@@ -3,17 +3,11 @@
 import parallel
 import ./board { Board, HopCount }
 import ./chord { Thread }
-import ./picture { Picture }
+import ./picture { Picture, Side }
 import ./ring { Nail, NailCount }
+import ./share { Candidate, Scale, Share }
 
 pub type Workers = Int where it >= 1, "has to be at least 1"
-
-data Candidate { nail: Nail, score: Int }
-
-// No two nails tie in this order, so the winner doesn't depend on how the nails are shared out.
-fn Candidate.beats(self, other: Candidate) -> Bool {
-  @score > other.score or (@score == other.score and @nail < other.nail)
-}
 
 fn better(leader: Candidate?, challenger: Candidate) -> Candidate {
   if leader is some(held) and not challenger.beats(held) { held } else { challenger }
@@ -54,15 +48,18 @@ pub fn plan(
   hops: HopCount,
   workers: Workers,
 ) -> Outcome {
-  claim same as plain_plan
-  claim never panics
+  tested claim same as plain_plan
+  tested claim never panics
   claim result.board.hops() == hops
   claim result.board.image == old image
   claim result.board.nail_count == nail_count, result.board.thread == thread
 
+  scale = likely_scores(image.side, thread, hops)
+  count = min(workers, nail_count)
+  var shares = List.filled_by(count, number => Share(nail_count, number, count, scale))
   var planner = Planner(Board(image, nail_count, thread)), idle_hops: Size = 0
   for _ in 0..hops {
-    winner = planner.elect(workers)
+    winner = planner.elect(edit shares)
     if winner.score <= 0 { idle_hops += 1 }
     planner.wind(winner.nail)
   }
@@ -118,44 +115,26 @@ fn Planner.wind(edit self, to: Nail) {
 }
 
 // Has each worker nominate the best of its share, and reduces the nominees in the workers' order.
-fn Planner.elect(self, workers: Workers) -> Candidate {
-  claim @is_winner(result)
+fn Planner.elect(self, edit shares: [Share]) -> Candidate {
+  tested claim @is_winner(result)
 
-  shares = min(workers, @board.nail_count)
-  nominees = parallel.filled_by(shares, share => @nominate(share, shares))
+  var nominees = List<Candidate?>.filled(shares.size, none)
+  parallel.each_index(shares.size, k => {
+    nominees[k] = shares[k].nominate(@board.current_nail(), nail => @score(nail))
+  })
 
   var winner: Candidate? = none
-  for share, nominee in nominees {
-    invariant if winner is some(held) { @is_candidate(held) }
-    invariant every nail in 0..@board.nail_count {
-      if nail % shares < share { @stands_up_to(winner, nail) }
-    }
-
+  for nominee in nominees {
     if nominee is some(challenger) { winner = better(winner, challenger) }
   }
 
   winner else panic("a ring has at least two nails")
 }
 
-// The nails are dealt out like cards, so that every share has both long and short chords. Returns
-// none if the share has only the current nail.
-fn Planner.nominate(self, share: Nail, shares: Int) -> Candidate? {
-  require share < shares <= @board.nail_count
-  claim if result is some(best) { @is_candidate(best) }
-  claim every nail in 0..@board.nail_count {
-    if nail % shares == share { @stands_up_to(result, nail) }
-  }
-
-  var best: Candidate? = none
-  for nail in share..@board.nail_count by shares {
-    invariant nail % shares == share
-
-    if nail != @board.current_nail() {
-      best = better(best, Candidate { nail, score: @score(nail) })
-    }
-  }
-
-  best
+// The best chord would be a diameter over black. The worst that's likely is over white, and has a
+// few times its share of the thread.
+fn likely_scores(side: Side, thread: Thread, hops: HopCount) -> Scale {
+  Scale(-8 * thread * thread * (hops + side), 2 * thread * picture.black * side)
 }
 
 // The winner is the lowest nail that has the best score.
@@ -171,12 +150,6 @@ spec fn Planner.is_candidate(self, candidate: Candidate) -> Bool {
   candidate.nail < @board.nail_count
     and candidate.nail != @board.current_nail()
     and candidate.score == @score(candidate.nail)
-}
-
-// Whether there's a leader that a nail doesn't beat, or else that nail isn't in the running.
-spec fn Planner.stands_up_to(self, leader: Candidate?, nail: Int) -> Bool {
-  if not (0 <= nail < @board.nail_count) or nail == @board.current_nail() { return true }
-  leader is some(held) and not Candidate { nail, score: @score(nail) }.beats(held)
 }
 
 // Returns how much the chord to a nail would reduce the sum of the squared residuals. To discourage
