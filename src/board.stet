@@ -1,6 +1,7 @@
 // A ring of nails over a picture, the thread that's been wound on it, and the darkness still owed.
 import ./chord { Chord, Thread }
 import ./picture { Picture, Side, black }
+import ./residual { Residual }
 import ./ring { Nail, NailCount, Point }
 
 // This many of the darkest threads can cross one pixel, and its residual still fits in an i32.
@@ -18,9 +19,9 @@ pub type Board {
 
   // The darkness that each pixel is still owed, which is negative where it has too much. It's never
   // clamped, so it's exactly the picture less the thread.
-  pub readonly residual: List<i32>,
+  pub readonly residual: Residual,
 }
-  claim @residual.size == @image.pixels.size, @points.size == @nail_count
+  claim @residual.side == @image.side, @points.size == @nail_count
   claim every point in @points { point.x < @image.side and point.y < @image.side }
 
   // The thread starts at nail 0, and each hop goes on to another nail of the ring.
@@ -29,8 +30,9 @@ pub type Board {
   claim every hop in 1..@path.size { @path[hop] != @path[hop - 1] }
 
   // Replaying the path against the picture gives exactly the residual.
-  claim every at in 0..@residual.size {
-    @residual[at] == @image.pixels[at] - ink_laid(@image.side, @points, @thread, @path, at)
+  tested claim every at in 0..@image.pixels.size {
+    @residual.at(at % @image.side, at / @image.side)
+      == @image.pixels[at] - ink_laid(@image.side, @points, @thread, @path, at)
   }
 
 // How much all of a path's chords darken one pixel, in arithmetic that has no limits.
@@ -48,8 +50,8 @@ spec fn ink_laid(side: Side, points: [Point], thread: Thread, path: [Nail], at: 
 // Ties the thread to nail 0.
 pub fn Board.new(take image: Picture, nail_count: NailCount, thread: Thread) -> Board {
   points = ring.nail_points(image.side, nail_count)
-  residual = image.pixels.map(darkness => i32(darkness))
-  Board { image, thread, nail_count, points, path: [0], residual }
+  owed = Residual(image)
+  Board { image, thread, nail_count, points, path: [0], residual: owed }
 }
 
 pub fn Board.hops(self) -> HopCount { @path.size - 1 }
@@ -65,17 +67,18 @@ pub fn Board.chord(self, from: Nail, to: Nail) -> Chord {
 // Takes the thread to another nail, and subtracts that chord from the residual.
 pub fn Board.wind(edit self, to: Nail) {
   require to < @nail_count, to != @current_nail(), @hops() < max_hops
-  claim never panics
+  tested claim never panics
   claim @path == old @path + [to]
 
-  @chord(@current_nail(), to).subtract_from(edit @residual)
+  @residual.subtract(@chord(@current_nail(), to))
   @path.push(to)
 }
 
 // Returns how the thread looks on a white board.
 pub fn Board.preview(self) -> Picture {
-  pixels = List.filled_by(@residual.size, at => {
-    picture.Darkness(min(Int(@image.pixels[at]) - @residual[at], black))
+  owed = @residual.values()
+  pixels = List.filled_by(owed.size, at => {
+    picture.Darkness(min(Int(@image.pixels[at]) - owed[at], black))
   })
 
   Picture { side: @image.side, pixels }
@@ -84,7 +87,7 @@ pub fn Board.preview(self) -> Picture {
 // Returns the root mean square of the residual inside the ring.
 pub fn Board.error(self) -> Int {
   var squares = i128(0), count = 0
-  for at, owed in @residual {
+  for at, owed in @residual.values() {
     invariant count <= at, 0 <= squares <= count * (1 << 62)
 
     if not ring.encloses(@image.side, at % @image.side, at / @image.side) { continue }

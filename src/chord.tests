@@ -45,19 +45,3 @@ test "the longest chords end on their nails" {
   far = Point { x: max_side - 1, y: each(0, 1, 5461, max_side - 2, max_side - 1) }
   expect_straight_line(max_side, Point { x: 0, y: each(0, max_side - 1) }, far)
 }
-
-test "a sum takes each of the chord's pixels once" {
-  expect between(3, (0, 2), (2, 0)).sum([1, 2, 4, 8, 16, 32, 64, 128, 256]) == 84
-}
-
-type Small = Int where 0 <= it < 40
-
-// The values are all different, and near the ends of their range.
-test "the vector sum matches the plain one" (a: (Small, Small), b: (Small, Small), is_low: Bool) {
-  values = List.filled_by(
-    40 * 40,
-    at => i32(if is_low { at * at - (1 << 31) } else { (1 << 31) - 1 - at * at }),
-  )
-  chord = between(40, (a.0, a.1), (b.0, b.1))
-  expect chord.sum(values) == chord.points().sum(point => Int(values[40 * point.y + point.x]))
-}

@@ -83,7 +83,10 @@ fn number(lines: [Str], line: Size, label: Str, low: Int, high: Int, expected: L
 
 fn picture_digest(image: Picture) -> Text { digest(image.pixels.size, at => image.pixels[at]) }
 
-fn residual_digest(wound: Board) -> Text { digest(wound.residual.size, at => wound.residual[at]) }
+fn residual_digest(wound: Board) -> Text {
+  owed = wound.residual.values()
+  digest(owed.size, at => owed[at])
+}
 
 // Returns the SHA-256 of some numbers, each as four bytes of two's complement, low byte first.
 inline fn digest(count: Size, number_at: fn(Int) -> i32) -> Text {

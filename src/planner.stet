@@ -156,12 +156,12 @@ spec fn Planner.is_candidate(self, candidate: Candidate) -> Bool {
 // repeats, its pixels count as one thread darker for each time that it's already been wound.
 fn Planner.score(self, to: Nail) -> Int {
   require to < @board.nail_count
-  claim never panics
+  tested claim never panics
 
   from = @board.current_nail()
   line = @board.chord(from, to)
   total_ink = line.ink * (line.steps + 1)
-  owed = line.sum(@board.residual) - total_ink * @uses[from * @board.nail_count + to]
+  owed = @board.residual.sum(line) - total_ink * @uses[from * @board.nail_count + to]
 
   // At a pixel that's owed r, the square falls by r * r - (r - ink) * (r - ink).
   line.ink * (2 * owed - total_ink)

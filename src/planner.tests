@@ -68,7 +68,7 @@ fn model_plan(
 
 fn outcome(planned: Outcome) -> (List<Int>, List<Int>) {
   wound = planned.board
-  (wound.path.map(nail => Int(nail)), wound.residual.map(owed => Int(owed)))
+  (wound.path.map(nail => Int(nail)), wound.residual.values().map(owed => Int(owed)))
 }
 
 fn flat(side: picture.Side, darkness: Darkness) -> Picture {
