@@ -30,9 +30,9 @@ pub type Board {
   claim every hop in 1..@path.size { @path[hop] != @path[hop - 1] }
 
   // Replaying the path against the picture gives exactly the residual.
-  tested claim every at in 0..@image.pixels.size {
+  tested claim every at in 0..@image.side * @image.side {
     @residual.at(at % @image.side, at / @image.side)
-      == @image.pixels[at] - ink_laid(@image.side, @points, @thread, @path, at)
+      == @image.darkness(at) - ink_laid(@image.side, @points, @thread, @path, at)
   }
 
 // How much all of a path's chords darken one pixel, in arithmetic that has no limits.
@@ -78,10 +78,10 @@ pub fn Board.wind(edit self, to: Nail) {
 pub fn Board.preview(self) -> Picture {
   owed = @residual.values()
   pixels = List.filled_by(owed.size, at => {
-    picture.Darkness(min(Int(@image.pixels[at]) - owed[at], black))
+    picture.Darkness(min(Int(@image.darkness(at)) - owed[at], black))
   })
 
-  Picture { side: @image.side, pixels }
+  Picture { side: @image.side, pixels: :darknesses(pixels) }
 }
 
 // Returns the root mean square of the residual inside the ring.

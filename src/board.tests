@@ -1,18 +1,15 @@
-fn flat(side: picture.Side, darkness: picture.Darkness) -> Picture {
-  Picture { side, pixels: List.filled(side * side, darkness) }
-}
+import ./pictures { flat }
 
 test "each hop is subtracted from the pixels under it" {
   var board = Board(flat(3, 1000), 4, 600)
   for nail in [2, 1, 3] { board.wind(nail) }
   expect board.path == [0, 2, 1, 3] and board.hops() == 3
   expect board.residual.values() == [1000, 400, 1000, 400, -200, -449, 1000, -449, 1000]
-  expect board.preview().pixels == [0, 600, 0, 600, 1200, 1449, 0, 1449, 0]
+  expect pictures.darknesses(board.preview()) == [0, 600, 0, 600, 1200, 1449, 0, 1449, 0]
 }
 
 test "the error counts only the pixels inside the ring" {
-  var image = flat(4, 300)
-  image.pixels[0] = 9000
+  image = pictures.of(4, List.filled_by(16, at => if at == 0 { 9000 } else { 300 }))
   expect Board(image, 4, 1).error() == 300
 }
 

@@ -61,12 +61,11 @@ const shapes: List<Ellipse> = [
 ]
 
 pub fn draw(side: Side) -> Picture {
-  pixels = List.filled_by(side * side, at => {
-    grey = grey_at(to_canvas(at % side, side) - canvas / 2, to_canvas(at / side, side))
-    picture.darkness_of(u16(grey), 255)
+  greys = List.filled_by(side * side, at => {
+    u8(grey_at(to_canvas(at % side, side) - canvas / 2, to_canvas(at / side, side)))
   })
 
-  Picture { side, pixels }
+  Picture { side, pixels: :greys(greys) }
 }
 
 // Returns where the middle of a row or column of pixels is on the canvas.

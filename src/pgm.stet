@@ -21,7 +21,7 @@ pub fn encode(image: Picture) -> List<u8> {
 // Reads a binary (P5) or a text (P2) picture, and returns the largest square in its middle. A file
 // may hold several pictures, so whatever follows the first is ignored.
 pub fn decode(file: [u8]) -> Picture {
-  claim never panics
+  tested claim never panics
 
   is_text = file.starts_with("P2")
   if not is_text and not file.starts_with("P5") { fail Problem.not_pgm }
@@ -35,6 +35,18 @@ pub fn decode(file: [u8]) -> Picture {
   if not is_text { reader.end_header() }
 
   (left, top) = ((width - side) / 2, (height - side) / 2)
+  if not is_text and white == 255 {
+    // Any byte is a grey level, so there's only the size to check.
+    if reader.rest.size / width < height { fail Problem.cut_short }
+    var greys = List.filled(side * side, u8(0))
+    for y in 0..side {
+      start = (top + y) * width + left
+      greys.chunk(y, side).copy_from(reader.rest[start..start + side])
+    }
+
+    return Picture { side, pixels: :greys(greys) }
+  }
+
   var pixels = List<Darkness>()
   for y in 0..height {
     invariant pixels.size == (y - top).clamp(0, side) * side
@@ -52,7 +64,7 @@ pub fn decode(file: [u8]) -> Picture {
     }
   }
 
-  Picture { side, pixels }
+  Picture { side, pixels: :darknesses(pixels) }
 }
 
 type Reader { rest: [u8] }

@@ -1,4 +1,6 @@
-fn pixels_of(file: [u8]) -> List<Int> { decode(file).pixels.map(darkness => Int(darkness)) }
+import ./pictures
+
+fn pixels_of(file: [u8]) -> List<Int> { pictures.darknesses(decode(file)) }
 
 fn binary(header: Str, pixels: [u8]) -> List<u8> { concat([header, pixels]) }
 
@@ -31,6 +33,20 @@ test "a damaged picture is refused" {
 }
 
 test "a saved picture reads back the same" (greys: [u8; 9]) {
-  image = Picture { side: 3, pixels: greys.map(grey => picture.darkness_of(grey, 255)) }
+  image = Picture { side: 3, pixels: :greys(copy greys[..]) }
   expect decode(encode(image)) == image
+}
+
+type Few = Int where 1 <= it <= 9
+
+// Text pictures are read by the general code, a pixel at a time.
+test "an 8-bit picture reads like the same one in text" (width: Few, height: Few, greys: List<u8>) {
+  header = " {width} {height} 255\n"
+  text = "P2{header}{greys.map(grey => "{grey}").join(" ")}"
+  if greys.size < width * height {
+    expect decode(text) fails :cut_short
+    expect decode(binary("P5{header}", greys)) fails :cut_short
+  } else {
+    expect pixels_of(binary("P5{header}", greys)) == pixels_of(text)
+  }
 }

@@ -1,4 +1,4 @@
-// A square picture, held as how dark each pixel is.
+// A square picture, read as how dark each pixel is.
 
 // Darkness is counted in hundredths of a percent, so that even a very fine thread has a whole
 // number.
@@ -11,20 +11,51 @@ pub const max_side = 16_384
 pub type Side = Int where 1 <= it <= max_side
 pub type Darkness = u16 where it <= black
 
+// Most pictures have grey levels from 0 for black to 255 for white, which take half the memory.
+pub type Pixels = greys(List<u8>) | darknesses(List<Darkness>)
+
+pub fn Pixels.count(self) -> Size {
+  match self {
+    :greys(levels) => levels.size
+    :darknesses(levels) => levels.size
+  }
+}
+
 // The pixels go row by row, from the top left.
-pub data Picture { side: Side, pixels: List<Darkness> } where pixels.size == side * side
+pub data Picture { side: Side, pixels: Pixels } where pixels.count() == side * side
+
+pub fn Picture.darkness(self, at: Size) -> Darkness {
+  require at < @side * @side
+
+  match @pixels {
+    :greys(levels) => darkness_of(levels[at], 255)
+    :darknesses(levels) => levels[at]
+  }
+}
+
+pub simd fn Picture.read_row(self, y: Size, edit row: [Darkness]) {
+  require y < @side, row.size == @side
+  tested claim every x in 0..@side { row[x] == @darkness(y * @side + x) }
+
+  match @pixels {
+    :greys(levels) => for x, grey in levels.chunk(y, @side) { row[x] = darkness_of(grey, 255) }
+    :darknesses(levels) => row.copy_from(levels.chunk(y, @side))
+  }
+}
 
 // Converts a grey level, on a scale from 0 for black up to `white`.
 pub fn darkness_of(grey: u16, white: u16) -> Darkness {
   require grey <= white, white > 0
 
-  u16((Int(white - grey) * black + white / 2) / white)
+  u16((u32(white - grey) * black + u32(white) / 2) / u32(white))
 }
 
-pub fn grey_of(darkness: Darkness) -> u8 { u8(255 - (Int(darkness) * 255 + black / 2) / black) }
+pub fn grey_of(darkness: Darkness) -> u8 { u8(255 - (u32(darkness) * 255 + black / 2) / black) }
 
 // Returns the pixels as grey levels, from 0 for black to 255 for white.
-pub fn Picture.greys(self) -> List<u8> { @pixels.map(darkness => grey_of(darkness)) }
+pub fn Picture.greys(self) -> List<u8> {
+  List.filled_by(@side * @side, at => grey_of(@darkness(at)))
+}
 
 expect darkness_of(0, 255) == black and darkness_of(255, 255) == 0 and darkness_of(1, 2) == 5000
 

@@ -81,7 +81,9 @@ fn number(lines: [Str], line: Size, label: Str, low: Int, high: Int, expected: L
   fail Problem.bad_line(line, expected)
 }
 
-fn picture_digest(image: Picture) -> Text { digest(image.pixels.size, at => image.pixels[at]) }
+fn picture_digest(image: Picture) -> Text {
+  digest(image.side * image.side, at => image.darkness(at))
+}
 
 fn residual_digest(wound: Board) -> Text {
   owed = wound.residual.values()

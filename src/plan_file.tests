@@ -1,8 +1,9 @@
 import ./chord { Thread }
 import ./dog
+import ./pictures
 import ./planner
 
-fn grey_square() -> Picture { Picture { side: 3, pixels: List.filled(9, 1000) } }
+fn grey_square() -> Picture { pictures.flat(3, 1000) }
 
 fn wound_board() -> Board {
   var wound = Board(grey_square(), 4, 600)
@@ -60,7 +61,6 @@ test "another nail, thread or picture is noticed" {
   expect replay_edited("\n1\n3\n", "\n1\n0\n") fails :other_residual
   expect replay_edited("darkness 600", "darkness 601") fails :other_residual
 
-  var other = grey_square()
-  other.pixels[8] = 1001
+  other = pictures.of(3, List.filled_by(9, at => if at == 8 { 1001 } else { 1000 }))
   expect replay(saved, other) fails :other_picture
 }

@@ -28,7 +28,7 @@ pub fn thread_for(image: Picture, hops: HopCount) -> Thread {
   var owed = 0
   for y in 0..image.side {
     for x in 0..image.side {
-      if ring.encloses(image.side, x, y) { owed += image.pixels[y * image.side + x] }
+      if ring.encloses(image.side, x, y) { owed += image.darkness(y * image.side + x) }
     }
   }
 

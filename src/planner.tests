@@ -1,5 +1,6 @@
 import ./dog
 import ./picture { Darkness, black }
+import ./pictures { flat }
 import ./ring { Point }
 
 // A model of the whole search. It has one thread, draws its own lines, and squares every residual.
@@ -32,7 +33,7 @@ fn model_plan(
   hops: Int,
 ) -> (List<Int>, List<Int>) {
   points = ring.nail_points(image.side, nail_count)
-  var path: List<Int> = [0], residual = image.pixels.map(darkness => Int(darkness))
+  var path: List<Int> = [0], residual = pictures.darknesses(image)
   for hop in 0..hops {
     from = path[hop]
     var best: (Int, Int)? = none
@@ -71,10 +72,6 @@ fn outcome(planned: Outcome) -> (List<Int>, List<Int>) {
   (wound.path.map(nail => Int(nail)), wound.residual.values().map(owed => Int(owed)))
 }
 
-fn flat(side: picture.Side, darkness: Darkness) -> Picture {
-  Picture { side, pixels: List.filled(side * side, darkness) }
-}
-
 type Few = Int where 1 <= it <= 24
 
 // A short pattern that repeats makes many chords tie.
@@ -90,7 +87,7 @@ test "any number of workers matches the model" (
     if pattern.is_empty() { Darkness(0) } else { pattern[at % pattern.size] }
   })
 
-  image = Picture { side, pixels }
+  image = pictures.of(side, pixels)
   expect outcome(plan(image, other_nails + 1, thread, hops, workers))
     == model_plan(image, other_nails + 1, thread, hops)
 }
@@ -109,9 +106,9 @@ test "a tie goes to the lowest nail, and an unused chord comes before a used one
 }
 
 test "the thread goes where the picture is dark" {
-  var image = flat(9, 0)
-  for step in 0..5 { image.pixels[(4 - step) * 9 + step] = black }
-  expect plan(image, 4, 1000, 1, 2).board.path == [0, 3]
+  var pixels = List.filled(9 * 9, Darkness(0))
+  for step in 0..5 { pixels[(4 - step) * 9 + step] = black }
+  expect plan(pictures.of(9, pixels), 4, 1000, 1, 2).board.path == [0, 3]
 }
 
 test "a white picture gets only the shortest chords" {
@@ -124,8 +121,9 @@ test "a plan may have no hops" { expect plan(flat(3, black), 2, 1, 0, 1).board.p
 test "the chosen thread lays about as much darkness as the picture has" {
   image = flat(60, each(2000, 8000))
   hops = each(200, 800)
-  laid = plan(image, 40, thread_for(image, hops), hops, 1).board.preview().pixels.sum(d => Int(d))
-  owed = 2827 * Int(image.pixels[0])  // That many pixels are inside the ring.
+  wound = plan(image, 40, thread_for(image, hops), hops, 1).board
+  laid = pictures.darknesses(wound.preview()).sum()
+  owed = 2827 * Int(image.darkness(0))  // That many pixels are inside the ring.
   expect 8 * owed < 10 * laid < 12 * owed
 }
 

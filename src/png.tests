@@ -1,4 +1,5 @@
 import codec
+import ./pictures
 
 // The expected bytes were made with Python's zlib.
 test "a small picture, byte for byte" {
@@ -8,7 +9,7 @@ test "a small picture, byte for byte" {
     "0000000049454e44ae426082",
   ]
 
-  expect codec.hex(encode(Picture { side: 2, pixels: [0, 10_000, 5000, 0] })) == expected.join("")
+  expect codec.hex(encode(pictures.of(2, [0, 10_000, 5000, 0]))) == expected.join("")
 }
 
 test "only the last block is marked as the last" {

@@ -11,7 +11,7 @@ import masks
 import cpu/simd
 import cpu/simd512
 import ./chord { Chord, fraction_bits }
-import ./picture { Picture, Side, black }
+import ./picture { Darkness, Picture, Side, black }
 import ./ring { Coordinate }
 
 const cell_size = 2
@@ -48,8 +48,9 @@ pub simd fn Residual.new(image: Picture) -> Residual {
   // With an odd number of tiles to a strip, a level chord is spread over all of the cache's sets.
   strip_size = ((side * row_size).ceil_div(tile_size) | 1) * tile_size
   var cells = List.filled(side.ceil_div(strip_width) * strip_size + 2, u8(0))
+  var row = List.filled(side, Darkness(0))
   for y in 0..side {
-    row = image.pixels.chunk(y, side)
+    image.read_row(y, edit row)
     for x, darkness in row {
       cells.store_le16(address(strip_size, x, y), black - darkness)
     }

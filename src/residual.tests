@@ -1,4 +1,5 @@
 import ./chord { Thread }
+import ./pictures
 import ./ring { Point }
 
 // The plain version has a number for each pixel, row by row.
@@ -11,7 +12,7 @@ fn plain_total(values: [Int], line: Chord) -> Int {
 }
 
 fn grainy(side: Side) -> Picture {
-  Picture { side, pixels: List.filled_by(side * side, at => u16(at * at * 7919 % (black + 1))) }
+  pictures.of(side, List.filled_by(side * side, at => u16(at * at * 7919 % (black + 1))))
 }
 
 fn between(side: Side, ends: (u8, u8, u8, u8), thread: Thread) -> Chord {
@@ -20,7 +21,7 @@ fn between(side: Side, ends: (u8, u8, u8, u8), thread: Thread) -> Chord {
 }
 
 test "a sum takes each of the chord's pixels once" {
-  image = Picture { side: 3, pixels: [1, 2, 4, 8, 16, 32, 64, 128, 256] }
+  image = pictures.of(3, [1, 2, 4, 8, 16, 32, 64, 128, 256])
   expect Residual(image).sum(between(3, (0, 2, 2, 0), 1)) == 84
 }
 
@@ -33,7 +34,7 @@ test "sums and subtractions match the plain ones" (
   thread: Thread,
   turns: List<((u8, u8, u8, u8), Repeats)>,
 ) {
-  var owed = Residual(grainy(side)), plain = grainy(side).pixels.map(darkness => Int(darkness))
+  var owed = Residual(grainy(side)), plain = pictures.darknesses(grainy(side))
   for (ends, repeats) in turns {
     line = between(side, ends, thread)
     for _ in 0..repeats {
@@ -51,7 +52,7 @@ test "sums and subtractions match the plain ones" (
 }
 
 test "a cell that's exactly full hasn't spilled, and one more unit does" {
-  var owed = Residual(Picture { side: 2, pixels: [4465, 4464, 4466, 0] })
+  var owed = Residual(pictures.of(2, [4465, 4464, 4466, 0]))
   (top, left) = (between(2, (0, 0, 1, 0), black), between(2, (0, 0, 0, 1), black))
   for _ in 0..6 { owed.subtract(top) }
   expect owed.values() == [-55_535, -55_536, 4466, 0]
@@ -59,7 +60,7 @@ test "a cell that's exactly full hasn't spilled, and one more unit does" {
 }
 
 test "a sum is exact where every pixel is near the end of its range" {
-  var owed = Residual(Picture { side: 17, pixels: List.filled(17 * 17, 0) })
+  var owed = Residual(pictures.flat(17, 0))
   diagonal = between(17, (0, 0, 16, 16), black)
   for _ in 0..100_000 { owed.subtract(diagonal) }
   expect owed.sum(diagonal) == 17 * -1_414_200_000
