@@ -1,6 +1,6 @@
 // A ring of nails over a picture, the thread that's been wound on it, and the darkness still owed.
 import ./chord { Chord, Thread }
-import ./picture { Picture, Side, black }
+import ./picture { Darkness, Picture, Side, black }
 import ./residual { Residual }
 import ./ring { Nail, NailCount, Point }
 
@@ -75,24 +75,30 @@ pub fn Board.wind(edit self, to: Nail) {
 }
 
 // Returns how the thread looks on a white board.
-pub fn Board.preview(self) -> Picture {
-  owed = @residual.values()
-  pixels = List.filled_by(owed.size, at => {
-    picture.Darkness(min(Int(@image.darkness(at)) - owed[at], black))
-  })
+pub simd fn Board.preview(self) -> Picture {
+  side = @image.side
+  var greys = List.filled(side * side, u8(0))
+  var wanted = List.filled(side, Darkness(0)), owed = List.filled(side, i32(0))
+  for y in 0..side {
+    @image.read_row(y, edit wanted)
+    @residual.read_row(y, edit owed)
+    for x, edit grey in greys.chunk(y, side) {
+      grey = picture.grey_of(Darkness(min(i32(wanted[x]) - owed[x], black)))
+    }
+  }
 
-  Picture { side: @image.side, pixels: :darknesses(pixels) }
+  Picture { side, pixels: :greys(greys) }
 }
 
 // Returns the root mean square of the residual inside the ring.
 pub fn Board.error(self) -> Int {
-  var squares = i128(0), count = 0
-  for at, owed in @residual.values() {
-    invariant count <= at, 0 <= squares <= count * (1 << 62)
-
-    if not ring.encloses(@image.side, at % @image.side, at / @image.side) { continue }
-    squares += Int(owed) * owed
-    count += 1
+  side = @image.side
+  var squares = i128(0), count = 0, row = List.filled(side, i32(0))
+  for y in 0..side {
+    @residual.read_row(y, edit row)
+    margin = ring.margin(side, y)
+    for owed in row[margin..side - margin] { squares += Int(owed) * owed }
+    count += side - 2 * margin
   }
 
   if count == 0 { panic("the ring encloses the middle pixel") }

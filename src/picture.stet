@@ -54,7 +54,10 @@ pub fn grey_of(darkness: Darkness) -> u8 { u8(255 - (u32(darkness) * 255 + black
 
 // Returns the pixels as grey levels, from 0 for black to 255 for white.
 pub fn Picture.greys(self) -> List<u8> {
-  List.filled_by(@side * @side, at => grey_of(@darkness(at)))
+  match @pixels {
+    :greys(levels) => levels
+    :darknesses(levels) => levels.map(darkness => grey_of(darkness))
+  }
 }
 
 expect darkness_of(0, 255) == black and darkness_of(255, 255) == 0 and darkness_of(1, 2) == 5000

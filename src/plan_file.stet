@@ -2,8 +2,8 @@
 import codec
 import sha256
 import ./board { Board }
-import ./picture { Picture }
-import ./ring
+import ./picture { Darkness, Picture, Side }
+import ./ring { Coordinate }
 
 const first_line = "string-art plan 1"
 const header_lines = 6
@@ -39,7 +39,7 @@ pub fn encode(wound: Board) -> Text {
 
 // Winds a saved plan over its picture, and fails unless that leaves the residual that it records.
 pub fn replay(file: Str, take image: Picture) -> Board {
-  claim never panics
+  tested claim never panics
   claim if succeeds { result.image == old image }
 
   lines = file.lines()
@@ -82,17 +82,27 @@ fn number(lines: [Str], line: Size, label: Str, low: Int, high: Int, expected: L
 }
 
 fn picture_digest(image: Picture) -> Text {
-  digest(image.side * image.side, at => image.darkness(at))
+  var darknesses = List.filled(image.side, Darkness(0))
+  digest(image.side, (y, edit row) => {
+    image.read_row(y, edit darknesses)
+    for x in 0..row.size { row[x] = darknesses[x] }
+  })
 }
 
 fn residual_digest(wound: Board) -> Text {
-  owed = wound.residual.values()
-  digest(owed.size, at => owed[at])
+  digest(wound.residual.side, (y, edit row) => wound.residual.read_row(y, edit row))
 }
 
-// Returns the SHA-256 of some numbers, each as four bytes of two's complement, low byte first.
-inline fn digest(count: Size, number_at: fn(Int) -> i32) -> Text {
+// Returns the SHA-256 of a square of numbers, each as four bytes of two's complement, low byte
+// first.
+inline fn digest(side: Side, read_row: fn(Coordinate, edit [i32])) -> Text {
   var hash = sha256.Sha256.new()
-  for at in 0..count { hash.add(u32.wrap(number_at(at)).le_bytes()) }
+  var row = List.filled(side, i32(0)), bytes = List.filled(4 * side, u8(0))
+  for y in 0..side {
+    read_row(y, edit row)
+    for x in 0..side { bytes.store_le32(4 * x, u32.wrap(row[x])) }
+    hash.add(bytes)
+  }
+
   codec.hex(hash.digest())
 }

@@ -3,7 +3,7 @@
 import parallel
 import ./board { Board, HopCount }
 import ./chord { Thread }
-import ./picture { Picture, Side }
+import ./picture { Darkness, Picture, Side }
 import ./ring { Nail, NailCount }
 import ./share { Candidate, Scale, Share }
 
@@ -25,11 +25,11 @@ type Planner {
 // Returns a thread that, over this many hops, lays about as much darkness as the ring is owed. A
 // darker one would finish the picture early, and a lighter one would leave it pale.
 pub fn thread_for(image: Picture, hops: HopCount) -> Thread {
-  var owed = 0
+  var owed = 0, row = List.filled(image.side, Darkness(0))
   for y in 0..image.side {
-    for x in 0..image.side {
-      if ring.encloses(image.side, x, y) { owed += image.darkness(y * image.side + x) }
-    }
+    image.read_row(y, edit row)
+    margin = ring.margin(image.side, y)
+    for darkness in row[margin..image.side - margin] { owed += darkness }
   }
 
   // The search favors long chords, which average about nine tenths of the ring's width.

@@ -48,11 +48,14 @@ pub simd fn Residual.new(image: Picture) -> Residual {
   // With an odd number of tiles to a strip, a level chord is spread over all of the cache's sets.
   strip_size = ((side * row_size).ceil_div(tile_size) | 1) * tile_size
   var cells = List.filled(side.ceil_div(strip_width) * strip_size + 2, u8(0))
-  var row = List.filled(side, Darkness(0))
+  var row = List.filled(side.round_up(strip_width), Darkness(0))
   for y in 0..side {
-    image.read_row(y, edit row)
-    for x, darkness in row {
-      cells.store_le16(address(strip_size, x, y), black - darkness)
+    image.read_row(y, edit row[..side])
+    for strip in 0..row.size / strip_width {
+      start = address(strip_size, strip * strip_width, y)
+      edit filled = cells[start..start + row_size]
+      darknesses = row.chunk(strip, strip_width)
+      for k in 0..strip_width { filled.store_le16(k * cell_size, black - darknesses[k]) }
     }
   }
 
@@ -76,9 +79,30 @@ fn Residual.spilled(self, cell: Size) -> Int {
   @spills[Int(@spill_starts[cell / tile_size]) + cell % tile_size / cell_size]
 }
 
+pub simd fn Residual.read_row(self, y: Coordinate, edit row: [i32]) {
+  require y < @side, row.size == @side
+  tested claim every x in 0..@side { row[x] == @at(x, y) }
+
+  whole_strips = @side / strip_width
+  for strip in 0..whole_strips {
+    start = address(@strip_size, strip * strip_width, y)
+    cells = @cells[start..start + row_size]
+    edit owed = row.chunk(strip, strip_width)
+    for k in 0..strip_width { owed[k] = black - i32(cells.load_le16(k * cell_size)) }
+  }
+
+  for x in whole_strips * strip_width..@side { row[x] = i32(@at(x, y)) }
+  if @spills.is_empty() { return }
+  for x, edit owed in row {
+    if owed == black - full { owed = i32(@at(x, y)) }
+  }
+}
+
 // Returns what each pixel is owed, row by row.
 pub fn Residual.values(self) -> List<i32> {
-  List.filled_by(@side * @side, pixel => i32(@at(pixel % @side, pixel / @side)))
+  var values = List.filled(@side * @side, i32(0))
+  for y in 0..@side { @read_row(y, edit values.chunk(y, @side)) }
+  values
 }
 
 // Where sixteen of a chord's pixels in a row are. Each lane moves sixteen steps at a time. A lane

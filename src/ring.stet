@@ -26,9 +26,19 @@ pub fn nail_points(side: Side, count: NailCount) -> List<Point> {
 }
 
 // Whether a pixel's middle is inside the circle that touches the picture's edges.
-pub fn encloses(side: Side, x: Coordinate, y: Coordinate) -> Bool {
+fn encloses(side: Side, x: Coordinate, y: Coordinate) -> Bool {
   (across, down) = (2 * x + 1 - side, 2 * y + 1 - side)
   across * across + down * down <= side * side
+}
+
+// Returns how many pixels at each end of a row the ring doesn't enclose.
+pub fn margin(side: Side, y: Coordinate) -> Coordinate {
+  require y < side
+  claim 2 * result <= side
+  tested claim every x in 0..side { encloses(side, x, y) == (result <= x < side - result) }
+
+  down = 2 * y + 1 - side
+  (side - (side * side - down * down).isqrt()) / 2
 }
 
 // Maps -1 to the first pixel and 1 to the last.

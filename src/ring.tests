@@ -25,3 +25,13 @@ test "the ring encloses all but the corners" {
   expect encloses(1, 0, 0) and encloses(4, 1, 0) and encloses(4, 3, 2)
   expect not encloses(4, 0, 0) and not encloses(4, 3, 3)
 }
+
+test "a row's margins are the pixels that the ring doesn't enclose" {
+  side = each(1..30)
+  for y in 0..side {
+    outside = margin(side, y)
+    for x in 0..side {
+      expect encloses(side, x, y) == (outside <= x < side - outside)
+    }
+  }
+}
