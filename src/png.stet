@@ -1,60 +1,102 @@
 // Writes 8-bit greyscale PNG, which any viewer opens. A preview is fine-grained and would hardly
 // compress, so its pixels are stored as they are.
 import crc
-import ./picture { Picture }
+import ./picture { Picture, Side }
 
 const signature: [u8; 8] = [0x89, 'P', 'N', 'G', '\r', '\n', 0x1a, '\n']
 const max_block_size = 65_535
 
 pub fn encode(image: Picture) -> List<u8> {
+  match image.pixels {
+    :greys(levels) => encode_greys(image.side, levels)
+    :darknesses(_) => encode_greys(image.side, image.greys())
+  }
+}
+
+fn encode_greys(side: Side, greys: [u8]) -> List<u8> {
   var header = List<u8>()
-  header.put_be32(u32(image.side))
-  header.put_be32(u32(image.side))
+  header.put_be32(u32(side))
+  header.put_be32(u32(side))
   header.extend([8, 0, 0, 0, 0])  // 8 bits of grey, by the standard methods, and not interlaced.
 
-  var rows = List<u8>()
-  for row in image.greys().chunks(image.side) {
-    rows.push(0)  // The row isn't filtered.
-    rows.extend(row)
-  }
-
   var file = concat([signature])
-  add_chunk(edit file, "IHDR", header)
-  add_chunk(edit file, "IDAT", zlib_stored(rows))
-  add_chunk(edit file, "IEND", [])
+  add_chunk(edit file, "IHDR", (edit out) => out.extend(header))
+  add_chunk(edit file, "IDAT", (edit out) => {
+    var stream = StoredStream.start(edit out, side * (side + 1))
+    for row in greys.chunks(side) {
+      stream.add(edit out, [0])  // The row isn't filtered.
+      stream.add(edit out, row)
+    }
+
+    out.put_be32(stream.checksum.value())
+  })
+
+  add_chunk(edit file, "IEND", (edit _) => {})
   file
 }
 
-fn add_chunk(edit file: List<u8>, kind: [u8], contents: [u8]) {
-  file.put_be32(u32.of(contents.size) else panic("the largest picture is well under 4 GB"))
+// The contents are written straight into the file, and their size is filled in afterward.
+inline fn add_chunk(edit file: List<u8>, kind: [u8], add_contents: fn(edit List<u8>)) {
+  start = file.size
+  file.put_be32(0)
   file.extend(kind)
-  file.extend(contents)
-  file.put_be32(crc.crc32(crc.crc32(0, kind), contents))
+  add_contents(edit file)
+  size = u32.of(file.size - start - 8) else panic("the largest picture is well under 4 GB")
+  file.store_be32(start, size)
+  file.put_be32(crc.crc32(0, file[start + 4..]))
 }
 
-// Wraps bytes in a zlib stream of uncompressed blocks.
-fn zlib_stored(bytes: [u8]) -> List<u8> {
-  require not bytes.is_empty()
+// A zlib stream of uncompressed blocks, as it's being written.
+type StoredStream { left: Size, left_in_block: Size = 0, checksum: Adler32 = Adler32 {} }
 
-  var stream: List<u8> = [0x78, 0x01]
-  for start in 0..bytes.size by max_block_size {
-    end = min(start + max_block_size, bytes.size)
-    stream.push(if end == bytes.size { 1 } else { 0 })  // Whether it's the last block.
-    stream.put_le16(u16(end - start))
-    stream.put_le16(~u16(end - start))
-    stream.extend(bytes[start..end])
+fn StoredStream.start(edit out: List<u8>, size: Size) -> StoredStream {
+  out.reserve(size + size / 1000 + 64)
+  out.extend([0x78, 0x01])
+  StoredStream { left: size }
+}
+
+fn StoredStream.add(edit self, edit out: List<u8>, bytes: [u8]) {
+  require bytes.size <= @left
+
+  @checksum.add(bytes)
+  var rest = bytes
+  while not rest.is_empty() {
+    if @left_in_block == 0 {
+      @left_in_block = min(@left, max_block_size)
+      out.push(if @left_in_block == @left { 1 } else { 0 })  // Whether it's the last block.
+      out.put_le16(u16(@left_in_block))
+      out.put_le16(~u16(@left_in_block))
+    }
+
+    size = min(rest.size, @left_in_block)
+    out.extend(rest[..size])
+    rest = rest[size..]
+    @left -= size
+    @left_in_block -= size
   }
-
-  stream.put_be32(adler32(bytes))
-  stream
 }
 
-fn adler32(bytes: [u8]) -> u32 {
-  var low = 1, high = 0
-  for byte in bytes {
-    low = (low + byte) % 65_521
-    high = (high + low) % 65_521
+const adler_modulus = 65_521
+type Remainder = Int where 0 <= it < adler_modulus
+
+type Adler32 { low: Remainder = 1, high: Remainder = 0 }
+
+// A byte is added to `high` once for itself and once for each byte after it, so a block's bytes
+// can be weighted by their places and added up in any order.
+simd fn Adler32.add(edit self, bytes: [u8]) {
+  for start in 0..bytes.size by 4096 {
+    block = bytes[start..min(start + 4096, bytes.size)]
+    var total = u32(0), weighted = u32(0)
+    for at, byte in block {
+      invariant total <= 255 * at, weighted <= 255 * 4096 * at
+
+      total += byte
+      weighted += u32(block.size - at) * byte
+    }
+
+    @high = (@high + block.size * @low + weighted) % adler_modulus
+    @low = (@low + total) % adler_modulus
   }
-
-  u32(high * 65_536 + low)
 }
+
+fn Adler32.value(self) -> u32 { u32(@high * 65_536 + @low) }

@@ -12,6 +12,14 @@ test "a small picture, byte for byte" {
   expect codec.hex(encode(pictures.of(2, [0, 10_000, 5000, 0]))) == expected.join("")
 }
 
+fn zlib_stored(bytes: [u8]) -> List<u8> {
+  var out = List<u8>()
+  var stream = StoredStream.start(edit out, bytes.size)
+  for piece in bytes.chunks(1000) { stream.add(edit out, piece) }
+  out.put_be32(stream.checksum.value())
+  out
+}
+
 test "only the last block is marked as the last" {
   expect zlib_stored(List.filled(max_block_size, u8(7)))[2..7] == [1, 255, 255, 0, 0]
 
@@ -20,4 +28,25 @@ test "only the last block is marked as the last" {
   expect stream[7 + max_block_size..stream.size - 4] == [1, 1, 0, 254, 255, 7]
 }
 
+fn adler32(bytes: [u8]) -> u32 {
+  var checksum = Adler32 {}
+  checksum.add(bytes)
+  checksum.value()
+}
+
+fn plain_adler32(bytes: [u8]) -> u32 {
+  var low = 1, high = 0
+  for byte in bytes {
+    low = (low + byte) % 65_521
+    high = (high + low) % 65_521
+  }
+
+  u32(high * 65_536 + low)
+}
+
 expect adler32("Wikipedia") == 0x11e6_0398
+
+test "the checksum matches the plain one" (start: List<u8>, whites: u16) {
+  bytes = start + List.filled(whites % 10_000, 255)
+  expect adler32(bytes) == plain_adler32(bytes)
+}
