@@ -9,7 +9,7 @@ pub const max_hops = 100_000
 pub type HopCount = Int where 0 <= it <= max_hops, "has to be from 0 to 100000"
 
 pub type Board {
-  pub readonly image: Picture,
+  pub readonly image: Frozen<Picture>,  // Copies of a board share it.
   pub readonly thread: Thread,
   pub readonly nail_count: NailCount,
   points: List<Point>,
@@ -51,7 +51,7 @@ spec fn ink_laid(side: Side, points: [Point], thread: Thread, path: [Nail], at: 
 pub fn Board.new(take image: Picture, nail_count: NailCount, thread: Thread) -> Board {
   points = ring.nail_points(image.side, nail_count)
   owed = Residual(image)
-  Board { image, thread, nail_count, points, path: [0], residual: owed }
+  Board { image: Frozen.of(image), thread, nail_count, points, path: [0], residual: owed }
 }
 
 pub fn Board.hops(self) -> HopCount { @path.size - 1 }

@@ -29,7 +29,7 @@ data PlanOptions {
   nails: NailCount = 240,  // how many nails the ring has
   hops: HopCount = 10_000,  // how many chords to wind
   darkness: Thread?,  // how much a thread darkens a pixel, of 10000 (default to suit the picture)
-  workers: Workers?,  // how many workers score the chords (default one for each core)
+  workers: Workers?,  // the most workers to score the chords with (default one for each core)
 }
 
 Command is cli.Cli
@@ -58,9 +58,10 @@ fn plan(source: cli.File?, options: PlanOptions) {
     fail error.other("the plan and the preview need different files")
   }
 
-  workers = options.workers else cores.count()
-  cores.at_most(workers)
   image = read_picture(source)
+  if options.workers is some(limit) { cores.at_most(limit) }
+  workers = min(cores.count(), planner.most_useful_workers(image.side, options.nails))
+  cores.at_most(workers)
   thread = options.darkness else planner.thread_for(image, options.hops)
   outcome = planner.plan(image, options.nails, thread, options.hops, workers)
   wound = outcome.board

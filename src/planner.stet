@@ -5,7 +5,7 @@ import ./board { Board, HopCount }
 import ./chord { Thread }
 import ./picture { Darkness, Picture, Side }
 import ./ring { Nail, NailCount }
-import ./share { Candidate, Scale, Share }
+import ./share { Candidate, Scale, Share, ShareCount }
 
 pub type Workers = Int where it >= 1, "has to be at least 1"
 
@@ -13,14 +13,20 @@ fn better(leader: Candidate?, challenger: Candidate) -> Candidate {
   if leader is some(held) and not challenger.beats(held) { held } else { challenger }
 }
 
-type Planner {
-  board: Board,
+// How often each chord has been wound, in either direction. A nail's row has the nails below it.
+type Uses { nail_count: NailCount, counts: List<u32> }
+  tested claim @counts.size == @nail_count * (@nail_count - 1) / 2
 
-  // How often each chord has been wound, in either direction, with a row for each nail.
-  uses: List<u32>,
+fn Uses.new(nail_count: NailCount) -> Uses {
+  Uses { nail_count, counts: List.filled(nail_count * (nail_count - 1) / 2, 0) }
 }
-  claim @uses.size == @board.nail_count * @board.nail_count
-  claim every count in @uses { count <= 2 * @board.hops() }
+
+fn Uses.count(self, a: Nail, b: Nail) -> edit u32 {
+  require a < @nail_count, b < @nail_count, a != b
+
+  high = max(a, b)
+  @counts[high * (high - 1) / 2 + min(a, b)]
+}
 
 // Returns a thread that, over this many hops, lays about as much darkness as the ring is owed. A
 // darker one would finish the picture early, and a lighter one would leave it pale.
@@ -36,6 +42,12 @@ pub fn thread_for(image: Picture, hops: HopCount) -> Thread {
   (10 * owed / (9 * image.side * max(hops, 1))).clamp(1, picture.black)
 }
 
+// Returns how many workers are worth having. Handing a hop to another core takes about as long as
+// adding up several thousand pixels, and most of a hop's chords are skipped.
+pub fn most_useful_workers(side: Side, nail_count: NailCount) -> Workers {
+  max(side * nail_count / 20_000, 1)
+}
+
 pub data Outcome {
   board: Board,
   idle_hops: Size,  // The hops at which no chord scored above zero.
@@ -47,6 +59,7 @@ pub fn plan(
   thread: Thread,
   hops: HopCount,
   workers: Workers,
+  max_copied_side: Int = default_max_copied_side,
 ) -> Outcome {
   tested claim same as plain_plan
   tested claim never panics
@@ -54,81 +67,44 @@ pub fn plan(
   claim result.board.image == old image
   claim result.board.nail_count == nail_count, result.board.thread == thread
 
-  scale = likely_scores(image.side, thread, hops)
-  count = min(workers, nail_count)
-  var shares = List.filled_by(count, number => Share(nail_count, number, count, scale))
-  var planner = Planner(Board(image, nail_count, thread)), idle_hops: Size = 0
+  has_copies = image.side <= max_copied_side
+  var crew = Crew(Board(image, nail_count, thread), hops, min(workers, nail_count), has_copies)
+  var idle_hops: Size = 0
   for _ in 0..hops {
-    winner = planner.elect(edit shares)
-    if winner.score <= 0 { idle_hops += 1 }
-    planner.wind(winner.nail)
+    if crew.elect().score <= 0 { idle_hops += 1 }
   }
 
-  Outcome { board: planner.board, idle_hops }
+  Outcome { board: crew.into_board(), idle_hops }
 }
 
-// The search on one thread, with no shares and no election. It's here for `plan`'s claim.
-fn plain_plan(
-  take image: Picture,
-  nail_count: NailCount,
-  thread: Thread,
-  hops: HopCount,
-) -> Outcome {
-  var planner = Planner(Board(image, nail_count, thread)), idle_hops: Size = 0
-  for _ in 0..hops {
-    winner = planner.plain_search()
-    if winner.score <= 0 { idle_hops += 1 }
-    planner.wind(winner.nail)
+// Cores that share a residual spend much of their time passing its latest changes to each other. So
+// up to this size, where a core's cache holds much of it, each worker winds a copy of its own.
+const default_max_copied_side = 1500
+
+type Crew {
+  shares: List<Share>,
+  nominees: List<Candidate?>,
+
+  // There's one for each share, or one for them all. The last winner isn't on them or in `uses`
+  // yet, so that the workers can wind it as they start on the next hop.
+  boards: List<Board>,
+  last_winner: Candidate? = none,
+  uses: Uses,
+}
+  tested claim @nominees.size == @shares.size, @shares.size >= 1
+  tested claim @boards.size == 1 or @boards.size == @shares.size
+
+fn Crew.new(take unwound: Board, hops: HopCount, count: ShareCount, has_copies: Bool) -> Crew {
+  nail_count = unwound.nail_count
+  scale = likely_scores(unwound.image.side, unwound.thread, hops)
+  var boards: List<Board> = [unwound]
+  while has_copies and boards.size < count { boards.push(copy boards[0]) }
+  Crew {
+    shares: List.filled_by(count, number => Share(nail_count, number, count, scale)),
+    nominees: List.filled(count, none),
+    boards,
+    uses: Uses(nail_count),
   }
-
-  Outcome { board: planner.board, idle_hops }
-}
-
-fn Planner.plain_search(self) -> Candidate {
-  claim @is_winner(result)
-
-  first = if @board.current_nail() == 0 { 1 } else { 0 }
-  var best = Candidate { nail: first, score: @score(first) }
-  for nail in first + 1..@board.nail_count {
-    invariant @is_candidate(best), best.nail < nail
-
-    if nail != @board.current_nail() and @score(nail) > best.score {
-      best = Candidate { nail, score: @score(nail) }
-    }
-  }
-
-  best
-}
-
-fn Planner.new(take unwound: Board) -> Planner {
-  uses = List.filled(unwound.nail_count * unwound.nail_count, u32(0))
-  Planner { board: unwound, uses }
-}
-
-fn Planner.wind(edit self, to: Nail) {
-  require to < @board.nail_count, to != @board.current_nail(), @board.hops() < board.max_hops
-
-  from = @board.current_nail()
-  @uses[from * @board.nail_count + to] += 1
-  @uses[to * @board.nail_count + from] += 1
-  @board.wind(to)
-}
-
-// Has each worker nominate the best of its share, and reduces the nominees in the workers' order.
-fn Planner.elect(self, edit shares: [Share]) -> Candidate {
-  tested claim @is_winner(result)
-
-  var nominees = List<Candidate?>.filled(shares.size, none)
-  parallel.each_index(shares.size, k => {
-    nominees[k] = shares[k].nominate(@board.current_nail(), nail => @score(nail))
-  })
-
-  var winner: Candidate? = none
-  for nominee in nominees {
-    if nominee is some(challenger) { winner = better(winner, challenger) }
-  }
-
-  winner else panic("a ring has at least two nails")
 }
 
 // The best chord would be a diameter over black. The worst that's likely is over white, and has a
@@ -137,31 +113,114 @@ fn likely_scores(side: Side, thread: Thread, hops: HopCount) -> Scale {
   Scale(-8 * thread * thread * (hops + side), 2 * thread * picture.black * side)
 }
 
+// Has each worker nominate the best of its share, and reduces the nominees in the workers' order.
+fn Crew.elect(edit self) -> Candidate {
+  tested claim is_winner(@boards[0], @uses, result)
+
+  last = @last_winner
+  if last is some(hop) { @uses.count(@boards[0].current_nail(), hop.nail) += 1 }
+
+  edit shares = @shares[..]
+  edit nominees = @nominees[..]
+  edit boards = @boards[..]
+  uses = @uses
+  if boards.size == shares.size {
+    parallel.each_index(shares.size, k => {
+      if last is some(hop) { boards[k].wind(hop.nail) }
+      nominees[k] = nominate(edit shares[k], boards[k], uses)
+    })
+  } else {
+    if last is some(hop) { boards[0].wind(hop.nail) }
+    shared_board = boards[0]
+    parallel.each_index(shares.size, k => {
+      nominees[k] = nominate(edit shares[k], shared_board, uses)
+    })
+  }
+
+  var leader: Candidate? = none
+  for nominee in @nominees {
+    if nominee is some(challenger) { leader = better(leader, challenger) }
+  }
+
+  winner = leader else panic("a ring has at least two nails")
+  @last_winner = winner
+  winner
+}
+
+fn nominate(edit chords: Share, wound: Board, uses: Uses) -> Candidate? {
+  chords.nominate(wound.current_nail(), nail => score(wound, uses, nail))
+}
+
+fn Crew.into_board(take self) -> Board {
+  var wound = @boards.swap_remove(0)
+  if @last_winner is some(hop) { wound.wind(hop.nail) }
+  wound
+}
+
+// The search on one thread, which scores every chord at every hop. It's here for `plan`'s claim.
+fn plain_plan(
+  take image: Picture,
+  nail_count: NailCount,
+  thread: Thread,
+  hops: HopCount,
+) -> Outcome {
+  var wound = Board(image, nail_count, thread), uses = Uses(nail_count), idle_hops: Size = 0
+  for _ in 0..hops {
+    winner = plain_search(wound, uses)
+    if winner.score <= 0 { idle_hops += 1 }
+    uses.count(wound.current_nail(), winner.nail) += 1
+    wound.wind(winner.nail)
+  }
+
+  Outcome { board: wound, idle_hops }
+}
+
+fn plain_search(wound: Board, uses: Uses) -> Candidate {
+  require uses.nail_count == wound.nail_count
+  claim is_winner(wound, uses, result)
+
+  first = if wound.current_nail() == 0 { 1 } else { 0 }
+  var best = Candidate { nail: first, score: score(wound, uses, first) }
+  for nail in first + 1..wound.nail_count {
+    invariant is_candidate(wound, uses, best), best.nail < nail
+
+    if nail != wound.current_nail() and score(wound, uses, nail) > best.score {
+      best = Candidate { nail, score: score(wound, uses, nail) }
+    }
+  }
+
+  best
+}
+
 // The winner is the lowest nail that has the best score.
-spec fn Planner.is_winner(self, winner: Candidate) -> Bool {
-  @is_candidate(winner) and every nail in 0..@board.nail_count {
-    if nail != @board.current_nail() {
-      if nail < winner.nail { @score(nail) < winner.score } else { @score(nail) <= winner.score }
+spec fn is_winner(wound: Board, uses: Uses, winner: Candidate) -> Bool {
+  is_candidate(wound, uses, winner) and every nail in 0..wound.nail_count {
+    if nail != wound.current_nail() {
+      rival = score(wound, uses, nail)
+      if nail < winner.nail { rival < winner.score } else { rival <= winner.score }
     }
   }
 }
 
-spec fn Planner.is_candidate(self, candidate: Candidate) -> Bool {
-  candidate.nail < @board.nail_count
-    and candidate.nail != @board.current_nail()
-    and candidate.score == @score(candidate.nail)
+spec fn is_candidate(wound: Board, uses: Uses, candidate: Candidate) -> Bool {
+  uses.nail_count == wound.nail_count
+    and candidate.nail < wound.nail_count
+    and candidate.nail != wound.current_nail()
+    and candidate.score == score(wound, uses, candidate.nail)
 }
 
 // Returns how much the chord to a nail would reduce the sum of the squared residuals. To discourage
 // repeats, its pixels count as one thread darker for each time that it's already been wound.
-fn Planner.score(self, to: Nail) -> Int {
-  require to < @board.nail_count
+//
+// The shares rely on this never rising as more thread is wound, and being the same from either end.
+fn score(wound: Board, uses: Uses, to: Nail) -> Int {
+  require uses.nail_count == wound.nail_count, to < wound.nail_count, to != wound.current_nail()
   tested claim never panics
 
-  from = @board.current_nail()
-  line = @board.chord(from, to)
+  from = wound.current_nail()
+  line = wound.chord(from, to)
   total_ink = line.ink * (line.steps + 1)
-  owed = @board.residual.sum(line) - total_ink * @uses[from * @board.nail_count + to]
+  owed = wound.residual.sum(line) - total_ink * uses.count(from, to)
 
   // At a pixel that's owed r, the square falls by r * r - (r - ink) * (r - ink).
   line.ink * (2 * owed - total_ink)

@@ -82,13 +82,14 @@ test "any number of workers matches the model" (
   thread: Thread,
   hops: Few,
   workers: Workers,
+  max_copied_side: Few,
 ) {
   pixels = List.filled_by(side * side, at => {
     if pattern.is_empty() { Darkness(0) } else { pattern[at % pattern.size] }
   })
 
   image = pictures.of(side, pixels)
-  expect outcome(plan(image, other_nails + 1, thread, hops, workers))
+  expect outcome(plan(image, other_nails + 1, thread, hops, workers, max_copied_side))
     == model_plan(image, other_nails + 1, thread, hops)
 }
 

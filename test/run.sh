@@ -28,8 +28,10 @@ expect_text out '10,000 hops among 240 nails'
 python3 -c 'import hashlib; print(hashlib.sha256(open("nails.txt", "rb").read()).hexdigest())' > digest
 expect_text digest c78d79a5de8c5bb124e6cf08f7ca8de49a293cf8c9970f67dc1d683361dc3ab8
 
+# There are never more workers than cores, so this asks for seven of those.
 for workers in 1 2 3 7 1000; do
-  expect_exit 0 "$PROGRAM" plan dog.pgm --workers $workers -o again.txt --preview again.png
+  expect_exit 0 env STET_CORES=7 \
+    "$PROGRAM" plan dog.pgm --workers $workers -o again.txt --preview again.png
   cmp nails.txt again.txt
   cmp preview.png again.png
 done
@@ -40,6 +42,13 @@ expect_text out 'matches'
 ln dog.pgm link.pgm
 expect_exit 1 "$PROGRAM" plan dog.pgm -o link.pgm
 expect_text err 'would overwrite the picture'
+
+# Workers share one residual for a picture this large.
+python3 -c 'import random, sys
+sys.stdout.buffer.write(b"P5 1601 1601 255 " + random.Random(1).randbytes(1601 * 1601))' > large.pgm
+expect_exit 0 "$PROGRAM" plan large.pgm --hops 1000 --workers 1
+expect_exit 0 env STET_CORES=3 "$PROGRAM" plan large.pgm --hops 1000 -o again.txt
+cmp nails.txt again.txt
 
 # The most nails, and then the most hops of the darkest thread.
 for options in '--nails 4096 --hops 500' '--nails 4 --hops 100000 --darkness 10000'; do
