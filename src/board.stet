@@ -58,7 +58,7 @@ pub fn Board.hops(self) -> HopCount { @path.size - 1 }
 
 pub fn Board.current_nail(self) -> Nail { @path[@path.size - 1] }
 
-pub fn Board.chord(self, from: Nail, to: Nail) -> Chord {
+pub inline fn Board.chord(self, from: Nail, to: Nail) -> Chord {
   require from < @nail_count, to < @nail_count
 
   Chord(@image.side, @points[from], @points[to], @thread)

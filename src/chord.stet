@@ -31,7 +31,7 @@ pub type Chord {
   claim @along + @steps < @side, @across < @side
   claim 0 <= @across * one + one / 2 + @steps * @slope < @side * one
 
-pub fn Chord.new(side: Side, a: Point, b: Point, thread: Thread) -> Chord {
+pub inline fn Chord.new(side: Side, a: Point, b: Point, thread: Thread) -> Chord {
   require a.x < side, a.y < side, b.x < side, b.y < side
   claim never panics
   claim result.side == side

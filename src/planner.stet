@@ -1,6 +1,8 @@
 // The greedy search. At each hop, workers score every chord from the current nail, and the best is
 // wound.
 import parallel
+import cpu/simd
+import cpu/simd512
 import ./board { Board, HopCount }
 import ./chord { Thread }
 import ./picture { Darkness, Picture, Side }
@@ -127,13 +129,13 @@ fn Crew.elect(edit self) -> Candidate {
   if boards.size == shares.size {
     parallel.each_index(shares.size, k => {
       if last is some(hop) { boards[k].wind(hop.nail) }
-      nominees[k] = nominate(edit shares[k], boards[k], uses)
+      nominees[k] = nominate(edit shares[k], boards[k], uses, last)
     })
   } else {
     if last is some(hop) { boards[0].wind(hop.nail) }
     shared_board = boards[0]
     parallel.each_index(shares.size, k => {
-      nominees[k] = nominate(edit shares[k], shared_board, uses)
+      nominees[k] = nominate(edit shares[k], shared_board, uses, last)
     })
   }
 
@@ -147,8 +149,19 @@ fn Crew.elect(edit self) -> Candidate {
   winner
 }
 
-fn nominate(edit chords: Share, wound: Board, uses: Uses) -> Candidate? {
-  chords.nominate(wound.current_nail(), nail => score(wound, uses, nail))
+simd fn nominate(edit chords: Share, wound: Board, uses: Uses, last: Candidate?) -> Candidate? {
+  simd512.enable()
+  simd.enable_gathers()
+  from = wound.current_nail()
+  if last is some(hop) {
+    // The chord that was just wound is a thread darker, and counts as one more for being a repeat.
+    back = wound.path[wound.path.size - 2]
+    line = wound.chord(from, back)
+    fall = 4 * line.ink * line.ink * (line.steps + 1)
+    chords.note(from, Candidate { nail: back, score: hop.score - fall })
+  }
+
+  chords.nominate(from, nail => score(wound, uses, nail))
 }
 
 fn Crew.into_board(take self) -> Board {
@@ -213,7 +226,7 @@ spec fn is_candidate(wound: Board, uses: Uses, candidate: Candidate) -> Bool {
 // repeats, its pixels count as one thread darker for each time that it's already been wound.
 //
 // The shares rely on this never rising as more thread is wound, and being the same from either end.
-fn score(wound: Board, uses: Uses, to: Nail) -> Int {
+inline fn score(wound: Board, uses: Uses, to: Nail) -> Int {
   require uses.nail_count == wound.nail_count, to < wound.nail_count, to != wound.current_nail()
   tested claim never panics
 

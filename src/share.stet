@@ -75,6 +75,20 @@ fn first_nail(number: Nail, count: ShareCount, from: Nail) -> Nail {
   (number - from).floor_mod(count)
 }
 
+// Takes a score that's known without adding up the chord, and keeps it if the chord is this
+// share's.
+pub fn Share.note(edit self, from: Nail, known: Candidate) {
+  require from < @nail_count, known.nail < @nail_count, from != known.nail
+
+  if (from + known.nail) % @count != @number { return }
+  @set_ceiling(from, known.nail / @count, known.nail, @scale.grade(known.score))
+}
+
+inline fn Share.set_ceiling(edit self, from: Nail, column: Size, to: Nail, grade: Grade) {
+  @ceilings[from * @columns + column] = grade
+  @ceilings[to * @columns + from / @count] = grade
+}
+
 // Returns the best of the share's chords from a nail, or none if it has none. `score_to` must never
 // give a chord, from either end, a higher score than it gave before.
 pub inline fn Share.nominate(edit self, from: Nail, score_to: fn(Nail) -> Int) -> Candidate? {
@@ -114,14 +128,13 @@ fn Leader.is_threatened_by(self, column: Int, ceiling: Grade) -> Bool {
 // Takes a fresh score as the chord's ceiling, and has it challenge the leader.
 inline fn Share.enter(edit self, edit leader: Leader, from: Nail, column: Size, fresh: Candidate) {
   grade = @scale.grade(fresh.score)
-  @ceilings[from * @columns + column] = grade
-  @ceilings[fresh.nail * @columns + from / @count] = grade
+  @set_ceiling(from, column, fresh.nail, grade)
   if leader.best is some(held) and not fresh.beats(held) { return }
   leader = Leader { best: fresh, column, grade }
 }
 
 // Returns where the first of the highest grades is.
-simd fn highest(row: [Grade]) -> Size {
+inline fn highest(row: [Grade]) -> Size {
   var top = no_chord
   for grade in row { top = max(top, grade) }
   for start in 0..row.size - block + 1 by block {
@@ -133,7 +146,7 @@ simd fn highest(row: [Grade]) -> Size {
 }
 
 // Returns a bit for each grade of a block that reaches the bar.
-simd fn at_least(grades: [Grade], bar: Grade) -> u64 {
+inline fn at_least(grades: [Grade], bar: Grade) -> u64 {
   require grades.size == block
 
   masks.bitmask_x32(k => grades[k] >= bar)

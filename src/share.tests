@@ -42,6 +42,20 @@ test "a chord that can't win isn't scored again" {
   expect scored == [39]
 }
 
+test "a noted score is a ceiling, in the share that has the chord" {
+  var shares = List.filled_by(2, number => Share(5, number, 2, Scale(0, 1000)))
+  var scored = List<Nail>()
+  for edit share in shares {
+    share.note(3, Candidate { nail: 0, score: 10 })
+    _ = share.nominate(0, nail => {
+      scored.push(nail)
+      500 - nail
+    })
+  }
+
+  expect scored == [2, 4, 1]
+}
+
 test "a higher score never has a lower grade" (a: Int, b: Int, lowest: i32, size: u32) {
   scale = Scale(lowest, Int(lowest) + size)
   expect no_chord < scale.grade(min(a, b)) <= scale.grade(max(a, b))
