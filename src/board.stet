@@ -74,20 +74,18 @@ pub fn Board.wind(edit self, to: Nail) {
   @path.push(to)
 }
 
-// Returns how the thread looks on a white board.
-pub simd fn Board.preview(self) -> Picture {
-  side = @image.side
-  var greys = List.filled(side * side, u8(0))
-  var wanted = List.filled(side, Darkness(0)), owed = List.filled(side, i32(0))
-  for y in 0..side {
-    @image.read_row(y, edit wanted)
+// Returns how the thread looks on a white board. To save memory, it's drawn over the picture.
+pub simd fn Board.preview(take self) -> Picture {
+  var image = (take @image).into_owned()
+  var row = List.filled(image.side, Darkness(0)), owed = List.filled(image.side, i32(0))
+  for y in 0..image.side {
+    image.read_row(y, edit row)
     @residual.read_row(y, edit owed)
-    for x, edit grey in greys.chunk(y, side) {
-      grey = picture.grey_of(Darkness(min(i32(wanted[x]) - owed[x], black)))
-    }
+    for x, edit darkness in row { darkness = Darkness(min(i32(darkness) - owed[x], black)) }
+    image.write_row(y, row)
   }
 
-  Picture { side, pixels: :greys(greys) }
+  image
 }
 
 // Returns the root mean square of the residual inside the ring.

@@ -5,8 +5,7 @@ test "each hop is subtracted from the pixels under it" {
   for nail in [2, 1, 3] { board.wind(nail) }
   expect board.path == [0, 2, 1, 3] and board.hops() == 3
   expect board.residual.values() == [1000, 400, 1000, 400, -200, -449, 1000, -449, 1000]
-  expect board.preview().greys()
-    == [0, 600, 0, 600, 1200, 1449, 0, 1449, 0].map(laid => picture.grey_of(u16(laid)))
+  expect pictures.darknesses(board.preview()) == [0, 600, 0, 600, 1200, 1449, 0, 1449, 0]
 }
 
 test "the error counts only the pixels inside the ring" {

@@ -11,7 +11,7 @@ import ./dog
 import ./pgm
 import ./picture { Picture }
 import ./plan_file
-import ./planner { Workers }
+import ./planner { Outcome, Workers }
 import ./png
 import ./ring { NailCount }
 
@@ -64,15 +64,17 @@ fn plan(source: cli.File?, options: PlanOptions) {
   cores.at_most(workers)
   thread = options.darkness else planner.thread_for(image, options.hops)
   outcome = planner.plan(image, options.nails, thread, options.hops, workers)
-  wound = outcome.board
+  Outcome { board: wound, idle_hops } = take outcome
 
   io.save(plan_path, plan_file.encode(wound))
-  io.save(preview_path, png.encode(wound.preview()))
-  Console.print(summary(wound))
+  report = summary(wound)
+  preview = wound.preview()
+  io.save(preview_path, png.encode(preview))
+  Console.print(report)
 
   // A few idle hops are normal, as the thread moves to where it's needed.
-  if outcome.idle_hops > options.hops / 10 {
-    idle = outcome.idle_hops.with_commas()
+  if idle_hops > options.hops / 10 {
+    idle = idle_hops.with_commas()
     Console.print("No chord helped at {idle} of the hops. Try fewer hops or a lower darkness.")
   }
 }

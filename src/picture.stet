@@ -43,6 +43,18 @@ pub simd fn Picture.read_row(self, y: Size, edit row: [Darkness]) {
   }
 }
 
+// A picture of greys rounds each darkness to the nearest of those.
+pub simd fn Picture.write_row(edit self, y: Size, row: [Darkness]) {
+  require y < @side, row.size == @side
+  claim @side == old @side
+
+  side = @side
+  match edit @pixels {
+    :greys(levels) => for x, edit grey in levels.chunk(y, side) { grey = grey_of(row[x]) }
+    :darknesses(levels) => levels.chunk(y, side).copy_from(row)
+  }
+}
+
 // Converts a grey level, on a scale from 0 for black up to `white`.
 pub fn darkness_of(grey: u16, white: u16) -> Darkness {
   require grey <= white, white > 0
