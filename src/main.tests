@@ -34,7 +34,7 @@ test "plan saves the nails and a preview" with scenarios {
     expect run_command("plan in.pgm --nails 4 --hops 1 --darkness 10000")
       == CommandResult { stdout: "1 hop among 4 nails at darkness 10000, with an error of 0.00%\n" }
     expect saved_text("nails.txt").ends_with("nails 4\ndarkness 10000\nhops 1\n0\n2\n")
-    expect read_file_bytes("preview.png") == png.encode(pgm.decode(stroke))
+    expect read_file_bytes("preview.png") == png.encode(pgm.decode(copy stroke.bytes))
   })
 }
 

@@ -20,7 +20,7 @@ pub fn encode(image: Picture) -> List<u8> {
 
 // Reads a binary (P5) or a text (P2) picture, and returns the largest square in its middle. A file
 // may hold several pictures, so whatever follows the first is ignored.
-pub fn decode(file: [u8]) -> Picture {
+pub fn decode(take file: List<u8>) -> Picture {
   tested claim never panics
 
   is_text = file.starts_with("P2")
@@ -38,13 +38,8 @@ pub fn decode(file: [u8]) -> Picture {
   if not is_text and white == 255 {
     // Any byte is a grey level, so there's only the size to check.
     if reader.rest.size / width < height { fail Problem.cut_short }
-    var greys = List.filled(side * side, u8(0))
-    for y in 0..side {
-      start = (top + y) * width + left
-      greys.chunk(y, side).copy_from(reader.rest[start..start + side])
-    }
-
-    return Picture { side, pixels: :greys(greys) }
+    corner = file.size - reader.rest.size + top * width + left
+    return crop(file, corner, width, side)
   }
 
   var pixels = List<Darkness>()
@@ -65,6 +60,17 @@ pub fn decode(file: [u8]) -> Picture {
   }
 
   Picture { side, pixels: :darknesses(pixels) }
+}
+
+// Moves a square's rows to the front of the file's own memory, so that a picture needs no more.
+fn crop(take file: List<u8>, corner: Size, width: Size, side: Side) -> Picture {
+  require side <= width, corner + (side - 1) * width + side <= file.size
+
+  for y in 0..side { file.copy_items(corner + y * width, y * side, side) }
+  is_mostly_cropped = file.size > 2 * side * side
+  file.truncate(side * side)
+  if is_mostly_cropped { file.shrink_to_fit() }
+  Picture { side, pixels: :greys(file) }
 }
 
 type Reader { rest: [u8] }

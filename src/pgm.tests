@@ -1,6 +1,8 @@
 import ./pictures
 
-fn pixels_of(file: [u8]) -> List<Int> { pictures.darknesses(decode(file)) }
+fn read(file: [u8]) -> Picture { decode(copy file) }
+
+fn pixels_of(file: [u8]) -> List<Int> { pictures.darknesses(read(file)) }
 
 fn binary(header: Str, pixels: [u8]) -> List<u8> { concat([header, pixels]) }
 
@@ -22,19 +24,19 @@ test "a wide or a tall picture gives the square in its middle" {
 }
 
 test "a damaged picture is refused" {
-  expect decode(each("", "P", "P6 1 1 255\nabc")) fails :not_pgm
-  expect decode(
+  expect read(each("", "P", "P6 1 1 255\nabc")) fails :not_pgm
+  expect read(
     each("P2 1 x", "P2 -1 1", "P5 1 1 9xy", "P2 99999999999999999999 1")
   ) fails :bad_number
-  expect decode(each("P2 0 1 9", "P2 1 0 9", "P5 16385 16385 9 ")) fails :bad_size
-  expect decode(each("P2 1 1 0 0", "P2 1 1 65536 0")) fails :bad_white
-  expect decode(each("P2 1 1 9 10", "P5 1 1 9 a", "P2 3 1 9 0 0 10")) fails :above_white
-  expect decode(each("P2", "P2 2 1 9 0", "P5 1 1 256 a", "P5 1 99999999999 255 a")) fails :cut_short
+  expect read(each("P2 0 1 9", "P2 1 0 9", "P5 16385 16385 9 ")) fails :bad_size
+  expect read(each("P2 1 1 0 0", "P2 1 1 65536 0")) fails :bad_white
+  expect read(each("P2 1 1 9 10", "P5 1 1 9 a", "P2 3 1 9 0 0 10")) fails :above_white
+  expect read(each("P2", "P2 2 1 9 0", "P5 1 1 256 a", "P5 1 99999999999 255 a")) fails :cut_short
 }
 
 test "a saved picture reads back the same" (greys: [u8; 9]) {
   image = Picture { side: 3, pixels: :greys(copy greys[..]) }
-  expect decode(encode(image)) == image
+  expect read(encode(image)) == image
 }
 
 type Few = Int where 1 <= it <= 9
@@ -44,8 +46,8 @@ test "an 8-bit picture reads like the same one in text" (width: Few, height: Few
   header = " {width} {height} 255\n"
   text = "P2{header}{greys.map(grey => "{grey}").join(" ")}"
   if greys.size < width * height {
-    expect decode(text) fails :cut_short
-    expect decode(binary("P5{header}", greys)) fails :cut_short
+    expect read(text) fails :cut_short
+    expect read(binary("P5{header}", greys)) fails :cut_short
   } else {
     expect pixels_of(binary("P5{header}", greys)) == pixels_of(text)
   }
