@@ -58,6 +58,9 @@ fn plan(source: cli.File?, options: PlanOptions) {
     fail error.other("the plan and the preview need different files")
   }
 
+  // A chord crosses a small page every few pixels. This costs a large picture a megabyte or two.
+  cores.use_huge_pages()
+
   image = read_picture(source)
   if options.workers is some(limit) { cores.at_most(limit) }
   workers = min(cores.count(), planner.most_useful_workers(image.side, options.nails))
