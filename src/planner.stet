@@ -45,9 +45,10 @@ pub fn thread_for(image: Picture, hops: HopCount) -> Thread {
 }
 
 // Returns how many workers are worth having. Handing a hop to another core takes about as long as
-// adding up several thousand pixels, and most of a hop's chords are skipped.
+// adding up several thousand pixels, and most of a hop's chords are skipped. Setting a chord up
+// costs about as much as a hundred of its pixels.
 pub fn most_useful_workers(side: Side, nail_count: NailCount) -> Workers {
-  max(side * nail_count / 20_000, 1)
+  max((side + 100) * nail_count / 25_000, 1)
 }
 
 pub data Outcome {

@@ -19,7 +19,8 @@ const full = 65_535
 const strip_bits = 3
 const strip_width = 1 << strip_bits
 const row_size = strip_width * cell_size
-const tile_size = 64
+const tile_bits = 6
+const tile_size = 1 << tile_bits
 const tile_cells = tile_size / cell_size
 
 const lanes = 16
@@ -200,10 +201,17 @@ inline fn Residual.gather(self, cells: [i32; lanes]) -> [u32; lanes] {
 
 // Adds up what's spilled from those of some cells that were found to be full.
 inline fn Residual.spilled_from(self, cells: [i32; lanes], found: [u32; lanes]) -> Int {
-  var total = 0, overflowing: u64 = masks.bitmask_x16(k => found[k] == full)
-  while overflowing != 0 {
-    total += @spilled(cells[masks.first_set_bit(overflowing)])
-    overflowing = masks.clear_first_set_bit(overflowing)
+  if masks.bitmask_x16(k => found[k] == full) == 0 { return 0 }
+
+  var places = [u32(0); lanes], amounts = [u32(0); lanes], total = 0
+  for k in 0..lanes { places[k] = @spill_starts[cells[k] >> tile_bits] }
+  for k in 0..lanes {
+    places[k] = places[k] +% u32.wrap(cells[k] & (tile_size - 1)) / cell_size
+  }
+
+  for k in 0..lanes { amounts[k] = @spills[places[k]] }
+  for k in 0..lanes {
+    total += Int(if found[k] == full { amounts[k] } else { 0 })
   }
 
   total
@@ -230,19 +238,20 @@ pub simd fn Residual.subtract(edit self, line: Chord) {
 }
 
 // Fills a cell, and adds the rest of a surplus to what it's spilled.
-fn Residual.spill(edit self, cell: Size, surplus: Int) {
+inline fn Residual.spill(edit self, cell: Size, surplus: Int) {
+  tile = cell / tile_size
+  if @spills.is_empty() or @spill_starts[tile] == 0 { @add_spill_tile(tile) }
+  @cells.store_le16(cell, full)
+  @spills[Int(@spill_starts[tile]) + cell % tile_size / cell_size] += u32(surplus - full)
+}
+
+fn Residual.add_spill_tile(edit self, tile: Size) {
   hint.no_inline()
   if @spills.is_empty() {
     @spill_starts = List.filled(@cells.size / tile_size, 0)
     @spills.grow_by(tile_cells, 0)
   }
 
-  edit start = @spill_starts[cell / tile_size]
-  if start == 0 {
-    start = u32(@spills.size)
-    @spills.grow_by(tile_cells, 0)
-  }
-
-  @cells.store_le16(cell, full)
-  @spills[Int(start) + cell % tile_size / cell_size] += u32(surplus - full)
+  @spill_starts[tile] = u32(@spills.size)
+  @spills.grow_by(tile_cells, 0)
 }
