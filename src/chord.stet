@@ -2,6 +2,8 @@
 //
 // A chord has one pixel in each column that it spans, or in each row if it's steep. "Along" is the
 // axis that it steps on, and "across" is the other one.
+must only panic explicitly
+
 import ./picture { Side, black }
 import ./ring { Coordinate, Point }
 

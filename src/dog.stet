@@ -1,5 +1,7 @@
 // The sample picture: a beagle's face, painted as soft ellipses. It uses only integers, so it's the
 // same on every computer.
+must only panic explicitly
+
 import ./picture { Picture, Side }
 
 // Shapes are placed on a canvas of this width, with x measured from its middle and y from its top.

@@ -1,6 +1,4 @@
 // The command line. This is the only module that reads or writes files.
-must only panic explicitly
-
 import cli
 import cores
 import error

@@ -1,4 +1,6 @@
 // Netpbm's greyscale format, PGM.
+must only panic explicitly
+
 import ./picture { Darkness, Picture, Side }
 
 pub table Problem | message: LogLine {
@@ -21,7 +23,7 @@ pub fn encode(image: Picture) -> List<u8> {
 // Reads a binary (P5) or a text (P2) picture, and returns the largest square in its middle. A file
 // may hold several pictures, so whatever follows the first is ignored.
 pub fn decode(take file: List<u8>) -> Picture {
-  tested claim never panics
+  claim never panics
 
   is_text = file.starts_with("P2")
   if not is_text and not file.starts_with("P5") { fail Problem.not_pgm }
@@ -37,9 +39,9 @@ pub fn decode(take file: List<u8>) -> Picture {
   (left, top) = ((width - side) / 2, (height - side) / 2)
   if not is_text and white == 255 {
     // Any byte is a grey level, so there's only the size to check.
+    header_size = Size.of(file.size - reader.rest.size) else never
     if reader.rest.size / width < height { fail Problem.cut_short }
-    corner = file.size - reader.rest.size + top * width + left
-    return crop(file, corner, width, side)
+    return crop(file, header_size + top * width + left, width, side)
   }
 
   var pixels = List<Darkness>()
@@ -77,6 +79,8 @@ type Reader { rest: [u8] }
 
 // Reads a decimal number, after any blanks and comments.
 fn Reader.number(edit self) -> Size {
+  claim @rest.size <= old @rest.size
+
   loop {
     @rest = @rest[@rest.skip(0, blanks)..]
     if not @rest.starts_with("#") { break }

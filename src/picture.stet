@@ -1,4 +1,5 @@
 // A square picture, read as how dark each pixel is.
+must only panic explicitly
 
 // Darkness is counted in hundredths of a percent, so that even a very fine thread has a whole
 // number.
@@ -35,7 +36,7 @@ pub fn Picture.darkness(self, at: Size) -> Darkness {
 
 pub simd fn Picture.read_row(self, y: Size, edit row: [Darkness]) {
   require y < @side, row.size == @side
-  tested claim every x in 0..@side { row[x] == @darkness(y * @side + x) }
+  claim every x in 0..@side { row[x] == @darkness(y * @side + x) }
 
   match @pixels {
     :greys(levels) => for x, grey in levels.chunk(y, @side) { row[x] = darkness_of(grey, 255) }
@@ -46,7 +47,6 @@ pub simd fn Picture.read_row(self, y: Size, edit row: [Darkness]) {
 // A picture of greys rounds each darkness to the nearest of those.
 pub simd fn Picture.write_row(edit self, y: Size, row: [Darkness]) {
   require y < @side, row.size == @side
-  claim @side == old @side
 
   side = @side
   match edit @pixels {

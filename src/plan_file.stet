@@ -1,4 +1,6 @@
 // The saved plan: a header that has all that a replay needs, and then one nail on each line.
+must only panic explicitly
+
 import codec
 import sha256
 import ./board { Board }

@@ -1,5 +1,5 @@
-// The greedy search. At each hop, workers score every chord from the current nail, and the best is
-// wound.
+// The greedy search. At each hop, workers share out the chords from the current nail and score
+// those that could win, and the best is wound.
 import parallel
 import cpu/simd
 import cpu/simd512
@@ -17,7 +17,7 @@ fn better(leader: Candidate?, challenger: Candidate) -> Candidate {
 
 // How often each chord has been wound, in either direction. A nail's row has the nails below it.
 type Uses { nail_count: NailCount, counts: List<u32> }
-  tested claim @counts.size == @nail_count * (@nail_count - 1) / 2
+  claim @counts.size == @nail_count * (@nail_count - 1) / 2
 
 fn Uses.new(nail_count: NailCount) -> Uses {
   Uses { nail_count, counts: List.filled(nail_count * (nail_count - 1) / 2, 0) }
@@ -73,7 +73,10 @@ pub fn plan(
   has_copies = image.side <= max_copied_side
   var crew = Crew(Board(image, nail_count, thread), hops, min(workers, nail_count), has_copies)
   var idle_hops: Size = 0
-  for _ in 0..hops {
+  spec unwound = crew.boards[0]
+  for hop in 0..hops {
+    invariant crew.hops() == hop, is_same_ring(crew.boards[0], unwound)
+
     if crew.elect().score <= 0 { idle_hops += 1 }
   }
 
@@ -94,20 +97,33 @@ type Crew {
   last_winner: Candidate? = none,
   uses: Uses,
 }
-  tested claim @nominees.size == @shares.size, @shares.size >= 1
-  tested claim @boards.size == 1 or @boards.size == @shares.size
+  claim @nominees.size == @shares.size, @shares.size >= 1
+  claim @boards.size == 1 or @boards.size == @shares.size
 
 fn Crew.new(take unwound: Board, hops: HopCount, count: ShareCount, has_copies: Bool) -> Crew {
+  claim result.boards[0] == old unwound, result.last_winner is none
+
   nail_count = unwound.nail_count
   scale = likely_scores(unwound.image.side, unwound.thread, hops)
   var boards: List<Board> = [unwound]
-  while has_copies and boards.size < count { boards.push(copy boards[0]) }
+  while has_copies and boards.size < count {
+    invariant boards.size >= 1, boards[0] == old unwound
+
+    boards.push(copy boards[0])
+  }
+
   Crew {
     shares: List.filled_by(count, number => Share(nail_count, number, count, scale)),
     nominees: List.filled(count, none),
     boards,
     uses: Uses(nail_count),
   }
+}
+
+spec fn Crew.hops(self) -> Int { @boards[0].hops() + Int(@last_winner is not none) }
+
+spec fn is_same_ring(a: Board, b: Board) -> Bool {
+  a.image == b.image and a.nail_count == b.nail_count and a.thread == b.thread
 }
 
 // The best chord would be a diameter over black. The worst that's likely is over white, and has a
@@ -119,16 +135,21 @@ fn likely_scores(side: Side, thread: Thread, hops: HopCount) -> Scale {
 // Has each worker nominate the best of its share, and reduces the nominees in the workers' order.
 fn Crew.elect(edit self) -> Candidate {
   tested claim is_winner(@boards[0], @uses, result)
+  claim @hops() == old @hops() + 1, is_same_ring(@boards[0], old @boards[0])
 
   last = @last_winner
   if last is some(hop) { @uses.count(@boards[0].current_nail(), hop.nail) += 1 }
 
+  spec before = @boards[0]
   edit shares = @shares[..]
   edit nominees = @nominees[..]
   edit boards = @boards[..]
   uses = @uses
   if boards.size == shares.size {
     parallel.each_index(shares.size, k => {
+      invariant boards[0].hops() == before.hops() + Int(k > 0 and last is not none)
+      invariant is_same_ring(boards[0], before)
+
       if last is some(hop) { boards[k].wind(hop.nail) }
       nominees[k] = nominate(edit shares[k], boards[k], uses, last)
     })
@@ -166,6 +187,8 @@ simd fn nominate(edit chords: Share, wound: Board, uses: Uses, last: Candidate?)
 }
 
 fn Crew.into_board(take self) -> Board {
+  claim result.hops() == old @hops(), is_same_ring(result, old @boards[0])
+
   var wound = @boards.swap_remove(0)
   if @last_winner is some(hop) { wound.wind(hop.nail) }
   wound
@@ -197,6 +220,7 @@ fn plain_search(wound: Board, uses: Uses) -> Candidate {
   var best = Candidate { nail: first, score: score(wound, uses, first) }
   for nail in first + 1..wound.nail_count {
     invariant is_candidate(wound, uses, best), best.nail < nail
+    invariant every other in 0..nail { yields_to(wound, uses, other, best) }
 
     if nail != wound.current_nail() and score(wound, uses, nail) > best.score {
       best = Candidate { nail, score: score(wound, uses, nail) }
@@ -208,12 +232,15 @@ fn plain_search(wound: Board, uses: Uses) -> Candidate {
 
 // The winner is the lowest nail that has the best score.
 spec fn is_winner(wound: Board, uses: Uses, winner: Candidate) -> Bool {
-  is_candidate(wound, uses, winner) and every nail in 0..wound.nail_count {
-    if nail != wound.current_nail() {
-      rival = score(wound, uses, nail)
-      if nail < winner.nail { rival < winner.score } else { rival <= winner.score }
-    }
-  }
+  is_candidate(wound, uses, winner)
+    and every nail in 0..wound.nail_count { yields_to(wound, uses, nail, winner) }
+}
+
+spec fn yields_to(wound: Board, uses: Uses, nail: Int, leader: Candidate) -> Bool {
+  if uses.nail_count != wound.nail_count or not (0 <= nail < wound.nail_count) { return false }
+  if nail == wound.current_nail() { return true }
+  rival = score(wound, uses, nail)
+  if nail < leader.nail { rival < leader.score } else { rival <= leader.score }
 }
 
 spec fn is_candidate(wound: Board, uses: Uses, candidate: Candidate) -> Bool {

@@ -69,7 +69,7 @@ fn model_plan(
 
 fn outcome(planned: Outcome) -> (List<Int>, List<Int>) {
   wound = planned.board
-  (wound.path.map(nail => Int(nail)), wound.residual.values().map(owed => Int(owed)))
+  (wound.path.map(nail => Int(nail)), pictures.owed(wound.residual))
 }
 
 type Few = Int where 1 <= it <= 24

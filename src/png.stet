@@ -1,5 +1,7 @@
 // Writes 8-bit greyscale PNG, which any viewer opens. A preview is fine-grained and would hardly
 // compress, so its pixels are stored as they are.
+must only panic explicitly
+
 import crc
 import ./picture { Picture, Side }
 
@@ -14,6 +16,8 @@ pub fn encode(image: Picture) -> List<u8> {
 }
 
 fn encode_greys(side: Side, greys: [u8]) -> List<u8> {
+  require greys.size == side * side
+
   var header = List<u8>()
   header.put_be32(u32(side))
   header.put_be32(u32(side))
@@ -23,9 +27,11 @@ fn encode_greys(side: Side, greys: [u8]) -> List<u8> {
   add_chunk(edit file, "IHDR", (edit out) => out.extend(header))
   add_chunk(edit file, "IDAT", (edit out) => {
     var stream = StoredStream.start(edit out, side * (side + 1))
-    for row in greys.chunks(side) {
+    for y in 0..side {
+      invariant stream.left == (side - y) * (side + 1)
+
       stream.add(edit out, [0])  // The row isn't filtered.
-      stream.add(edit out, row)
+      stream.add(edit out, greys.chunk(y, side))
     }
 
     out.put_be32(stream.checksum.value())
@@ -57,10 +63,14 @@ fn StoredStream.start(edit out: List<u8>, size: Size) -> StoredStream {
 
 fn StoredStream.add(edit self, edit out: List<u8>, bytes: [u8]) {
   require bytes.size <= @left
+  claim @left == old @left - bytes.size
 
   @checksum.add(bytes)
   var rest = bytes
   while not rest.is_empty() {
+    invariant @left == old @left - bytes.size + rest.size
+    decreases rest.size
+
     if @left_in_block == 0 {
       @left_in_block = min(@left, max_block_size)
       out.push(if @left_in_block == @left { 1 } else { 0 })  // Whether it's the last block.

@@ -39,8 +39,8 @@ pub type Residual {
   spill_starts: List<u32> = [],
   spills: List<u32> = [],
 }
-  tested claim @cells.size == @side.ceil_div(strip_width) * @strip_size + 2
-  tested claim @strip_size >= @side * row_size
+  claim @cells.size == @side.ceil_div(strip_width) * @strip_size + 2
+  claim @strip_size >= @side * row_size
 
 // Nothing has been wound yet, so each pixel is owed all of its darkness.
 pub simd fn Residual.new(image: Picture) -> Residual {
@@ -82,7 +82,7 @@ fn Residual.spilled(self, cell: Size) -> Int {
 
 pub simd fn Residual.read_row(self, y: Coordinate, edit row: [i32]) {
   require y < @side, row.size == @side
-  tested claim every x in 0..@side { row[x] == @at(x, y) }
+  claim every x in 0..@side { row[x] == @at(x, y) }
 
   whole_strips = @side / strip_width
   for strip in 0..whole_strips {
@@ -97,13 +97,6 @@ pub simd fn Residual.read_row(self, y: Coordinate, edit row: [i32]) {
   for x, edit owed in row {
     if owed == black - full { owed = i32(@at(x, y)) }
   }
-}
-
-// Returns what each pixel is owed, row by row.
-pub fn Residual.values(self) -> List<i32> {
-  var values = List.filled(@side * @side, i32(0))
-  for y in 0..@side { @read_row(y, edit values.chunk(y, @side)) }
-  values
 }
 
 // Where sixteen of a chord's pixels in a row are. Each lane moves sixteen steps at a time. A lane

@@ -48,14 +48,14 @@ test "sums and subtractions match the plain ones" (
     }
   }
 
-  expect owed.values().map(value => Int(value)) == plain
+  expect pictures.owed(owed) == plain
 }
 
 test "a cell that's exactly full hasn't spilled, and one more unit does" {
   var owed = Residual(pictures.of(2, [4465, 4464, 4466, 0]))
   (top, left) = (between(2, (0, 0, 1, 0), black), between(2, (0, 0, 0, 1), black))
   for _ in 0..6 { owed.subtract(top) }
-  expect owed.values() == [-55_535, -55_536, 4466, 0]
+  expect pictures.owed(owed) == [-55_535, -55_536, 4466, 0]
   expect owed.sum(top) == -111_071 and owed.sum(left) == -51_069
 }
 

@@ -1,4 +1,6 @@
 // Where the nails are. Sines come from integers, so no computer rounds a nail to another pixel.
+must only panic explicitly
+
 import ./picture { Side, max_side }
 
 // The planner counts the uses of every chord, in a table with this many rows and columns at most.
@@ -35,7 +37,7 @@ fn encloses(side: Side, x: Coordinate, y: Coordinate) -> Bool {
 pub fn margin(side: Side, y: Coordinate) -> Coordinate {
   require y < side
   claim 2 * result <= side
-  tested claim every x in 0..side { encloses(side, x, y) == (result <= x < side - result) }
+  claim every x in 0..side { encloses(side, x, y) == (result <= x < side - result) }
 
   down = 2 * y + 1 - side
   (side - (side * side - down * down).isqrt()) / 2
