@@ -59,15 +59,24 @@ fn ink_of(thread: Thread, slope: Slope) -> Ink {
 // Returns the first pixel's position across, with a half added so that later ones round to nearest.
 pub fn Chord.start(self) -> Int { @across * one + one / 2 }
 
-// Returns where the chord's pixel at a step is, in a picture that goes row by row.
+// Returns the chord's pixel at a step.
+pub fn Chord.point(self, step: Coordinate) -> Point {
+  require step <= @steps
+  claim result.x < @side, result.y < @side
+
+  along = @along + step
+  across = (@start() + step * @slope) >> fraction_bits
+  if @is_steep { Point { x: across, y: along } } else { Point { x: along, y: across } }
+}
+
+// Returns where that is, in a picture that goes row by row.
 pub fn Chord.pixel(self, step: Coordinate) -> Int {
   require step <= @steps
   claim never panics
   claim 0 <= result < @side * @side, @step_at(result) == step
 
-  along = @along + step
-  across = (@start() + step * @slope) >> fraction_bits
-  if @is_steep { along * @side + across } else { across * @side + along }
+  point = @point(step)
+  point.y * @side + point.x
 }
 
 // The one step at which the chord could be on a pixel.

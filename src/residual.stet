@@ -40,7 +40,9 @@ pub type Residual {
   spills: List<u32> = [],
 }
   claim @cells.size == @side.ceil_div(strip_width) * @strip_size + 2
-  claim @strip_size >= @side * row_size
+  claim @strip_size >= @side * row_size, @strip_size % tile_size == 0
+  claim @spills.is_empty() or @spill_starts.size == @cells.size / tile_size
+  claim every start in @spill_starts { start + tile_cells <= @spills.size }
 
 // Nothing has been wound yet, so each pixel is owed all of its darkness.
 pub simd fn Residual.new(image: Picture) -> Residual {
@@ -63,17 +65,23 @@ pub simd fn Residual.new(image: Picture) -> Residual {
   Residual { side, strip_size, cells }
 }
 
-fn address(strip_size: StripSize, x: Coordinate, y: Coordinate) -> Int {
+fn address(strip_size: StripSize, x: Coordinate, y: Coordinate) -> Size {
   (x >> strip_bits) * strip_size + y * row_size + x % strip_width * cell_size
 }
 
 // Returns what a pixel is owed, which is negative if it has too much.
 pub fn Residual.at(self, x: Coordinate, y: Coordinate) -> Int {
   require x < @side, y < @side
+  claim never panics
 
-  cell = address(@strip_size, x, y)
+  black - @surplus_in(address(@strip_size, x, y))
+}
+
+fn Residual.surplus_in(self, cell: Size) -> Int {
+  require cell + 4 <= @cells.size
+
   held = Int(@cells.load_le16(cell))
-  black - held - if held == full and not @spills.is_empty() { @spilled(cell) } else { 0 }
+  held + if held == full and not @spills.is_empty() { @spilled(cell) } else { 0 }
 }
 
 fn Residual.spilled(self, cell: Size) -> Int {
@@ -99,9 +107,9 @@ pub simd fn Residual.read_row(self, y: Coordinate, edit row: [i32]) {
   }
 }
 
-// Where sixteen of a chord's pixels in a row are. Each lane moves sixteen steps at a time. A lane
-// never gets more than a few steps past the end of its chord, so nothing here wraps, and the
-// wrapping operators only keep overflow tests out of the vector code.
+// Where sixteen of a chord's pixels in a row are. Each lane moves sixteen steps at a time. The
+// wrapping operators keep overflow tests out of the vector code, and the claims show that nothing
+// wraps.
 type Walk {
   along: [i32; lanes],   // The part of each address that grows evenly.
   across: [i32; lanes],  // Each position across, with its fraction.
@@ -110,7 +118,33 @@ type Walk {
   strip_jump: i32,  // How much further the next strip is than one more cell would be.
 }
 
+// Whether the first lane is at a step of a chord.
+spec fn Walk.is_at(self, line: Chord, strip_size: StripSize, step: Int) -> Bool {
+  @strip_jump == strip_size - row_size
+    and @along_stride == (if line.is_steep { lanes * row_size } else { 2 * strip_size })
+    and @across_stride == lanes * line.slope
+    and every k in 0..lanes {
+      along = line.along + step + k
+      @across[k] == line.start() + (step + k) * line.slope
+        and @along[k]
+          == if line.is_steep {
+            along * row_size
+          } else {
+            along * cell_size + along / strip_width * (strip_size - row_size)
+          }
+    }
+}
+
+spec fn cell_of(line: Chord, strip_size: StripSize, step: Int) -> Int {
+  if not (0 <= step <= line.steps) { return 0 }
+  point = line.point(step)
+  address(strip_size, point.x, point.y)
+}
+
 inline fn Walk.new(line: Chord, is_steep: Bool, strip_size: StripSize) -> Walk {
+  proved require is_steep == line.is_steep
+  claim result.is_at(line, strip_size, 0)
+
   strip_jump = i32(strip_size - row_size)
   var along = [i32(0); lanes], across = [i32(0); lanes]
   for k in 0..lanes {
@@ -127,8 +161,22 @@ inline fn column_address(x: i32, strip_jump: i32) -> i32 {
   x *% cell_size +% (x >> strip_bits) *% strip_jump
 }
 
-// Returns the next sixteen addresses.
-inline fn Walk.next(edit self, is_steep: Bool) -> [i32; lanes] {
+// Returns the next sixteen addresses. The last three parameters only matter to the proof.
+inline fn Walk.next(
+  edit self,
+  is_steep: Bool,
+  line: Chord,
+  strip_size: StripSize,
+  step: Int,
+) -> [i32; lanes] {
+  proved require is_steep == line.is_steep,
+    0 <= step <= line.steps + 1,
+    @is_at(line, strip_size, step)
+  claim @is_at(line, strip_size, step + lanes)
+  claim every k in 0..lanes {
+    if step + k <= line.steps { result[k] == cell_of(line, strip_size, step + k) }
+  }
+
   var cells = [i32(0); lanes]
   for k in 0..lanes {
     position = @across[k] >> fraction_bits
@@ -145,7 +193,7 @@ inline fn Walk.next(edit self, is_steep: Bool) -> [i32; lanes] {
 // the four cases gets a loop of its own.
 pub simd fn Residual.sum(self, line: Chord) -> Int {
   require line.side == @side
-  tested claim result == @plain_sum(line, line.steps + 1)
+  claim result == @plain_sum(line, line.steps + 1)
 
   simd.enable_gathers()
   simd512.enable()
@@ -159,62 +207,143 @@ pub simd fn Residual.sum(self, line: Chord) -> Int {
 }
 
 inline fn Residual.surplus(self, line: Chord, is_steep: Bool, has_spills: Bool) -> Int {
+  proved require line.side == @side, is_steep == line.is_steep
+  proved require has_spills == not @spills.is_empty()
+  claim result == black * (line.steps + 1) - @plain_sum(line, line.steps + 1)
+
   var walk = Walk(line, is_steep, @strip_size), totals = [u32(0); lanes], spilled = 0
-  for _ in 0..(line.steps + 1) / lanes {
-    cells = walk.next(is_steep)
-    found = @gather(cells)
-    for k in 0..lanes { totals[k] = totals[k] +% found[k] }
-    if has_spills { spilled += @spilled_from(cells, found) }
+  passes = (line.steps + 1) / lanes
+  for pass in 0..passes {
+    invariant walk.is_at(line, @strip_size, pass * lanes)
+    invariant every k in 0..lanes { totals[k] <= pass * full }
+    invariant 0 <= spilled <= pass * lanes * (1 << 32)
+    invariant lane_total(totals) + spilled == black * pass * lanes - @plain_sum(line, pass * lanes)
+
+    cells = walk.next(is_steep, line, @strip_size, pass * lanes)
+    spilled += @add_cells(cells, lanes, has_spills, edit totals, line, pass * lanes)
   }
 
-  // Lanes that are past the end read the first cell, and then drop it.
-  left = i32((line.steps + 1) % lanes)
-  var cells = walk.next(is_steep)
-  for k in 0..lanes {
-    cells[k] = if i32(k) < left { cells[k] } else { 0 }
-  }
-
-  var found = @gather(cells)
-  for k in 0..lanes {
-    found[k] = if i32(k) < left { found[k] } else { 0 }
-  }
-
-  if has_spills { spilled += @spilled_from(cells, found) }
+  cells = walk.next(is_steep, line, @strip_size, passes * lanes)
+  left = (line.steps + 1) % lanes
+  spilled += @add_cells(cells, left, has_spills, edit totals, line, passes * lanes)
 
   var total = u32(0)
-  for k in 0..lanes { total = total +% totals[k] +% found[k] }
+  for k in 0..lanes { total = total +% totals[k] }
   Int(total) + spilled
 }
 
+// Adds the first `count` of some cells to their lanes' totals, and returns what they've spilled.
+// They're a chord's cells from a step on, which only matters to the proof.
+inline fn Residual.add_cells(
+  self,
+  cells: [i32; lanes],
+  count: Int,
+  has_spills: Bool,
+  edit totals: [u32; lanes],
+  line: Chord,
+  step: Int,
+) -> Int {
+  proved require line.side == @side, has_spills == not @spills.is_empty()
+  proved require 0 <= count <= lanes, 0 <= step <= line.steps + 1 - count
+  proved require every k in 0..lanes { totals[k] <= 1 << 30 }
+  proved require every k in 0..lanes {
+    if k < count { cells[k] == cell_of(line, @strip_size, step + k) }
+  }
+
+  claim every k in 0..lanes { totals[k] <= old totals[k] + full }
+  claim 0 <= result <= lanes * (1 << 32)
+  claim lane_total(totals) - lane_total(old totals) + result
+    == black * count - (@plain_sum(line, step + count) - @plain_sum(line, step))
+
+  // The other lanes read the first cell, and then drop it.
+  var at = [i32(0); lanes], amounts = [u32(0); lanes], spilled = 0
+  for k in 0..lanes {
+    at[k] = if i32(k) < i32(count) { cells[k] } else { 0 }
+  }
+
+  prove every k in 0..lanes { 0 <= at[k] <= @cells.size - 4 }
+  var found = @gather(at)
+  for k in 0..lanes {
+    found[k] = if i32(k) < i32(count) { found[k] } else { 0 }
+  }
+
+  for k in 0..lanes { totals[k] = totals[k] +% found[k] }
+  if has_spills and has_full(found) {
+    amounts = @gather_spills(at)
+    for k in 0..lanes {
+      amounts[k] = if found[k] == full { amounts[k] } else { 0 }
+    }
+
+    spilled = add_lanes(amounts)
+  }
+
+  prove spilled == lane_total(amounts)
+  prove every k in 0..lanes {
+    if k < count {
+      Int(found[k]) + amounts[k] == @surplus_in(cells[k])
+    } else {
+      found[k] == 0 and amounts[k] == 0
+    }
+  }
+
+  prove every k in 0..lanes {
+    @plain_sum(line, step + min(k + 1, count)) + found[k] + amounts[k]
+      == @plain_sum(line, step + min(k, count)) + if k < count { black } else { 0 }
+  }
+
+  spilled
+}
+
 inline fn Residual.gather(self, cells: [i32; lanes]) -> [u32; lanes] {
+  proved require every k in 0..lanes { 0 <= cells[k] <= @cells.size - 4 }
+  claim every k in 0..lanes { result[k] == @cells.load_le16(cells[k]) }
+
   var found = [u32(0); lanes]
   for k in 0..lanes { found[k] = @cells.load_le32(cells[k]) & full }
   found
 }
 
-// Adds up what's spilled from those of some cells that were found to be full.
-inline fn Residual.spilled_from(self, cells: [i32; lanes], found: [u32; lanes]) -> Int {
-  if masks.bitmask_x16(k => found[k] == full) == 0 { return 0 }
+inline fn has_full(found: [u32; lanes]) -> Bool {
+  claim result or every k in 0..lanes { found[k] != full }
 
-  var places = [u32(0); lanes], amounts = [u32(0); lanes], total = 0
+  masks.bitmask_x16(k => found[k] == full) != 0
+}
+
+inline fn Residual.gather_spills(self, cells: [i32; lanes]) -> [u32; lanes] {
+  proved require not @spills.is_empty()
+  proved require every k in 0..lanes { 0 <= cells[k] <= @cells.size - 4 }
+  claim every k in 0..lanes { result[k] == @spilled(cells[k]) }
+
+  var places = [u32(0); lanes], amounts = [u32(0); lanes]
   for k in 0..lanes { places[k] = @spill_starts[cells[k] >> tile_bits] }
-  for k in 0..lanes {
-    places[k] = places[k] +% u32.wrap(cells[k] & (tile_size - 1)) / cell_size
-  }
-
+  for k in 0..lanes { places[k] += u32(cells[k] & (tile_size - 1)) / cell_size }
   for k in 0..lanes { amounts[k] = @spills[places[k]] }
-  for k in 0..lanes {
-    total += Int(if found[k] == full { amounts[k] } else { 0 })
-  }
+  amounts
+}
 
+inline fn add_lanes(xs: [u32; lanes]) -> Int {
+  claim result == lane_total(xs)
+
+  var total = 0
+  for k in 0..lanes { total += Int(xs[k]) }
   total
+}
+
+spec fn lane_total(xs: [u32; lanes]) -> Int {
+  four_lanes(xs, 0) + four_lanes(xs, 4) + four_lanes(xs, 8) + four_lanes(xs, 12)
+}
+
+spec fn four_lanes(xs: [u32; lanes], k: Int) -> Int {
+  require 0 <= k <= lanes - 4
+
+  Int(xs[k]) + xs[k + 1] + xs[k + 2] + xs[k + 3]
 }
 
 // Adds up what a chord's first `count` pixels are owed.
 spec fn Residual.plain_sum(self, line: Chord, count: Int) -> Int {
   if count <= 0 or count > line.steps + 1 or line.side != @side { return 0 }
-  pixel = line.pixel(count - 1)
-  @plain_sum(line, count - 1) + @at(pixel % @side, pixel / @side)
+  point = line.point(count - 1)
+  @plain_sum(line, count - 1) + @at(point.x, point.y)
 }
 
 pub simd fn Residual.subtract(edit self, line: Chord) {
@@ -222,7 +351,14 @@ pub simd fn Residual.subtract(edit self, line: Chord) {
 
   var walk = Walk(line, line.is_steep, @strip_size)
   for start in 0..line.steps + 1 by lanes {
-    cells = if line.is_steep { walk.next(true) } else { walk.next(false) }
+    invariant walk.is_at(line, @strip_size, start)
+
+    cells = if line.is_steep {
+      walk.next(true, line, @strip_size, start)
+    } else {
+      walk.next(false, line, @strip_size, start)
+    }
+
     for cell in cells[..min(line.steps + 1 - start, lanes)] {
       surplus = Int(@cells.load_le16(cell)) + line.ink
       if surplus <= full { @cells.store_le16(cell, u16(surplus)) } else { @spill(cell, surplus) }
