@@ -101,6 +101,14 @@ test "the dog's plan matches the model, past the point where chords help" {
   }
 }
 
+// Its rows of ceilings have several blocks, most of its pixels spill, and its picture is of greys.
+test "a plan of much too dark a thread matches the model" {
+  set_time_limit(120s)
+  image = dog.draw(19)
+  expect outcome(plan(image, 70, black, 150, each(1, 2), each(0, 19)))
+    == model_plan(image, 70, black, 150)
+}
+
 // On one pixel, every chord is the same but for its repeats.
 test "a tie goes to the lowest nail, and an unused chord comes before a used one" {
   expect plan(flat(1, black), 4, 1, 6, each(1..6)).board.path == [0, 1, 2, 0, 3, 1, 0]
@@ -120,6 +128,7 @@ test "a white picture gets only the shortest chords" {
 test "a plan may have no hops" { expect plan(flat(3, black), 2, 1, 0, 1).board.path == [0] }
 
 test "the chosen thread lays about as much darkness as the picture has" {
+  set_time_limit(120s)
   image = flat(60, each(2000, 8000))
   hops = each(200, 800)
   wound = plan(image, 40, thread_for(image, hops), hops, 1).board

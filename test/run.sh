@@ -18,6 +18,11 @@ expect_text() {
   grep -qF -- "$2" "$1" || { echo "expected '$2' in $1, but got: $(cat "$1")"; exit 1; }
 }
 
+expect_digest() {
+  python3 -c 'import hashlib; print(hashlib.sha256(open("nails.txt", "rb").read()).hexdigest())' > digest
+  expect_text digest "$1"
+}
+
 expect_exit 0 "$PROGRAM" sample dog.pgm
 expect_text dog.pgm '500 500'
 
@@ -25,8 +30,7 @@ expect_text dog.pgm '500 500'
 # nails fails this test.
 expect_exit 0 "$PROGRAM" plan
 expect_text out '10,000 hops among 240 nails'
-python3 -c 'import hashlib; print(hashlib.sha256(open("nails.txt", "rb").read()).hexdigest())' > digest
-expect_text digest c78d79a5de8c5bb124e6cf08f7ca8de49a293cf8c9970f67dc1d683361dc3ab8
+expect_digest c78d79a5de8c5bb124e6cf08f7ca8de49a293cf8c9970f67dc1d683361dc3ab8
 
 # There are never more workers than cores, so this asks for seven of those.
 for workers in 1 2 3 7 1000; do
@@ -50,11 +54,18 @@ expect_exit 0 "$PROGRAM" plan large.pgm --hops 1000 --workers 1
 expect_exit 0 env STET_CORES=3 "$PROGRAM" plan large.pgm --hops 1000 -o again.txt
 cmp nails.txt again.txt
 
-# The most nails, and then the most hops of the darkest thread.
-for options in '--nails 4096 --hops 500' '--nails 4 --hops 100000 --darkness 10000'; do
+# The most nails, the most hops of the darkest thread, and the extremes of darkness. The digests are
+# those of a search that scored every chord at every hop.
+while read -r expected options; do
   expect_exit 0 "$PROGRAM" plan $options
+  expect_digest "$expected"
   expect_exit 0 "$PROGRAM" replay nails.txt
-done
+done << END
+41fcf43cc262a0c9 --nails 4096 --hops 500
+d6ea593d6ddb798b --nails 4 --hops 100000 --darkness 10000
+c18434ed5d23910b --nails 97 --darkness 10000
+f43364989862ba1e --darkness 1
+END
 
 expect_exit 0 "$PROGRAM" --help
 expect_text out usage
