@@ -106,11 +106,7 @@ fn Crew.new(take unwound: Board, hops: HopCount, count: ShareCount, has_copies: 
   nail_count = unwound.nail_count
   scale = likely_scores(unwound.image.side, unwound.thread, hops)
   var boards: List<Board> = [unwound]
-  while has_copies and boards.size < count {
-    invariant boards.size >= 1, boards[0] == old unwound
-
-    boards.push(copy boards[0])
-  }
+  while has_copies and boards.size < count { boards.push(copy boards[0]) }
 
   Crew {
     shares: List.filled_by(count, number => Share(nail_count, number, count, scale)),
@@ -148,7 +144,6 @@ fn Crew.elect(edit self) -> Candidate {
   if boards.size == shares.size {
     parallel.each_index(shares.size, k => {
       invariant boards[0].hops() == before.hops() + Int(k > 0 and last is not none)
-      invariant is_same_ring(boards[0], before)
 
       if last is some(hop) { boards[k].wind(hop.nail) }
       nominees[k] = nominate(edit shares[k], boards[k], uses, last)

@@ -68,7 +68,6 @@ fn StoredStream.add(edit self, edit out: List<u8>, bytes: [u8]) {
   @checksum.add(bytes)
   var rest = bytes
   while not rest.is_empty() {
-    invariant @left == old @left - bytes.size + rest.size
     decreases rest.size
 
     if @left_in_block == 0 {

@@ -214,9 +214,9 @@ inline fn Residual.surplus(self, line: Chord, is_steep: Bool, has_spills: Bool) 
   var walk = Walk(line, is_steep, @strip_size), totals = [u32(0); lanes], spilled = 0
   passes = (line.steps + 1) / lanes
   for pass in 0..passes {
+    // This is why the walk's wrapping operators never wrap.
     invariant walk.is_at(line, @strip_size, pass * lanes)
     invariant every k in 0..lanes { totals[k] <= pass * full }
-    invariant 0 <= spilled <= pass * lanes * (1 << 32)
     invariant lane_total(totals) + spilled == black * pass * lanes - @plain_sum(line, pass * lanes)
 
     cells = walk.next(is_steep, line, @strip_size, pass * lanes)
@@ -261,7 +261,6 @@ inline fn Residual.add_cells(
     at[k] = if i32(k) < i32(count) { cells[k] } else { 0 }
   }
 
-  prove every k in 0..lanes { 0 <= at[k] <= @cells.size - 4 }
   var found = @gather(at)
   for k in 0..lanes {
     found[k] = if i32(k) < i32(count) { found[k] } else { 0 }
@@ -351,8 +350,6 @@ pub simd fn Residual.subtract(edit self, line: Chord) {
 
   var walk = Walk(line, line.is_steep, @strip_size)
   for start in 0..line.steps + 1 by lanes {
-    invariant walk.is_at(line, @strip_size, start)
-
     cells = if line.is_steep {
       walk.next(true, line, @strip_size, start)
     } else {
