@@ -6,7 +6,6 @@
 //
 // The cells are in upright strips, eight pixels wide. So a cache line is a tile of eight pixels by
 // four, and a chord at any angle uses several cells of each line that it loads.
-import hint
 import masks
 import cpu/simd
 import cpu/simd512
@@ -372,7 +371,6 @@ inline fn Residual.spill(edit self, cell: Size, surplus: Int) {
 }
 
 fn Residual.add_spill_tile(edit self, tile: Size) {
-  hint.no_inline()
   if @spills.is_empty() {
     @spill_starts = List.filled(@cells.size / tile_size, 0)
     @spills.grow_by(tile_cells, 0)
