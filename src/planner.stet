@@ -108,6 +108,9 @@ fn Crew.new(take unwound: Board, hops: HopCount, count: ShareCount, has_copies: 
   var boards: List<Board> = [unwound]
   while has_copies and boards.size < count { boards.push(copy boards[0]) }
 
+  // A path that grew on a worker's thread would start a heap there.
+  for edit wound in boards { wound.make_room(hops) }
+
   Crew {
     shares: List.filled_by(count, number => Share(nail_count, number, count, scale)),
     nominees: List.filled(count, none),
