@@ -4,6 +4,9 @@
 - Should a plan stop once no chord improves the picture? The spec speaks of a fixed number of hops,
   so a plan always has exactly as many as were asked for. When every chord would do harm, the one
   that does the least is taken.
+- Does every chord have to be added up afresh at every hop? The spec has workers share out every
+  chord and score it. They do share out every chord, but skip one whose last score shows that it
+  can't win. The plan is the same, and comes several times sooner.
 
 ## Rules that must always hold
 1. I get the same nails on any computer, with any number of workers.
@@ -20,6 +23,8 @@
   arithmetic within 32 bits. The limit on nails bounds the table of used chords.
 - `plan` replaces an earlier plan and preview, but refuses to save either over the picture or over
   each other. `sample` only saves to a name that's free.
+- `--workers` is a limit. There are never more workers than cores, and a small picture with few
+  nails gets fewer, or just one.
 - Any chord may be chosen, even one to the next nail or straight back to the last.
 - If no chord scores above zero at more than a tenth of the hops, `plan` says so.
 - Overlapping threads add their darkness, in the search and in the preview. Real ones partly hide

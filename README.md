@@ -1,7 +1,7 @@
 # string-art
 
 Plans a portrait that's wound from one black thread around a ring of nails. At each hop, workers
-score every chord from the current nail, and the one that most reduces the error is wound. It all
+share out the chords from the current nail, and the one that most reduces the error is wound. It all
 uses integers, so any computer plans the same nails.
 
     stet build -o string-art
@@ -19,12 +19,14 @@ largest square in its middle. It isn't scaled, so shrink a photo to about 500 pi
 | `--nails` | 2 to 4,096 | 240 |
 | `--hops` | 0 to 100,000 | 10,000 |
 | `--darkness`, how much one thread darkens a pixel | 1 to 10,000, which is black | what suits the picture and the hops |
-| `--workers` | 1 or more | one for each core |
+| `--workers`, the most to use | 1 or more | one for each core |
 
 Darkness is the share of a pixel that the thread hides. If a 500-pixel picture is wound a meter
 wide, a pixel is 2 mm, so a 0.1 mm thread has a darkness of 500.
 
-The sample takes 0.4 s on one core and 0.3 s on four. At 2,000 pixels, that's 7 s and 2.4 s.
+The sample takes about 0.1 s, and a 2,000-pixel picture 0.5 s. A hop is so short that four cores save
+a quarter of the time at best, and on a busy machine `--workers 1` is quicker. A 1,000-pixel picture
+needs 7 MB, and 2 MB more for each further worker. slow/load.py times twelve typical plans.
 
 ## Winding a plan
 Number the nails clockwise, from 0 at the top. The plan has six lines of header, and then one nail
@@ -39,25 +41,31 @@ on each line. Tie on at the first, and take the thread around each of the rest i
   the thread's darkness times the length of one step, so slanted threads aren't paler.
 - A chord's score is how much it would reduce the sum of the squared residuals. To discourage
   repeats, its pixels count as one thread darker for each time that it's already been wound.
+- A score never rises, so each worker remembers its chords' last scores. It only adds a chord up
+  again if that score could still beat its best so far, which spares about five chords in six.
+- The residual is kept in tiles of 16-bit cells, so that it fits in a core's cache, with a side table
+  for the few pixels that need more. Up to 1,500 pixels, each worker has a copy of its own.
 - The header has SHA-256 digests of the picture's darkness and of the final residual, taken row by
   row over 32-bit little-endian numbers.
 
 ## What's proved
-- With any number of workers, the plan is the one that a plain search on one thread finds. Each hop
-  has the best score, and a tie goes to the lowest nail. The two share the scoring formula, which is
-  only tested. The vector code that adds up a chord's pixels is proved to equal a plain sum.
-- The thread starts at nail 0, each hop goes on to another nail of the ring, and there are exactly
-  as many hops as were asked for.
-- After every hop of a plan or a replay, each pixel's residual is exactly the picture's darkness
-  less that of the chords along the path. That a chord has the right pixels and darkness is only
-  tested.
-- No arithmetic of this program overflows, and no index is out of range. Decoding a picture,
-  planning and replaying never panic, whatever the input, unless memory runs out.
+- The thread starts at nail 0, each hop goes on to another nail of the ring, and a finished plan has
+  exactly as many hops as were asked for.
+- The plain search, which scores every chord on one thread, picks the best score, and of equal ones
+  the lowest nail. The scoring formula is only tested, and so is that `plan` agrees with this search.
+- The vector code that adds up a chord's pixels equals a plain sum, and none of its numbers wrap.
+  That a chord has the right pixels and darkness is only tested.
+- Decoding a picture never panics, whatever the file, unless memory runs out.
 
 ## What's only tested, or checked as it runs
+- With any number of workers, the plan is the plain search's. Skipping chords doesn't change it.
+- After every hop of a plan or a replay, each pixel's residual is exactly the picture's darkness
+  less that of the chords along the path.
+- Planning and replaying never panic. Where their arithmetic and indexes aren't proved to be in
+  range, they're checked as they run, so an overflow would stop the program and not give a wrong plan.
 - Whole plans are compared with a slow model that draws its own lines and squares every residual.
 - A Python script replays the full-size plan from the saved file, and checks the residual and every
   pixel of the preview. `replay` checks the two digests each time that it runs.
-- The full-size plan has a recorded digest, which is checked on real threads with 1 to 1,000
+- The full-size plan has a recorded digest, which is checked on real threads with 1, 2, 3 and 5
   workers. So far that has only been run on x86-64.
 - The nails' places, the file formats, and the refusals to overwrite a picture are tested.

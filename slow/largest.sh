@@ -1,6 +1,6 @@
 #!/bin/sh
 # Plans and replays the largest picture, and then the longest plan on the most nails. Set PROGRAM to
-# the built program's full path. It takes about a minute, and 2.6 GB of memory.
+# the built program's full path. It takes about half a minute, and 0.9 GB of memory.
 set -eu
 
 folder=$(mktemp -d)
