@@ -3,6 +3,7 @@ import ./chord { Chord, Thread }
 import ./picture { Darkness, Picture, Side, black }
 import ./residual { Residual }
 import ./ring { Nail, NailCount, Point }
+import ./rules { Job }
 
 // This many of the darkest threads can cross one pixel, and its residual still fits in an i32.
 pub const max_hops = 100_000
@@ -23,6 +24,7 @@ pub type Board {
 }
   claim @residual.side == @image.side, @points.size == @nail_count
   claim every point in @points { point.x < @image.side and point.y < @image.side }
+  claim every nail, point in @points { point == ring.nail_point(@image.side, @nail_count, nail) }
 
   // The thread starts at nail 0, and each hop goes on to another nail of the ring.
   claim 1 <= @path.size <= max_hops + 1, @path[0] == 0
@@ -30,25 +32,19 @@ pub type Board {
   claim every hop in 1..@path.size { @path[hop] != @path[hop - 1] }
 
   // Replaying the path against the picture gives exactly the residual.
-  tested claim every at in 0..@image.side * @image.side {
-    @residual.at(at % @image.side, at / @image.side)
-      == @image.darkness(at) - ink_laid(@image.side, @points, @thread, @path, at)
+  claim every y in 0..@image.side {
+    every x in 0..@image.side { @residual.at(x, y) == @job().owed(@path, x, y) }
   }
 
-// How much all of a path's chords darken one pixel, in arithmetic that has no limits.
-spec fn ink_laid(side: Side, points: [Point], thread: Thread, path: [Nail], at: Int) -> Int {
-  claim 0 <= result <= max(path.size - 1, 0) * chord.max_ink
-
-  if path.size < 2 { return 0 }
-  from = points.get(path[path.size - 2]) else return 0
-  to = points.get(path[path.size - 1]) else return 0
-  if max(from.x, from.y) >= side or max(to.x, to.y) >= side { return 0 }
-  ink_laid(side, points, thread, path[..path.size - 1], at)
-    + Chord(side, from, to, thread).ink_at(at)
+pub spec fn Board.job(self) -> Job {
+  Job { image: @image, nail_count: @nail_count, thread: @thread }
 }
 
 // Ties the thread to nail 0.
 pub fn Board.new(take image: Picture, nail_count: NailCount, thread: Thread) -> Board {
+  claim never panics
+  claim result.path == [0], result.job() == Job { image: old image, nail_count, thread }
+
   points = ring.nail_points(image.side, nail_count)
   owed = Residual(image)
   Board { image: Frozen.of(image), thread, nail_count, points, path: [0], residual: owed }
@@ -62,6 +58,7 @@ pub fn Board.current_nail(self) -> Nail { @path[@path.size - 1] }
 
 pub inline fn Board.chord(self, from: Nail, to: Nail) -> Chord {
   require from < @nail_count, to < @nail_count
+  claim result == @job().chord(from, to)
 
   Chord(@image.side, @points[from], @points[to], @thread)
 }
@@ -69,8 +66,8 @@ pub inline fn Board.chord(self, from: Nail, to: Nail) -> Chord {
 // Takes the thread to another nail, and subtracts that chord from the residual.
 pub fn Board.wind(edit self, to: Nail) {
   require to < @nail_count, to != @current_nail(), @hops() < max_hops
-  tested claim never panics
-  claim @path == old @path + [to]
+  claim never panics
+  claim @path == old @path + [to], @job() == old @job()
 
   @residual.subtract(@chord(@current_nail(), to))
   @path.push(to)

@@ -62,30 +62,22 @@ pub fn Chord.start(self) -> Int { @across * one + one / 2 }
 // Returns the chord's pixel at a step.
 pub fn Chord.point(self, step: Coordinate) -> Point {
   require step <= @steps
-  claim result.x < @side, result.y < @side
+  claim result.x < @side, result.y < @side, @step_on(result.x, result.y) == step
 
   along = @along + step
   across = (@start() + step * @slope) >> fraction_bits
   if @is_steep { Point { x: across, y: along } } else { Point { x: along, y: across } }
 }
 
-// Returns where that is, in a picture that goes row by row.
-pub fn Chord.pixel(self, step: Coordinate) -> Int {
-  require step <= @steps
-  claim never panics
-  claim 0 <= result < @side * @side, @step_at(result) == step
-
-  point = @point(step)
-  point.y * @side + point.x
-}
-
 // The one step at which the chord could be on a pixel.
-spec fn Chord.step_at(self, at: Int) -> Int {
-  (if @is_steep { at / @side } else { at % @side }) - @along
+pub spec fn Chord.step_on(self, x: Int, y: Int) -> Int {
+  (if @is_steep { y } else { x }) - @along
 }
 
 // How much the chord darkens any pixel of the picture.
-pub spec fn Chord.ink_at(self, at: Int) -> Int {
-  step = @step_at(at)
-  if 0 <= step <= @steps and @pixel(step) == at { @ink } else { 0 }
+pub spec fn Chord.ink_on(self, x: Int, y: Int) -> Int {
+  claim 0 <= result <= @ink
+
+  step = @step_on(x, y)
+  if 0 <= step <= @steps and @point(step).x == x and @point(step).y == y { @ink } else { 0 }
 }

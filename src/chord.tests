@@ -1,8 +1,6 @@
 import ./picture { max_side }
 
-fn Chord.points(self) -> List<Point> {
-  List.filled_by(@steps + 1, step => Point { x: @pixel(step) % @side, y: @pixel(step) / @side })
-}
+fn Chord.points(self) -> List<Point> { List.filled_by(@steps + 1, step => @point(step)) }
 
 fn between(side: Side, a: (Coordinate, Coordinate), b: (Coordinate, Coordinate)) -> Chord {
   Chord(side, Point { x: a.0, y: a.1 }, Point { x: b.0, y: b.1 }, 1000)

@@ -41,7 +41,7 @@ pub fn encode(wound: Board) -> Text {
 
 // Winds a saved plan over its picture, and fails unless that leaves the residual that it records.
 pub fn replay(file: Str, take image: Picture) -> Board {
-  tested claim never panics
+  claim never panics
   claim if succeeds { result.image == old image }
 
   lines = file.lines()
@@ -58,6 +58,8 @@ pub fn replay(file: Str, take image: Picture) -> Board {
 
   var wound = Board(image, nail_count, thread)
   for at in header_lines + 1..lines.size {
+    invariant wound.path.size == at - header_lines
+
     if lines[at].parse_digits(10) is some(nail)
         and nail < nail_count
         and nail != wound.current_nail() {

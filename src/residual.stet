@@ -6,10 +6,12 @@
 //
 // The cells are in upright strips, eight pixels wide. So a cache line is a tile of eight pixels by
 // four, and a chord at any angle uses several cells of each line that it loads.
+must only panic explicitly
+
 import masks
 import cpu/simd
 import cpu/simd512
-import ./chord { Chord, fraction_bits }
+import ./chord { Chord, Ink, fraction_bits }
 import ./picture { Darkness, Picture, Side, black }
 import ./ring { Coordinate }
 
@@ -23,6 +25,9 @@ const tile_size = 1 << tile_bits
 const tile_cells = tile_size / cell_size
 
 const lanes = 16
+
+// Rows are read as 32-bit numbers, so no pixel may be owed less than this.
+pub const least_owed = -(1 << 31)
 
 type StripSize = Int where tile_size <= it <= picture.max_side * row_size + tile_size
 
@@ -43,8 +48,30 @@ pub type Residual {
   claim @spills.is_empty() or @spill_starts.size == @cells.size / tile_size
   claim every start in @spill_starts { start + tile_cells <= @spills.size }
 
+  // Each tile that has spilled has a place of its own, and only a full cell has anything there.
+  claim every start in @spill_starts { start % tile_cells == 0 }
+  claim @spills.is_empty()
+    or @spills.size == (1 + @spill_starts.count(start => start != 0)) * tile_cells
+  claim every tile, start in @spill_starts {
+    every other in 0..tile { start == 0 or start != @spill_starts[other] }
+  }
+  claim every at, amount in @spills {
+    amount <= if at < tile_cells { 0 } else { black - least_owed - full }
+  }
+  claim every cell in 0..@spill_starts.size * tile_size {
+    if cell % cell_size == 0 and @cells.load_le16(cell) != full {
+      @spills[spill_place(@spill_starts, cell)] == 0
+    }
+  }
+
 // Nothing has been wound yet, so each pixel is owed all of its darkness.
 pub simd fn Residual.new(image: Picture) -> Residual {
+  claim never panics
+  claim result.side == image.side
+  claim every y in 0..image.side {
+    every x in 0..image.side { result.at(x, y) == image.darkness(y * image.side + x) }
+  }
+
   side = image.side
 
   // With an odd number of tiles to a strip, a level chord is spread over all of the cache's sets.
@@ -52,26 +79,85 @@ pub simd fn Residual.new(image: Picture) -> Residual {
   var cells = List.filled(side.ceil_div(strip_width) * strip_size + 2, u8(0))
   var row = List.filled(side.round_up(strip_width), Darkness(0))
   for y in 0..side {
-    image.read_row(y, edit row[..side])
-    for strip in 0..row.size / strip_width {
-      start = address(strip_size, strip * strip_width, y)
-      edit filled = cells[start..start + row_size]
-      darknesses = row.chunk(strip, strip_width)
-      for k in 0..strip_width { filled.store_le16(k * cell_size, black - darknesses[k]) }
+    invariant every above in 0..y {
+      every x in 0..side {
+        cells.load_le16(address(strip_size, x, above)) == black - image.darkness(above * side + x)
+      }
     }
+
+    image.read_row(y, edit row[..side])
+    fill_row(edit cells, strip_size, y, row)
   }
 
   Residual { side, strip_size, cells }
+}
+
+// Sets the cells of one row of a picture, which has been padded to whole strips.
+inline fn fill_row(edit cells: [u8], strip_size: StripSize, y: Coordinate, row: [Darkness]) {
+  proved require row.size % strip_width == 0, row.size <= picture.max_side
+  proved require cells.size >= row.size / strip_width * strip_size, (y + 1) * row_size <= strip_size
+  claim every x in 0..row.size { cells.load_le16(address(strip_size, x, y)) == black - row[x] }
+  claim every above in 0..y {
+    every x in 0..row.size {
+      cell = address(strip_size, x, above)
+      cells.load_le16(cell) == (old cells).load_le16(cell)
+    }
+  }
+
+  for strip in 0..row.size / strip_width {
+    invariant every x in 0..strip * strip_width {
+      cells.load_le16(address(strip_size, x, y)) == black - row[x]
+    }
+
+    invariant every above in 0..y {
+      every x in 0..row.size {
+        cell = address(strip_size, x, above)
+        cells.load_le16(cell) == (old cells).load_le16(cell)
+      }
+    }
+
+    fill_cells(
+      edit cells,
+      address(strip_size, strip * strip_width, y),
+      row.chunk(strip, strip_width),
+    )
+  }
+}
+
+// Sets the cells of one row of a strip.
+inline fn fill_cells(edit cells: [u8], start: Size, darknesses: [Darkness]) {
+  proved require start + row_size <= cells.size, darknesses.size == strip_width
+  claim every k in 0..strip_width {
+    cells.load_le16(start + k * cell_size) == black - darknesses[k]
+  }
+
+  claim every at in 0..cells.size { start <= at < start + row_size or cells[at] == old cells[at] }
+
+  edit filled = cells[start..start + row_size]
+  for k in 0..strip_width { filled.store_le16(k * cell_size, black - darknesses[k]) }
 }
 
 fn address(strip_size: StripSize, x: Coordinate, y: Coordinate) -> Size {
   (x >> strip_bits) * strip_size + y * row_size + x % strip_width * cell_size
 }
 
+proof fn cells_are_apart(
+  strip_size: StripSize,
+  x: Coordinate,
+  y: Coordinate,
+  other_x: Coordinate,
+  other_y: Coordinate,
+) {
+  require (max(y, other_y) + 1) * row_size <= strip_size
+  claim (x == other_x and y == other_y)
+    or (address(strip_size, x, y) - address(strip_size, other_x, other_y)).abs() >= cell_size
+}
+
 // Returns what a pixel is owed, which is negative if it has too much.
 pub fn Residual.at(self, x: Coordinate, y: Coordinate) -> Int {
   require x < @side, y < @side
   claim never panics
+  claim least_owed <= result <= black
 
   black - @surplus_in(address(@strip_size, x, y))
 }
@@ -84,7 +170,15 @@ fn Residual.surplus_in(self, cell: Size) -> Int {
 }
 
 fn Residual.spilled(self, cell: Size) -> Int {
-  @spills[Int(@spill_starts[cell / tile_size]) + cell % tile_size / cell_size]
+  require cell / tile_size < @spill_starts.size
+
+  @spills[spill_place(@spill_starts, cell)]
+}
+
+fn spill_place(spill_starts: [u32], cell: Size) -> Size {
+  require cell / tile_size < spill_starts.size
+
+  Int(spill_starts[cell / tile_size]) + cell % tile_size / cell_size
 }
 
 pub simd fn Residual.read_row(self, y: Coordinate, edit row: [i32]) {
@@ -346,31 +440,111 @@ spec fn Residual.plain_sum(self, line: Chord, count: Int) -> Int {
 
 pub simd fn Residual.subtract(edit self, line: Chord) {
   require line.side == @side
+  proved require every y in 0..@side {
+    every x in 0..@side { @at(x, y) - line.ink >= least_owed }
+  }
+
+  claim never panics
+  claim @side == old @side
+  claim every y in 0..@side {
+    every x in 0..@side { @at(x, y) == (old self).at(x, y) - line.ink_on(x, y) }
+  }
 
   var walk = Walk(line, line.is_steep, @strip_size)
-  for start in 0..line.steps + 1 by lanes {
+  for pass in 0..line.steps / lanes + 1 {
+    invariant walk.is_at(line, @strip_size, pass * lanes)
+    invariant @has_subtracted(old self, line, pass * lanes)
+
+    start = pass * lanes
     cells = if line.is_steep {
       walk.next(true, line, @strip_size, start)
     } else {
       walk.next(false, line, @strip_size, start)
     }
 
-    for cell in cells[..min(line.steps + 1 - start, lanes)] {
-      surplus = Int(@cells.load_le16(cell)) + line.ink
-      if surplus <= full { @cells.store_le16(cell, u16(surplus)) } else { @spill(cell, surplus) }
+    for k in 0..min(line.steps + 1 - start, lanes) {
+      invariant @has_subtracted(old self, line, start + k)
+
+      @subtract_step(cells[k], line, start + k)
     }
   }
 }
 
+// Whether this is another residual, less a chord's first `count` pixels.
+spec fn Residual.has_subtracted(self, before: Residual, line: Chord, count: Int) -> Bool {
+  @side == before.side and every y in 0..@side {
+    every x in 0..@side {
+      @at(x, y) == before.at(x, y) - if line.step_on(x, y) < count { line.ink_on(x, y) } else { 0 }
+    }
+  }
+}
+
+// Subtracts one pixel of a chord, given its cell. The step only matters to the proof.
+inline fn Residual.subtract_step(edit self, cell: Size, line: Chord, step: Int) {
+  proved require line.side == @side,
+    0 <= step <= line.steps,
+    cell == cell_of(line, @strip_size, step)
+  proved require @at(line.point(step).x, line.point(step).y) - line.ink >= least_owed
+  claim every y in 0..@side {
+    every x in 0..@side {
+      @at(x, y)
+        == (old self).at(x, y) - if line.step_on(x, y) == step { line.ink_on(x, y) } else { 0 }
+    }
+  }
+
+  spec point = line.point(step)
+  prove every y in 0..@side {
+    every x in 0..@side {
+      (address(@strip_size, x, y) == cell) == (x == point.x and y == point.y)
+    }
+  } by {
+    cells_are_apart(@strip_size, x, y, point.x, point.y)
+  }
+
+  @add_surplus(cell, line.ink)
+}
+
+spec fn Residual.is_cell(self, cell: Int) -> Bool {
+  0 <= cell <= @cells.size - 4 and cell % cell_size == 0
+}
+
+inline fn Residual.add_surplus(edit self, cell: Size, ink: Ink) {
+  proved require @is_cell(cell), @surplus_in(cell) + ink <= black - least_owed
+  claim @cells.size == old @cells.size
+  claim every other in 0..@cells.size {
+    if @is_cell(other) {
+      @surplus_in(other) == (old self).surplus_in(other) + if other == cell { ink } else { 0 }
+    }
+  }
+
+  surplus = Int(@cells.load_le16(cell)) + ink
+  if surplus <= full { @cells.store_le16(cell, u16(surplus)) } else { @spill(cell, surplus) }
+}
+
 // Fills a cell, and adds the rest of a surplus to what it's spilled.
 inline fn Residual.spill(edit self, cell: Size, surplus: Int) {
+  spec added = surplus - old @cells.load_le16(cell)
+  proved require @is_cell(cell), surplus > full, @surplus_in(cell) + added <= black - least_owed
+  claim @cells.size == old @cells.size
+  claim every other in 0..@cells.size {
+    if @is_cell(other) {
+      @surplus_in(other) == (old self).surplus_in(other) + if other == cell { added } else { 0 }
+    }
+  }
+
   tile = cell / tile_size
   if @spills.is_empty() or @spill_starts[tile] == 0 { @add_spill_tile(tile) }
   @cells.store_le16(cell, full)
-  @spills[Int(@spill_starts[tile]) + cell % tile_size / cell_size] += u32(surplus - full)
+  @spills[spill_place(@spill_starts, cell)] += u32(surplus - full)
 }
 
 fn Residual.add_spill_tile(edit self, tile: Size) {
+  proved require tile < @cells.size / tile_size, @spills.is_empty() or @spill_starts[tile] == 0
+  claim not @spills.is_empty(), @spill_starts[tile] != 0
+  claim every cell in 0..@cells.size {
+    if @is_cell(cell) { @surplus_in(cell) == (old self).surplus_in(cell) }
+  }
+
   if @spills.is_empty() {
     @spill_starts = List.filled(@cells.size / tile_size, 0)
     @spills.grow_by(tile_cells, 0)

@@ -3,12 +3,16 @@ import ./pictures
 import ./ring { Point }
 
 // The plain version has a number for each pixel, row by row.
+fn pixel(line: Chord, step: Coordinate) -> Int {
+  line.point(step).y * line.side + line.point(step).x
+}
+
 fn plain_subtract(edit values: [Int], line: Chord) {
-  for step in 0..=line.steps { values[line.pixel(step)] -= line.ink }
+  for step in 0..=line.steps { values[pixel(line, step)] -= line.ink }
 }
 
 fn plain_total(values: [Int], line: Chord) -> Int {
-  List.filled_by(line.steps + 1, step => values[line.pixel(step)]).sum()
+  List.filled_by(line.steps + 1, step => values[pixel(line, step)]).sum()
 }
 
 fn grainy(side: Side) -> Picture {

@@ -18,13 +18,20 @@ const quarter_turn = 1_686_629_713  // Half of pi.
 
 type Sine = Int where -one <= it <= one
 
-// Returns each nail's pixel. Nail 0 is at the top, and the rest follow clockwise, on the circle
-// through the middles of the picture's outermost pixels.
 pub fn nail_points(side: Side, count: NailCount) -> List<Point> {
-  List.filled_by(count, nail => Point {
+  List.filled_by(count, nail => nail_point(side, count, nail))
+}
+
+// Returns a nail's pixel. Nail 0 is at the top, and the rest follow clockwise, on the circle
+// through the middles of the picture's outermost pixels.
+pub fn nail_point(side: Side, count: NailCount, nail: Nail) -> Point {
+  claim never panics
+  claim result.x < side, result.y < side
+
+  Point {
     x: to_pixel(sine(4 * nail, count), side),
     y: to_pixel(sine(4 * nail + 3 * count, count), side),
-  })
+  }
 }
 
 // Whether a pixel's middle is inside the circle that touches the picture's edges.

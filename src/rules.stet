@@ -1,0 +1,39 @@
+// What a plan has to be, in arithmetic that has no limits. None of this runs: the other modules'
+// claims are stated in its terms. It knows nothing of tiles, workers or tables, and works
+// everything out afresh from the picture and the path.
+import ./chord { Chord, Thread }
+import ./picture { Picture }
+import ./ring { Nail, NailCount }
+
+// All that a plan depends on, but for its length.
+pub spec data Job { image: Picture, nail_count: NailCount, thread: Thread }
+
+pub spec fn Job.chord(self, from: Nail, to: Nail) -> Chord {
+  opaque
+
+  claim result.side == @image.side
+
+  side = @image.side
+  Chord(
+    side,
+    ring.nail_point(side, @nail_count, from),
+    ring.nail_point(side, @nail_count, to),
+    @thread,
+  )
+}
+
+// How much all of a path's chords darken one pixel.
+pub spec fn Job.ink_laid(self, path: [Nail], x: Int, y: Int) -> Int {
+  claim 0 <= result <= max(path.size - 1, 0) * chord.max_ink
+
+  if path.size < 2 { return 0 }
+  last = path.size - 1
+  @ink_laid(path[..last], x, y) + @chord(path[last - 1], path[last]).ink_on(x, y)
+}
+
+// A pixel's residual, which is the picture less the thread.
+pub spec fn Job.owed(self, path: [Nail], x: Int, y: Int) -> Int {
+  require 0 <= x < @image.side, 0 <= y < @image.side
+
+  @image.darkness(y * @image.side + x) - @ink_laid(path, x, y)
+}
