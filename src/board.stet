@@ -1,4 +1,6 @@
 // A ring of nails over a picture, the thread that's been wound on it, and the darkness still owed.
+must only panic explicitly
+
 import ./chord { Chord, Thread }
 import ./picture { Darkness, Picture, Side, black }
 import ./residual { Residual }
@@ -75,29 +77,64 @@ pub fn Board.wind(edit self, to: Nail) {
 
 // Returns how the thread looks on a white board. To save memory, it's drawn over the picture.
 pub simd fn Board.preview(take self) -> Picture {
+  spec job = old @job()
+  spec path = old @path
+  claim never panics
+  claim result.side == job.image.side
+  claim every y in 0..result.side {
+    every x in 0..result.side { result.grey(x, y) == job.shade(path, x, y) }
+  }
+
   var image = (take @image).into_owned()
   var row = List.filled(image.side, Darkness(0)), owed = List.filled(image.side, i32(0))
   for y in 0..image.side {
+    invariant image.side == job.image.side
+    invariant every above in 0..y {
+      every x in 0..image.side { image.grey(x, above) == job.shade(path, x, above) }
+    }
+
+    invariant every at in y * image.side..image.side * image.side {
+      image.darkness(at) == job.image.darkness(at)
+    }
+
     image.read_row(y, edit row)
     @residual.read_row(y, edit owed)
-    for x, edit darkness in row { darkness = Darkness(min(i32(darkness) - owed[x], black)) }
+    prove every x in 0..image.side { row[x] - owed[x] == job.ink_laid(path, x, y) }
+    keep_only_thread(edit row, owed)
     image.write_row(y, row)
   }
 
   image
 }
 
+// Turns a row of the picture into the darkness that's been laid on it, up to black.
+inline fn keep_only_thread(edit row: [Darkness], owed: [i32]) {
+  proved require owed.size == row.size, every x in 0..row.size { 0 <= row[x] - owed[x] < 1 << 31 }
+  claim every x in 0..row.size { row[x] == min(old row[x] - owed[x], black) }
+
+  for x, edit darkness in row { darkness = Darkness(min(i32(darkness) - owed[x], black)) }
+}
+
 // Returns the root mean square of the residual inside the ring.
 pub fn Board.error(self) -> Int {
+  claim never panics
+
   side = @image.side
   var squares = i128(0), count = 0, row = List.filled(side, i32(0))
   for y in 0..side {
+    invariant 0 <= count <= y * side, 0 <= squares <= count * (1 << 62)
+    invariant if y > side / 2 { count > 0 }
+
     @residual.read_row(y, edit row)
     margin = ring.margin(side, y)
-    for owed in row[margin..side - margin] { squares += Int(owed) * owed }
+    for at, owed in row[margin..side - margin] {
+      invariant 0 <= squares <= (count + at) * (1 << 62)
+
+      squares += Int(owed) * owed
+    }
+
     count += side - 2 * margin
   }
 
-  if count == 0 { panic("the ring encloses the middle pixel") }
   Int(squares / count).isqrt()
 }

@@ -34,6 +34,12 @@ pub fn Picture.darkness(self, at: Size) -> Darkness {
   }
 }
 
+pub spec fn Picture.grey(self, x: Int, y: Int) -> u8 {
+  require 0 <= x < @side, 0 <= y < @side
+
+  grey_of(@darkness(y * @side + x))
+}
+
 pub simd fn Picture.read_row(self, y: Size, edit row: [Darkness]) {
   require y < @side, row.size == @side
   claim every x in 0..@side { row[x] == @darkness(y * @side + x) }
@@ -47,6 +53,11 @@ pub simd fn Picture.read_row(self, y: Size, edit row: [Darkness]) {
 // A picture of greys rounds each darkness to the nearest of those.
 pub simd fn Picture.write_row(edit self, y: Size, row: [Darkness]) {
   require y < @side, row.size == @side
+  claim @side == old @side
+  claim every x in 0..@side { @grey(x, y) == grey_of(row[x]) }
+  claim every at in 0..@side * @side {
+    y * @side <= at < (y + 1) * @side or @darkness(at) == (old self).darkness(at)
+  }
 
   side = @side
   match edit @pixels {

@@ -43,7 +43,7 @@ fn encloses(side: Side, x: Coordinate, y: Coordinate) -> Bool {
 // Returns how many pixels at each end of a row the ring doesn't enclose.
 pub fn margin(side: Side, y: Coordinate) -> Coordinate {
   require y < side
-  claim 2 * result <= side
+  claim 2 * result <= side, if y == side / 2 { result == 0 }
   claim every x in 0..side { encloses(side, x, y) == (result <= x < side - result) }
 
   down = 2 * y + 1 - side

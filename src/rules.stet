@@ -2,7 +2,7 @@
 // claims are stated in its terms. It knows nothing of tiles, workers or tables, and works
 // everything out afresh from the picture and the path.
 import ./chord { Chord, Thread }
-import ./picture { Picture }
+import ./picture { Picture, black }
 import ./ring { Nail, NailCount }
 
 // All that a plan depends on, but for its length.
@@ -36,4 +36,9 @@ pub spec fn Job.owed(self, path: [Nail], x: Int, y: Int) -> Int {
   require 0 <= x < @image.side, 0 <= y < @image.side
 
   @image.darkness(y * @image.side + x) - @ink_laid(path, x, y)
+}
+
+// A pixel's grey level in the preview, which has the thread on a white board.
+pub spec fn Job.shade(self, path: [Nail], x: Int, y: Int) -> u8 {
+  picture.grey_of(u16(min(@ink_laid(path, x, y), black)))
 }
