@@ -65,6 +65,10 @@ pub inline fn Board.chord(self, from: Nail, to: Nail) -> Chord {
   Chord(@image.side, @points[from], @points[to], @thread)
 }
 
+pub proof fn Board.sum_is_owed(self, line: Chord, count: Int) {
+  claim @residual.plain_sum(line, count) == @job().owed_along(@path, line, count)
+}
+
 // Takes the thread to another nail, and subtracts that chord from the residual.
 pub fn Board.wind(edit self, to: Nail) {
   require to < @nail_count, to != @current_nail(), @hops() < max_hops

@@ -7,6 +7,7 @@ import ./board { Board, HopCount }
 import ./chord { Thread }
 import ./picture { Darkness, Picture, Side }
 import ./ring { Nail, NailCount }
+import ./rules
 import ./share { Candidate, Scale, Share, ShareCount }
 
 pub type Workers = Int where it >= 1, "has to be at least 1"
@@ -16,18 +17,65 @@ fn better(leader: Candidate?, challenger: Candidate) -> Candidate {
 }
 
 // How often each chord has been wound, in either direction. A nail's row has the nails below it.
-type Uses { nail_count: NailCount, counts: List<u32> }
-  claim @counts.size == @nail_count * (@nail_count - 1) / 2
+type Uses {
+  nail_count: NailCount,
+  counts: List<u32>,
+  path: ProofOnly<List<Nail>> = proof_only([0]),
+}
+  claim @counts.size == row_start(@nail_count), 1 <= @path.size <= board.max_hops + 1
+  claim every high in 0..@nail_count {
+    every low in 0..high {
+      @counts.get(row_start(high) + low) is some(count) and count == rules.repeats(@path, high, low)
+    }
+  }
 
-fn Uses.new(nail_count: NailCount) -> Uses {
-  Uses { nail_count, counts: List.filled(nail_count * (nail_count - 1) / 2, 0) }
+fn row_start(nail: Int) -> Size {
+  require 0 <= nail <= ring.max_nails
+
+  nail * (nail - 1) / 2
 }
 
-fn Uses.count(self, a: Nail, b: Nail) -> edit u32 {
-  require a < @nail_count, b < @nail_count, a != b
+proof fn rows_are_apart(low: Int, high: Int) {
+  require 0 <= low < high <= ring.max_nails
+  claim row_start(low) + low <= row_start(high)
+}
 
-  high = max(a, b)
-  @counts[high * (high - 1) / 2 + min(a, b)]
+fn Uses.new(nail_count: NailCount) -> Uses {
+  claim result.nail_count == nail_count, result.path == [0]
+
+  prove every nail in 0..nail_count { row_start(nail) + nail <= row_start(nail_count) } by {
+    rows_are_apart(nail, nail_count)
+  }
+
+  Uses { nail_count, counts: List.filled(row_start(nail_count), 0) }
+}
+
+fn Uses.count(self, a: Nail, b: Nail) -> u32 {
+  require a < @nail_count, b < @nail_count, a != b
+  claim never panics
+  claim result == rules.repeats(@path, a, b)
+
+  proof rules.repeats_from_either_end(@path, a, b)
+  @counts[row_start(max(a, b)) + min(a, b)]
+}
+
+fn Uses.add(edit self, from: Nail, to: Nail) {
+  require from < @nail_count, to < @nail_count, from != to
+  proved require @path.size <= board.max_hops, from == @path[@path.size - 1]
+  claim never panics
+  claim @path == old @path + [to]
+
+  (high, low) = (max(from, to), min(from, to))
+  prove every nail in 0..high { row_start(nail) + nail <= row_start(high) } by {
+    rows_are_apart(nail, high)
+  }
+
+  prove every nail in high + 1..=@nail_count { row_start(high) + high <= row_start(nail) } by {
+    rows_are_apart(high, nail)
+  }
+
+  @counts[row_start(high) + low] += 1
+  @path = proof_only(@path + [to])
 }
 
 // Returns a thread that, over this many hops, lays about as much darkness as the ring is owed. A
@@ -99,8 +147,10 @@ type Crew {
 }
   claim @nominees.size == @shares.size, @shares.size >= 1
   claim @boards.size == 1 or @boards.size == @shares.size
+  claim @uses.path == @boards[0].path
 
 fn Crew.new(take unwound: Board, hops: HopCount, count: ShareCount, has_copies: Bool) -> Crew {
+  proved require unwound.path == [0]
   claim result.boards[0] == old unwound, result.last_winner is none
 
   nail_count = unwound.nail_count
@@ -133,11 +183,12 @@ fn likely_scores(side: Side, thread: Thread, hops: HopCount) -> Scale {
 
 // Has each worker nominate the best of its share, and reduces the nominees in the workers' order.
 fn Crew.elect(edit self) -> Candidate {
+  proved require @hops() < board.max_hops
   tested claim is_winner(@boards[0], @uses, result)
   claim @hops() == old @hops() + 1, is_same_ring(@boards[0], old @boards[0])
 
   last = @last_winner
-  if last is some(hop) { @uses.count(@boards[0].current_nail(), hop.nail) += 1 }
+  if last is some(hop) { @uses.add(@boards[0].current_nail(), hop.nail) }
 
   spec before = @boards[0]
   edit shares = @shares[..]
@@ -146,7 +197,7 @@ fn Crew.elect(edit self) -> Candidate {
   uses = @uses
   if boards.size == shares.size {
     parallel.each_index(shares.size, k => {
-      invariant boards[0].hops() == before.hops() + Int(k > 0 and last is not none)
+      invariant boards[0].path == if k > 0 { uses.path } else { before.path }
 
       if last is some(hop) { boards[k].wind(hop.nail) }
       nominees[k] = nominate(edit shares[k], boards[k], uses, last)
@@ -203,7 +254,7 @@ fn plain_plan(
   for _ in 0..hops {
     winner = plain_search(wound, uses)
     if winner.score <= 0 { idle_hops += 1 }
-    uses.count(wound.current_nail(), winner.nail) += 1
+    uses.add(wound.current_nail(), winner.nail)
     wound.wind(winner.nail)
   }
 
@@ -254,10 +305,15 @@ spec fn is_candidate(wound: Board, uses: Uses, candidate: Candidate) -> Bool {
 // The shares rely on this never rising as more thread is wound, and being the same from either end.
 inline fn score(wound: Board, uses: Uses, to: Nail) -> Int {
   require uses.nail_count == wound.nail_count, to < wound.nail_count, to != wound.current_nail()
-  tested claim never panics
+  claim never panics
+  claim if uses.path == wound.path {
+    result == wound.job().score(wound.path, wound.current_nail(), to)
+  }
 
   from = wound.current_nail()
   line = wound.chord(from, to)
+  proof wound.sum_is_owed(line, line.steps + 1)
+  proof wound.job().score_from_sum(wound.path, from, to)
   total_ink = line.ink * (line.steps + 1)
   owed = wound.residual.sum(line) - total_ink * uses.count(from, to)
 

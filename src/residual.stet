@@ -286,6 +286,7 @@ inline fn Walk.next(
 // the four cases gets a loop of its own.
 pub simd fn Residual.sum(self, line: Chord) -> Int {
   require line.side == @side
+  claim never panics
   claim result == @plain_sum(line, line.steps + 1)
 
   simd.enable_gathers()
@@ -432,7 +433,9 @@ spec fn four_lanes(xs: [u32; lanes], k: Int) -> Int {
 }
 
 // Adds up what a chord's first `count` pixels are owed.
-spec fn Residual.plain_sum(self, line: Chord, count: Int) -> Int {
+pub spec fn Residual.plain_sum(self, line: Chord, count: Int) -> Int {
+  claim least_owed * max(count, 0) <= result <= black * max(count, 0)
+
   if count <= 0 or count > line.steps + 1 or line.side != @side { return 0 }
   point = line.point(count - 1)
   @plain_sum(line, count - 1) + @at(point.x, point.y)

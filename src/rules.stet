@@ -1,6 +1,8 @@
 // What a plan has to be, in arithmetic that has no limits. None of this runs: the other modules'
 // claims are stated in its terms. It knows nothing of tiles, workers or tables, and works
 // everything out afresh from the picture and the path.
+part proofs/rules
+
 import ./chord { Chord, Thread }
 import ./picture { Picture, black }
 import ./ring { Nail, NailCount }
@@ -41,4 +43,31 @@ pub spec fn Job.owed(self, path: [Nail], x: Int, y: Int) -> Int {
 // A pixel's grey level in the preview, which has the thread on a white board.
 pub spec fn Job.shade(self, path: [Nail], x: Int, y: Int) -> u8 {
   picture.grey_of(u16(min(@ink_laid(path, x, y), black)))
+}
+
+// How often a path has the chord between two nails, in either direction.
+pub spec fn repeats(path: [Nail], a: Int, b: Int) -> Int {
+  claim 0 <= result <= max(path.size - 1, 0)
+
+  if path.size < 2 { return 0 }
+  last = path.size - 1
+  (from, to) = (path[last - 1], path[last])
+  repeats(path[..last], a, b) + Int((from == a and to == b) or (from == b and to == a))
+}
+
+// How much one more chord would reduce the sum of the squared residuals, over the whole picture.
+pub spec fn Job.score(self, path: [Nail], from: Nail, to: Nail) -> Int {
+  opaque
+
+  range_list(0, @image.side * @image.side).sum(at => @gain(path, from, to, at))
+}
+
+// How much it would reduce one of those squares. To discourage repeats, the chord's pixels count as
+// one thread darker for each time that it's already been wound.
+spec fn Job.gain(self, path: [Nail], from: Nail, to: Nail, at: Int) -> Int {
+  (x, y) = (at % @image.side, at / @image.side)
+  if at < 0 or y >= @image.side { return 0 }
+  ink = @chord(from, to).ink_on(x, y)
+  owed = @owed(path, x, y) - repeats(path, from, to) * ink
+  owed * owed - (owed - ink) * (owed - ink)
 }
