@@ -71,3 +71,40 @@ spec fn Job.gain(self, path: [Nail], from: Nail, to: Nail, at: Int) -> Int {
   owed = @owed(path, x, y) - repeats(path, from, to) * ink
   owed * owed - (owed - ink) * (owed - ink)
 }
+
+// The planner may only skip chords because of the next three facts.
+
+pub proof fn Job.score_is_same_from_either_end(self, path: [Nail], a: Nail, b: Nail) {
+  claim @score(path, a, b) == @score(path, b, a)
+
+  @chord_from_either_end(a, b)
+  repeats_from_either_end(path, a, b)
+  @score_from_sum(path, a, b)
+  @score_from_sum(path, b, a)
+}
+
+pub proof fn Job.score_never_rises(self, path: [Nail], next: Nail, a: Nail, b: Nail) {
+  require path.size >= 1
+  claim @score(path + [next], a, b) <= @score(path, a, b)
+
+  line = @chord(a, b)
+  @hop_lowers_sum(path, next, line, line.steps + 1)
+  @score_from_sum(path, a, b)
+  @score_from_sum(path + [next], a, b)
+}
+
+// The chord that was just wound is a thread darker, and counts as one more for being a repeat.
+pub proof fn Job.score_after_winding(self, path: [Nail], next: Nail) {
+  require path.size >= 1
+
+  spec from = path[path.size - 1]
+  spec line = @chord(next, from)
+  claim @score(path + [next], next, from)
+    == @score(path, from, next) - 4 * line.ink * line.ink * (line.steps + 1)
+
+  @chord_from_either_end(from, next)
+  @score_is_same_from_either_end(path, from, next)
+  @hop_lowers_sum(path, next, line, line.steps + 1)
+  @score_from_sum(path, next, from)
+  @score_from_sum(path + [next], next, from)
+}

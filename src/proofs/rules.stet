@@ -59,3 +59,21 @@ proof fn Job.gain_from_sum(self, path: [Nail], from: Nail, to: Nail, count: Int)
 pub proof fn repeats_from_either_end(path: [Nail], a: Nail, b: Nail) {
   claim repeats(path, a, b) == repeats(path, b, a)
 }
+
+proof fn Job.chord_from_either_end(self, a: Nail, b: Nail) {
+  claim @chord(a, b) == @chord(b, a)
+
+  unfold @chord(a, b)
+  unfold @chord(b, a)
+}
+
+proof fn Job.hop_lowers_sum(self, path: [Nail], next: Nail, line: Chord, count: Int) {
+  spec fall = @owed_along(path, line, count) - @owed_along(path + [next], line, count)
+
+  require path.size >= 1, 0 <= count <= line.steps + 1, line.side == @image.side
+
+  claim fall >= 0
+  claim if line == @chord(path[path.size - 1], next) { fall == count * line.ink }
+
+  if count > 0 { @hop_lowers_sum(path, next, line, count - 1) }
+}
