@@ -1,0 +1,47 @@
+// How grades go with scores, and columns with chords.
+part of share
+
+proof fn Scale.keeps_order(self, low: Int, high: Int) {
+  about @exact_grade(low), @exact_grade(high)
+  claim if low <= high { @exact_grade(low) <= @exact_grade(high) }
+
+  unfold @exact_grade(low)
+  unfold @exact_grade(high)
+}
+
+proof fn first_nail_is_remainder(number: Nail, count: ShareCount, from: Nail, to: Int) {
+  require number < count, to >= 0
+  claim ((from + to) % count == number) == (to % count == first_nail(number, count, from))
+}
+
+proof fn Share.column_of_chord(self, from: Nail, to: Nail) {
+  spec column = to / @count
+  claim if @has(from, to) {
+    column < @columns
+      and nail_in(@number, @count, from, column) == to
+      and from * @columns + column < @ceilings.size
+      and @ceiling(from, to) == @ceilings[from * @columns + column]
+  }
+
+  first_nail_is_remainder(@number, @count, from, to)
+  unfold @ceiling(from, to)
+  unfold nail_in(@number, @count, from, column)
+}
+
+proof fn Share.chord_in_column(self, from: Nail, column: Int) {
+  spec nail = first_nail(@number, @count, from) + column * @count
+
+  require from < @nail_count, 0 <= column < @columns
+
+  claim nail / @count == column, @ceiling(from, nail) == @ceilings[from * @columns + column]
+  claim if @ceiling(from, nail) != no_chord { @has(from, nail) }
+  claim every other in 0..@nail_count {
+    if @has(from, other) and other / @count == column { other == nail }
+  } by {
+    first_nail_is_remainder(@number, @count, from, other)
+  }
+
+  index_splits(column, first_nail(@number, @count, from), @count)
+  first_nail_is_remainder(@number, @count, from, nail)
+  unfold @ceiling(from, nail)
+}
