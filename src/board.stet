@@ -52,7 +52,11 @@ pub fn Board.new(take image: Picture, nail_count: NailCount, thread: Thread) -> 
   Board { image: Frozen.of(image), thread, nail_count, points, path: [0], residual: owed }
 }
 
-pub fn Board.make_room(edit self, hops: HopCount) { @path.reserve(hops) }
+pub fn Board.make_room(edit self, hops: HopCount) {
+  claim self == old self
+
+  @path.reserve(hops)
+}
 
 pub fn Board.hops(self) -> HopCount { @path.size - 1 }
 

@@ -1,5 +1,9 @@
 // The greedy search. At each hop, workers share out the chords from the current nail and score
 // those that could win, and the best is wound.
+must only panic explicitly
+
+part proofs/planner
+
 import parallel
 import cpu/simd
 import cpu/simd512
@@ -7,8 +11,8 @@ import ./board { Board, HopCount }
 import ./chord { Thread }
 import ./picture { Darkness, Picture, Side }
 import ./ring { Nail, NailCount }
-import ./rules
-import ./share { Candidate, Scale, Share, ShareCount }
+import ./rules { Job }
+import ./share { Candidate, Scale, Share, ShareCount, holds_off }
 
 pub type Workers = Int where it >= 1, "has to be at least 1"
 
@@ -29,15 +33,14 @@ type Uses {
     }
   }
 
+spec fn Uses.is_for(self, wound: Board) -> Bool {
+  @nail_count == wound.nail_count and @path == wound.path
+}
+
 fn row_start(nail: Int) -> Size {
   require 0 <= nail <= ring.max_nails
 
   nail * (nail - 1) / 2
-}
-
-proof fn rows_are_apart(low: Int, high: Int) {
-  require 0 <= low < high <= ring.max_nails
-  claim row_start(low) + low <= row_start(high)
 }
 
 fn Uses.new(nail_count: NailCount) -> Uses {
@@ -112,22 +115,28 @@ pub fn plan(
   workers: Workers,
   max_copied_side: Int = default_max_copied_side,
 ) -> Outcome {
-  tested claim same as plain_plan
-  tested claim never panics
+  claim same as plain_plan
+  claim never panics
   claim result.board.hops() == hops
   claim result.board.image == old image
   claim result.board.nail_count == nail_count, result.board.thread == thread
+  claim result.board.job().is_plan(result.board.path)
+  claim result.idle_hops == result.board.job().idle_hops(result.board.path)
 
   has_copies = image.side <= max_copied_side
   var crew = Crew(Board(image, nail_count, thread), hops, min(workers, nail_count), has_copies)
   var idle_hops: Size = 0
-  spec unwound = crew.boards[0]
+  spec job = crew.boards[0].job()
   for hop in 0..hops {
-    invariant crew.hops() == hop, is_same_ring(crew.boards[0], unwound)
+    invariant crew.board().hops() == hop, is_progress(job, crew.board(), idle_hops)
 
     if crew.elect().score <= 0 { idle_hops += 1 }
   }
 
+  proof job.has_one_plan(
+    crew.board().path,
+    plain_plan(job.image, nail_count, thread, hops).board.path,
+  )
   Outcome { board: crew.into_board(), idle_hops }
 }
 
@@ -147,7 +156,15 @@ type Crew {
 }
   claim @nominees.size == @shares.size, @shares.size >= 1
   claim @boards.size == 1 or @boards.size == @shares.size
-  claim @uses.path == @boards[0].path
+  claim every wound in @boards { wound == @boards[0] }
+  claim @uses.is_for(@boards[0])
+  claim if @last_winner is some(hop) {
+    is_candidate(@boards[0], hop) and @boards[0].hops() < board.max_hops
+  }
+
+  // Every chord is in one of the shares, and no chord scores above its ceiling there.
+  claim every k, chords in @shares { chords.number == k and chords.count == @shares.size }
+  claim every chords in @shares { has_true_ceilings(chords, @boards[0].job(), @boards[0].path) }
 
 fn Crew.new(take unwound: Board, hops: HopCount, count: ShareCount, has_copies: Bool) -> Crew {
   proved require unwound.path == [0]
@@ -169,10 +186,9 @@ fn Crew.new(take unwound: Board, hops: HopCount, count: ShareCount, has_copies: 
   }
 }
 
-spec fn Crew.hops(self) -> Int { @boards[0].hops() + Int(@last_winner is not none) }
-
-spec fn is_same_ring(a: Board, b: Board) -> Bool {
-  a.image == b.image and a.nail_count == b.nail_count and a.thread == b.thread
+// The board once the last winner is on it.
+spec fn Crew.board(self) -> Board {
+  if @last_winner is some(hop) { after_winding(@boards[0], hop.nail) } else { @boards[0] }
 }
 
 // The best chord would be a diameter over black. The worst that's likely is over white, and has a
@@ -183,44 +199,85 @@ fn likely_scores(side: Side, thread: Thread, hops: HopCount) -> Scale {
 
 // Has each worker nominate the best of its share, and reduces the nominees in the workers' order.
 fn Crew.elect(edit self) -> Candidate {
-  proved require @hops() < board.max_hops
-  tested claim is_winner(@boards[0], @uses, result)
-  claim @hops() == old @hops() + 1, is_same_ring(@boards[0], old @boards[0])
+  proved require @board().hops() < board.max_hops
+  claim never panics
+  claim is_winner(old @board(), result)
+  claim @board() == after_winding(old @board(), result.nail)
 
+  spec wound = @board()
+  spec before = @boards[0]
+  spec job = before.job()
   last = @last_winner
   if last is some(hop) { @uses.add(@boards[0].current_nail(), hop.nail) }
+  prove every chords in @shares { is_ready(chords, wound, @uses, last) } by {
+    if last is some(hop) { ceilings_stay_true(chords, job, before.path, hop.nail) }
+    unfold is_ready(chords, wound, @uses, last)
+  }
 
-  spec before = @boards[0]
   edit shares = @shares[..]
   edit nominees = @nominees[..]
   edit boards = @boards[..]
   uses = @uses
+  spec dealt = shares
   if boards.size == shares.size {
     parallel.each_index(shares.size, k => {
-      invariant boards[0].path == if k > 0 { uses.path } else { before.path }
+      invariant every j in 0..k {
+        boards[j] == wound and has_nominated(dealt[j], shares[j], wound, nominees[j])
+      }
+
+      invariant every j in k..shares.size { boards[j] == before and shares[j] == dealt[j] }
 
       if last is some(hop) { boards[k].wind(hop.nail) }
+      prove boards[k] == wound
       nominees[k] = nominate(edit shares[k], boards[k], uses, last)
     })
   } else {
     if last is some(hop) { boards[0].wind(hop.nail) }
     shared_board = boards[0]
+    prove shared_board == wound
     parallel.each_index(shares.size, k => {
+      invariant every j in 0..k { has_nominated(dealt[j], shares[j], wound, nominees[j]) }
+      invariant every j in k..shares.size { shares[j] == dealt[j] }
+
       nominees[k] = nominate(edit shares[k], shared_board, uses, last)
     })
   }
 
-  var leader: Candidate? = none
-  for nominee in @nominees {
-    if nominee is some(challenger) { leader = better(leader, challenger) }
+  prove every nail in 0..job.nail_count {
+    from = wound.current_nail()
+    nail == from
+      or holds_off(nominees[(from + nail) % shares.size], nail, job.score(wound.path, from, nail))
   }
 
-  winner = leader else panic("a ring has at least two nails")
+  spec other = if wound.current_nail() == 0 { 1 } else { 0 }
+  prove nominees[(wound.current_nail() + other) % shares.size] is not none
+  winner = best_of(@nominees) else panic("a ring has at least two nails")
   @last_winner = winner
   winner
 }
 
+fn best_of(nominees: [Candidate?]) -> Candidate? {
+  claim result is none or nominees.has(result)
+  claim every nominee in nominees {
+    if nominee is some(rival) { holds_off(result, rival.nail, rival.score) }
+  }
+
+  var leader: Candidate? = none
+  for nominee in nominees {
+    if nominee is some(challenger) { leader = better(leader, challenger) }
+  }
+
+  leader
+}
+
 simd fn nominate(edit chords: Share, wound: Board, uses: Uses, last: Candidate?) -> Candidate? {
+  spec job = wound.job()
+  spec earlier = wound.path[..wound.hops()]
+  proved require is_ready(chords, wound, uses, last)
+  claim never panics
+  claim has_nominated(old chords, chords, wound, result)
+
+  proof unfold is_ready(chords, wound, uses, last)
   simd512.enable()
   simd.enable_gathers()
   from = wound.current_nail()
@@ -229,14 +286,28 @@ simd fn nominate(edit chords: Share, wound: Board, uses: Uses, last: Candidate?)
     back = wound.path[wound.path.size - 2]
     line = wound.chord(from, back)
     fall = 4 * line.ink * line.ink * (line.steps + 1)
+    prove earlier + [from] == wound.path
+    prove hop.score - fall == job.score(wound.path, from, back) by {
+      job.score_after_winding(earlier, from)
+    }
+
+    prove hop.score - fall == score(wound, uses, back)
+    proof job.score_is_same_from_either_end(wound.path, from, back)
     chords.note(from, Candidate { nail: back, score: hop.score - fall })
+  }
+
+  prove has_true_ceilings(chords, job, wound.path)
+  prove every nail in 0..job.nail_count {
+    job.score(wound.path, nail, from) == job.score(wound.path, from, nail)
+  } by {
+    job.score_is_same_from_either_end(wound.path, from, nail)
   }
 
   chords.nominate(from, nail => score(wound, uses, nail))
 }
 
 fn Crew.into_board(take self) -> Board {
-  claim result.hops() == old @hops(), is_same_ring(result, old @boards[0])
+  claim result == old @board()
 
   var wound = @boards.swap_remove(0)
   if @last_winner is some(hop) { wound.wind(hop.nail) }
@@ -250,8 +321,14 @@ fn plain_plan(
   thread: Thread,
   hops: HopCount,
 ) -> Outcome {
+  spec job = Job { image: old image, nail_count, thread }
+  claim never panics
+  claim result.board.hops() == hops, is_progress(job, result.board, result.idle_hops)
+
   var wound = Board(image, nail_count, thread), uses = Uses(nail_count), idle_hops: Size = 0
-  for _ in 0..hops {
+  for hop in 0..hops {
+    invariant uses.is_for(wound), wound.hops() == hop, is_progress(job, wound, idle_hops)
+
     winner = plain_search(wound, uses)
     if winner.score <= 0 { idle_hops += 1 }
     uses.add(wound.current_nail(), winner.nail)
@@ -263,13 +340,17 @@ fn plain_plan(
 
 fn plain_search(wound: Board, uses: Uses) -> Candidate {
   require uses.nail_count == wound.nail_count
-  claim is_winner(wound, uses, result)
+  proved require uses.is_for(wound)
+  claim is_winner(wound, result)
 
   first = if wound.current_nail() == 0 { 1 } else { 0 }
   var best = Candidate { nail: first, score: score(wound, uses, first) }
   for nail in first + 1..wound.nail_count {
-    invariant is_candidate(wound, uses, best), best.nail < nail
-    invariant every other in 0..nail { yields_to(wound, uses, other, best) }
+    invariant is_candidate(wound, best), best.nail < nail
+    invariant every other in 0..nail {
+      from = wound.current_nail()
+      other == from or holds_off(best, other, wound.job().score(wound.path, from, other))
+    }
 
     if nail != wound.current_nail() and score(wound, uses, nail) > best.score {
       best = Candidate { nail, score: score(wound, uses, nail) }
@@ -279,30 +360,8 @@ fn plain_search(wound: Board, uses: Uses) -> Candidate {
   best
 }
 
-// The winner is the lowest nail that has the best score.
-spec fn is_winner(wound: Board, uses: Uses, winner: Candidate) -> Bool {
-  is_candidate(wound, uses, winner)
-    and every nail in 0..wound.nail_count { yields_to(wound, uses, nail, winner) }
-}
-
-spec fn yields_to(wound: Board, uses: Uses, nail: Int, leader: Candidate) -> Bool {
-  if uses.nail_count != wound.nail_count or not (0 <= nail < wound.nail_count) { return false }
-  if nail == wound.current_nail() { return true }
-  rival = score(wound, uses, nail)
-  if nail < leader.nail { rival < leader.score } else { rival <= leader.score }
-}
-
-spec fn is_candidate(wound: Board, uses: Uses, candidate: Candidate) -> Bool {
-  uses.nail_count == wound.nail_count
-    and candidate.nail < wound.nail_count
-    and candidate.nail != wound.current_nail()
-    and candidate.score == score(wound, uses, candidate.nail)
-}
-
 // Returns how much the chord to a nail would reduce the sum of the squared residuals. To discourage
 // repeats, its pixels count as one thread darker for each time that it's already been wound.
-//
-// The shares rely on this never rising as more thread is wound, and being the same from either end.
 inline fn score(wound: Board, uses: Uses, to: Nail) -> Int {
   require uses.nail_count == wound.nail_count, to < wound.nail_count, to != wound.current_nail()
   claim never panics

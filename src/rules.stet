@@ -72,6 +72,39 @@ spec fn Job.gain(self, path: [Nail], from: Nail, to: Nail, at: Int) -> Int {
   owed * owed - (owed - ink) * (owed - ink)
 }
 
+// Whether a nail is the one to go to next: it has the best score, and is the lowest that does.
+pub spec fn Job.is_best_hop(self, path: [Nail], to: Nail) -> Bool {
+  from = path.last() else return false
+  best = @score(path, from, to)
+  to < @nail_count and to != from and every other in 0..@nail_count {
+    rival = @score(path, from, other)
+    other == from or if other < to { rival < best } else { rival <= best }
+  }
+}
+
+// Whether a path starts at nail 0, and takes the best hop every time.
+pub spec fn Job.is_plan(self, path: [Nail]) -> Bool {
+  if path.size < 2 { return path == [0] }
+  last = path.size - 1
+  @is_plan(path[..last]) and @is_best_hop(path[..last], path[last])
+}
+
+// So nothing else can matter to a plan, such as the number of workers.
+pub proof fn Job.has_one_plan(self, path: [Nail], other: [Nail]) {
+  require @is_plan(path), @is_plan(other), path.size == other.size
+  claim path == other
+
+  last = path.size - 1
+  if last > 0 { @has_one_plan(path[..last], other[..last]) }
+}
+
+// How many of a path's hops didn't score above zero.
+pub spec fn Job.idle_hops(self, path: [Nail]) -> Int {
+  if path.size < 2 { return 0 }
+  last = path.size - 1
+  @idle_hops(path[..last]) + Int(@score(path[..last], path[last - 1], path[last]) <= 0)
+}
+
 // The planner may only skip chords because of the next three facts.
 
 pub proof fn Job.score_is_same_from_either_end(self, path: [Nail], a: Nail, b: Nail) {

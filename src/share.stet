@@ -85,12 +85,6 @@ pub type Share {
     }
   }
 
-spec fn nail_in(number: Nail, count: ShareCount, from: Nail, column: Int) -> Int {
-  opaque
-
-  first_nail(number, count, from) + column * count
-}
-
 pub spec fn Share.has(self, from: Int, to: Int) -> Bool {
   0 <= from < @nail_count
     and 0 <= to < @nail_count
@@ -296,14 +290,6 @@ pub spec fn Share.has_refreshed(
 
 // The best chord that's been scored at this hop.
 type Leader { best: Candidate? = none, column: Int = -1, grade: Grade = lowest_grade }
-
-spec fn Share.is_leader(self, leader: Leader, from: Nail, score_to: fn(Nail) -> Int) -> Bool {
-  best = leader.best else return leader == Leader {}
-  @has(from, best.nail)
-    and best.score == score_to(best.nail)
-    and leader.column == best.nail / @count
-    and leader.grade == @scale.exact_grade(best.score)
-}
 
 fn Leader.is_threatened_by(self, column: Int, ceiling: Grade) -> Bool {
   ceiling >= @grade and column != @column

@@ -45,3 +45,17 @@ proof fn Share.chord_in_column(self, from: Nail, column: Int) {
   first_nail_is_remainder(@number, @count, from, nail)
   unfold @ceiling(from, nail)
 }
+
+spec fn nail_in(number: Nail, count: ShareCount, from: Nail, column: Int) -> Int {
+  opaque
+
+  first_nail(number, count, from) + column * count
+}
+
+spec fn Share.is_leader(self, leader: Leader, from: Nail, score_to: fn(Nail) -> Int) -> Bool {
+  best = leader.best else return leader == Leader {}
+  @has(from, best.nail)
+    and best.score == score_to(best.nail)
+    and leader.column == best.nail / @count
+    and leader.grade == @scale.exact_grade(best.score)
+}
