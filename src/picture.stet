@@ -34,6 +34,10 @@ pub fn Picture.darkness(self, at: Size) -> Darkness {
   }
 }
 
+pub spec fn Picture.darknesses(self) -> [Int] {
+  range_list(0, @side * @side).map(at => Int(@darkness(at)))
+}
+
 pub spec fn Picture.grey(self, x: Int, y: Int) -> u8 {
   require 0 <= x < @side, 0 <= y < @side
 

@@ -5,7 +5,7 @@ import codec
 import sha256
 import ./board { Board }
 import ./picture { Darkness, Picture, Side }
-import ./ring { Coordinate }
+import ./ring
 
 const first_line = "string-art plan 1"
 const header_lines = 6
@@ -86,27 +86,91 @@ fn number(lines: [Str], line: Size, label: Str, low: Int, high: Int, expected: L
 }
 
 fn picture_digest(image: Picture) -> Text {
-  var darknesses = List.filled(image.side, Darkness(0))
-  digest(image.side, (y, edit row) => {
+  claim result == digest_of(image.darknesses())
+
+  var digest = Digest(image.side)
+  var darknesses = List.filled(image.side, Darkness(0)), row = List.filled(image.side, i32(0))
+  for y in 0..image.side {
+    invariant digest.numbers == image.darknesses()[..y * image.side]
+
     image.read_row(y, edit darknesses)
     for x in 0..row.size { row[x] = darknesses[x] }
-  })
+    digest.add_row(row)
+  }
+
+  digest.hex()
 }
 
 fn residual_digest(wound: Board) -> Text {
-  digest(wound.residual.side, (y, edit row) => wound.residual.read_row(y, edit row))
-}
+  spec owed = wound.job().residual(wound.path)
+  claim result == digest_of(owed)
 
-// Returns the SHA-256 of a square of numbers, each as four bytes of two's complement, low byte
-// first.
-inline fn digest(side: Side, read_row: fn(Coordinate, edit [i32])) -> Text {
-  var hash = sha256.Sha256.new()
-  var row = List.filled(side, i32(0)), bytes = List.filled(4 * side, u8(0))
+  side = wound.residual.side
+  var digest = Digest(side), row = List.filled(side, i32(0))
   for y in 0..side {
-    read_row(y, edit row)
-    for x in 0..side { bytes.store_le32(4 * x, u32.wrap(row[x])) }
-    hash.add(bytes)
+    invariant digest.numbers == owed[..y * side]
+
+    wound.residual.read_row(y, edit row)
+    prove every x in 0..side { row[x] == owed[y * side + x] } by { index_splits(y, x, side) }
+    digest.add_row(row)
   }
 
-  codec.hex(hash.digest())
+  digest.hex()
+}
+
+// The SHA-256 of some numbers, each as four bytes of two's complement, low byte first.
+spec fn digest_of(numbers: [Int]) -> Text {
+  opaque
+
+  codec.hex_of(sha256.sha256_of(bytes_of(numbers)))
+}
+
+spec fn bytes_of(numbers: [Int]) -> [u8] {
+  range_list(0, 4 * numbers.size).map(at => byte_of(numbers[at / 4], at % 4))
+}
+
+spec fn byte_of(value: Int, place: Int) -> u8 {
+  require 0 <= place < 4
+
+  u8((value.floor_mod(1 << 32) >> (8 * place)) % 256)
+}
+
+// That digest, as it's taken a row at a time.
+type Digest {
+  hash: sha256.Sha256,
+  row_bytes: List<u8>,
+  numbers: ProofOnly<List<Int>> = proof_only([]),
+}
+  claim @hash.has_input(bytes_of(@numbers))
+
+fn Digest.new(side: Side) -> Digest {
+  claim result.numbers.is_empty(), result.row_bytes.size == 4 * side
+
+  Digest { hash: sha256.Sha256.new(), row_bytes: List.filled(4 * side, 0) }
+}
+
+inline fn Digest.add_row(edit self, row: [i32]) {
+  require @row_bytes.size == 4 * row.size
+  proved require @numbers.size + row.size <= picture.max_side * picture.max_side
+  claim @numbers == old @numbers + row.map(value => Int(value))
+
+  spec before = @hash
+  spec added = row.map(value => Int(value))
+  for x, value in row {
+    invariant every at in 0..4 * x { @row_bytes[at] == byte_of(row[at / 4], at % 4) }
+
+    @row_bytes.store_le32(4 * x, u32.wrap(value))
+  }
+
+  @hash.add(@row_bytes)
+  proof @hash.add_appends_input(before, bytes_of(@numbers), @row_bytes)
+  prove bytes_of(@numbers + added) == bytes_of(@numbers) + @row_bytes
+  @numbers = proof_only(@numbers + added)
+}
+
+fn Digest.hex(self) -> Text {
+  claim result == digest_of(@numbers)
+
+  proof @hash.digest_matches_spec(bytes_of(@numbers))
+  codec.hex(@hash.digest())
 }

@@ -40,6 +40,12 @@ pub spec fn Job.owed(self, path: [Nail], x: Int, y: Int) -> Int {
   @image.darkness(y * @image.side + x) - @ink_laid(path, x, y)
 }
 
+// Every pixel's residual, row by row.
+pub spec fn Job.residual(self, path: [Nail]) -> [Int] {
+  side = @image.side
+  range_list(0, side * side).map(at => @owed(path, at % side, at / side))
+}
+
 // A pixel's grey level in the preview, which has the thread on a white board.
 pub spec fn Job.shade(self, path: [Nail], x: Int, y: Int) -> u8 {
   picture.grey_of(u16(min(@ink_laid(path, x, y), black)))
