@@ -1,6 +1,8 @@
 // The saved plan: a header that has all that a replay needs, and then one nail on each line.
 must only panic explicitly
 
+part proofs/plan_file
+
 import codec
 import sha256
 import ./board { Board }
@@ -25,24 +27,90 @@ pub fn Problem.message(self) -> LogLine {
   }
 }
 
-pub fn encode(wound: Board) -> Text {
-  var text = """
-    {first_line}
-    picture {picture_digest(wound.image)}
-    residual {residual_digest(wound)}
-    nails {wound.nail_count}
-    darkness {wound.thread}
-    hops {wound.hops()}
+// Whether a file's lines are the plan of a board.
+pub spec fn records(lines: [List<u8>], wound: Board) -> Bool {
+  lines.size == header_lines + wound.path.size
+    and lines[0] == first_line
+    and lines[1] == "picture " + digest_of(wound.image.darknesses())
+    and lines[2] == "residual " + digest_of(wound.job().residual(wound.path))
+    and has_number(lines[3], "nails ", wound.nail_count)
+    and has_number(lines[4], "darkness ", wound.thread)
+    and has_number(lines[5], "hops ", wound.hops())
+    and lines[header_lines] == "0"
+    and every hop, nail in wound.path { lines[header_lines + hop].parse_digits(10) == nail }
+}
 
-    """
-  for nail in wound.path { text.add("{nail}\n") }
+spec fn has_number(line: [u8], label: [u8], value: Int) -> Bool {
+  line.starts_with(label) and line[label.size..].parse_digits(10) == value
+}
+
+// Any plan that's saved replays, to the same nails and exactly the same residual.
+pub proof fn saved_plan_replays(planned: Board) {
+  claim replay(encode(planned), planned.image) returns replayed
+    and is_same_winding(replayed, planned)
+}
+
+spec fn is_same_winding(a: Board, b: Board) -> Bool {
+  a.job() == b.job() and a.path == b.path and every y in 0..a.image.side {
+    every x in 0..a.image.side { a.residual.at(x, y) == b.residual.at(x, y) }
+  }
+}
+
+pub fn encode(wound: Board) -> Text {
+  claim never panics
+  claim records(result.lines(), wound)
+
+  var text = ""
+  add_line(edit text, first_line)
+  add_line(edit text, "picture {picture_digest(wound.image)}")
+  add_line(edit text, "residual {residual_digest(wound)}")
+  add_number(edit text, "nails ", wound.nail_count)
+  add_number(edit text, "darkness ", wound.thread)
+  add_number(edit text, "hops ", wound.hops())
+
+  spec header = text.line_list()
+  for hop, nail in wound.path {
+    invariant has_whole_lines(text)
+    invariant text.line_list() == header + wound.path[..hop].map(done => decimal(done))
+
+    add_number(edit text, "", nail)
+  }
+
+  prove text.lines() == text.line_list()
+  prove every nail in wound.path { decimal(nail).parse_digits(10) == nail } by {
+    number_reads_back(nail, 0)
+  }
+
   text
+}
+
+fn add_number(edit text: Text, label: Str, value: Size) {
+  proved require has_whole_lines(text), is_one_line(label)
+  claim has_whole_lines(text), text.line_list() == (old text).line_list() + [label + decimal(value)]
+  claim has_number(label + decimal(value), label, value)
+
+  proof number_reads_back(value, 0)
+  add_line(edit text, "{label}{value}")
+}
+
+fn add_line(edit text: Text, line: Str) {
+  proved require has_whole_lines(text), is_one_line(line)
+  claim has_whole_lines(text), text.line_list() == (old text).line_list() + [line]
+
+  proof line_reads_back(text, line)
+  text.add(line)
+  text.push('\n')
 }
 
 // Winds a saved plan over its picture, and fails unless that leaves the residual that it records.
 pub fn replay(file: Str, take image: Picture) -> Board {
   claim never panics
-  claim if succeeds { result.image == old image }
+  claim if succeeds { result.image == old image and records(file.lines(), result) }
+  claim every saved: Board {
+    if saved.image == old image and records(file.lines(), saved) {
+      succeeds and is_same_winding(result, saved)
+    }
+  }
 
   lines = file.lines()
   if lines.first() != first_line { fail Problem.bad_line(1, first_line) }
@@ -57,8 +125,10 @@ pub fn replay(file: Str, take image: Picture) -> Board {
   if picture_digest(image) != recorded_picture { fail Problem.other_picture }
 
   var wound = Board(image, nail_count, thread)
+  spec job = wound.job()
   for at in header_lines + 1..lines.size {
-    invariant wound.path.size == at - header_lines
+    invariant wound.path.size == at - header_lines, wound.job() == job
+    invariant every hop, nail in wound.path { lines[header_lines + hop].parse_digits(10) == nail }
 
     if lines[at].parse_digits(10) is some(nail)
         and nail < nail_count
@@ -66,6 +136,12 @@ pub fn replay(file: Str, take image: Picture) -> Board {
       wound.wind(nail)
     } else {
       fail Problem.bad_line(at + 1, "another nail on the ring")
+    }
+  }
+
+  prove every saved: Board {
+    if saved.image == job.image and records(lines, saved) {
+      saved.job() == job and saved.path == wound.path
     }
   }
 
@@ -79,7 +155,14 @@ fn field(lines: [Str], line: Size, label: Str) -> Str? {
 }
 
 fn number(lines: [Str], line: Size, label: Str, low: Int, high: Int, expected: Literal) -> Int {
-  claim if succeeds { low <= result <= high }
+  require 1 <= line
+  claim if succeeds {
+    low <= result <= high and line <= lines.size and has_number(lines[line - 1], label, result)
+  }
+
+  claim every value in low..=high {
+    if line <= lines.size and has_number(lines[line - 1], label, value) { succeeds }
+  }
 
   if field(lines, line, label)?.parse_digits(10) is some(n) and low <= n <= high { return n }
   fail Problem.bad_line(line, expected)
@@ -121,6 +204,8 @@ fn residual_digest(wound: Board) -> Text {
 // The SHA-256 of some numbers, each as four bytes of two's complement, low byte first.
 spec fn digest_of(numbers: [Int]) -> Text {
   opaque
+
+  claim is_one_line(result)
 
   codec.hex_of(sha256.sha256_of(bytes_of(numbers)))
 }
