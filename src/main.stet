@@ -1,4 +1,6 @@
 // The command line. This is the only module that reads or writes files.
+must only panic explicitly
+
 import cli
 import cores
 import error
@@ -14,6 +16,9 @@ import ./png
 import ./ring { NailCount }
 
 const sample_side = 500
+
+// Only `plan` can replace a file.
+claim never uses files except [files.read, io.save_new, plan]
 
 // Plans a portrait that's wound from one thread around a ring of nails.
 type Command =
@@ -46,6 +51,29 @@ fn clash(a: Path, b: Path) -> Bool {
 }
 
 fn plan(source: cli.File?, options: PlanOptions) {
+  // Nothing is saved until the picture has been read, and found to be another file.
+  claim never uses files except [files.read, io.save]
+  claim before io.save(path, _, _) {
+    read_picture(source) returned _
+      and if source is some(file) { clash(file.path(), path) returned false } else { true }
+  }
+
+  // The plan that's saved is the one that the rules give for that picture and these options.
+  claim before plan_file.encode(wound) {
+    last read_picture returned image
+      and wound.image == image
+      and wound.nail_count == options.nails
+      and wound.hops() == options.hops
+      and wound.thread == (options.darkness else wound.thread)
+      and wound.job().is_plan(wound.path)
+  }
+
+  claim if succeeds {
+    any plan_file.encode(_) returned text {
+      any io.save(_, saved, _) returned _ { saved == text }
+    }
+  }
+
   plan_path: Path = options.out?.path() else "nails.txt"
   preview_path: Path = options.preview?.path() else "preview.png"
   if source is some(file) and (clash(file.path(), plan_path) or clash(file.path(), preview_path)) {

@@ -117,6 +117,7 @@ pub fn plan(
 ) -> Outcome {
   claim same as plain_plan
   claim never panics
+  claim terminates
   claim result.board.hops() == hops
   claim result.board.image == old image
   claim result.board.nail_count == nail_count, result.board.thread == thread
@@ -365,6 +366,7 @@ fn plain_search(wound: Board, uses: Uses) -> Candidate {
 inline fn score(wound: Board, uses: Uses, to: Nail) -> Int {
   require uses.nail_count == wound.nail_count, to < wound.nail_count, to != wound.current_nail()
   claim never panics
+  claim terminates
   claim if uses.path == wound.path {
     result == wound.job().score(wound.path, wound.current_nail(), to)
   }
