@@ -50,6 +50,12 @@ fn clash(a: Path, b: Path) -> Bool {
   io.is_same_file(a, b) or (io.is_within(a, b) and io.is_within(b, a))
 }
 
+fn check_outputs_differ(plan_path: Path, preview_path: Path) {
+  if clash(plan_path, preview_path) {
+    fail error.other("the plan and the preview need different files")
+  }
+}
+
 fn plan(source: cli.File?, options: PlanOptions) {
   // Nothing is saved until the picture has been read, and found to be another file.
   claim never uses files except [files.read, io.save]
@@ -80,9 +86,7 @@ fn plan(source: cli.File?, options: PlanOptions) {
     fail error.other("the plan or the preview would overwrite the picture")
   }
 
-  if clash(plan_path, preview_path) {
-    fail error.other("the plan and the preview need different files")
-  }
+  check_outputs_differ(plan_path, preview_path)
 
   // A chord crosses a small page every few pixels. This costs a large picture a megabyte or two.
   cores.use_huge_pages()
@@ -96,6 +100,9 @@ fn plan(source: cli.File?, options: PlanOptions) {
   Outcome { board: wound, idle_hops } = take outcome
 
   io.save(plan_path, plan_file.encode(wound))
+
+  // A link that led nowhere before may lead to the plan now.
+  check_outputs_differ(plan_path, preview_path)
   report = summary(wound)
   preview = wound.preview()
   io.save(preview_path, png.encode(preview))

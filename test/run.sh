@@ -47,6 +47,15 @@ ln dog.pgm link.pgm
 expect_exit 1 "$PROGRAM" plan dog.pgm -o link.pgm
 expect_text err 'would overwrite the picture'
 
+# A link to a file that doesn't exist yet is still a name for it, whichever output has the link.
+ln -s both.txt to-both
+for outputs in '-o to-both --preview both.txt' '-o both.txt --preview to-both'; do
+  rm -f both.txt
+  expect_exit 1 "$PROGRAM" plan --hops 5 $outputs
+  expect_text err 'need different files'
+  expect_exit 0 "$PROGRAM" replay both.txt
+done
+
 # Workers share one residual for a picture this large.
 python3 -c 'import random, sys
 sys.stdout.buffer.write(b"P5 1601 1601 255 " + random.Random(1).randbytes(1601 * 1601))' > large.pgm
