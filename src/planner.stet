@@ -157,14 +157,14 @@ type Crew {
 }
   claim @nominees.size == @shares.size, @shares.size >= 1
   claim @boards.size == 1 or @boards.size == @shares.size
-  claim every wound in @boards { wound == @boards[0] }
+  claim every wound in @boards { identical(wound, @boards[0]) }
   claim @uses.is_for(@boards[0])
   claim if @last_winner is some(hop) {
     is_candidate(@boards[0], hop) and @boards[0].hops() < board.max_hops
   }
 
   // Every chord is in one of the shares, and no chord scores above its ceiling there.
-  claim every k, chords in @shares { chords.number == k and chords.count == @shares.size }
+  claim are_dealt(@shares)
   claim every chords in @shares { has_true_ceilings(chords, @boards[0].job(), @boards[0].path) }
 
 fn Crew.new(take unwound: Board, hops: HopCount, count: ShareCount, has_copies: Bool) -> Crew {
@@ -188,9 +188,7 @@ fn Crew.new(take unwound: Board, hops: HopCount, count: ShareCount, has_copies: 
 }
 
 // The board once the last winner is on it.
-spec fn Crew.board(self) -> Board {
-  if @last_winner is some(hop) { after_winding(@boards[0], hop.nail) } else { @boards[0] }
-}
+spec fn Crew.board(self) -> Board { with_hop(@boards[0], @last_winner) }
 
 // The best chord would be a diameter over black. The worst that's likely is over white, and has a
 // few times its share of the thread.
@@ -205,56 +203,120 @@ fn Crew.elect(edit self) -> Candidate {
   claim is_winner(old @board(), result)
   claim @board() == after_winding(old @board(), result.nail)
 
-  spec wound = @board()
-  spec before = @boards[0]
-  spec job = before.job()
-  last = @last_winner
-  if last is some(hop) { @uses.add(@boards[0].current_nail(), hop.nail) }
-  prove every chords in @shares { is_ready(chords, wound, @uses, last) } by {
-    if last is some(hop) { ceilings_stay_true(chords, job, before.path, hop.nail) }
-    unfold is_ready(chords, wound, @uses, last)
+  @poll()
+
+  // Each chord is held off by its own share's nominee, and there's at least one chord.
+  spec wound = @boards[0]
+  spec from = wound.current_nail()
+  prove every nail in 0..wound.nail_count {
+    nominee = @nominees[(from + nail) % @shares.size]
+    nail == from or holds_off(nominee, nail, wound.job().score(wound.path, from, nail))
   }
 
-  edit shares = @shares[..]
-  edit nominees = @nominees[..]
-  edit boards = @boards[..]
-  uses = @uses
-  spec dealt = shares
-  if boards.size == shares.size {
-    parallel.each_index(shares.size, k => {
-      invariant every j in 0..k {
-        boards[j] == wound and has_nominated(dealt[j], shares[j], wound, nominees[j])
-      }
-
-      invariant every j in k..shares.size { boards[j] == before and shares[j] == dealt[j] }
-
-      if last is some(hop) { boards[k].wind(hop.nail) }
-      prove boards[k] == wound
-      nominees[k] = nominate(edit shares[k], boards[k], uses, last)
-    })
-  } else {
-    if last is some(hop) { boards[0].wind(hop.nail) }
-    shared_board = boards[0]
-    prove shared_board == wound
-    parallel.each_index(shares.size, k => {
-      invariant every j in 0..k { has_nominated(dealt[j], shares[j], wound, nominees[j]) }
-      invariant every j in k..shares.size { shares[j] == dealt[j] }
-
-      nominees[k] = nominate(edit shares[k], shared_board, uses, last)
-    })
-  }
-
-  prove every nail in 0..job.nail_count {
-    from = wound.current_nail()
-    nail == from
-      or holds_off(nominees[(from + nail) % shares.size], nail, job.score(wound.path, from, nail))
-  }
-
-  spec other = if wound.current_nail() == 0 { 1 } else { 0 }
-  prove nominees[(wound.current_nail() + other) % shares.size] is not none
+  prove @nominees[(from + Int(from == 0)) % @shares.size] is not none
   winner = best_of(@nominees) else panic("a ring has at least two nails")
   @last_winner = winner
   winner
+}
+
+// Has the workers wind the last winner, and fill in their nominees for the next hop.
+fn Crew.poll(edit self) {
+  claim never panics
+  claim @boards[0] == old @board(), @last_winner is none
+  claim every k, chords in @shares { has_nominated(chords, @boards[0], @nominees[k]) }
+
+  spec wound = @board()
+  spec before = @boards[0]
+  last = @last_winner
+  if last is some(hop) { @uses.add(@boards[0].current_nail(), hop.nail) }
+  prove every chords in @shares { is_ready(chords, wound, @uses, last) } by {
+    if last is some(hop) {
+      ceilings_stay_true(chords, before.job(), before.path, hop.nail)
+    }
+
+    unfold is_ready(chords, wound, @uses, last)
+  }
+
+  if @boards.size == @shares.size {
+    poll_on_copies(edit @shares, edit @nominees, edit @boards, @uses, last)
+  } else {
+    wind_last(edit @boards[0], last)
+    poll_on_one_board(edit @shares, edit @nominees, @boards[0], @uses, last)
+  }
+
+  @last_winner = none
+}
+
+fn poll_on_copies(
+  edit shares: [Share],
+  edit nominees: [Candidate?],
+  edit boards: [Board],
+  uses: Uses,
+  last: Candidate?,
+) {
+  require nominees.size == shares.size, boards.size == shares.size
+  proved require every k, chords in shares {
+    can_wind(boards[k], last) and is_ready(chords, with_hop(boards[k], last), uses, last)
+  }
+
+  claim never panics
+  claim every k, wound in boards { identical(wound, with_hop(old boards[k], last)) }
+  claim every k, chords in shares { has_nominated(chords, boards[k], nominees[k]) }
+  claim if are_dealt(old shares) { are_dealt(shares) }
+
+  parallel.each_index(shares.size, k => {
+    invariant every j in 0..k {
+      identical(boards[j], with_hop(old boards[j], last))
+        and has_nominated(shares[j], boards[j], nominees[j])
+    }
+
+    invariant every j in k..shares.size {
+      identical(boards[j], old boards[j]) and identical(shares[j], old shares[j])
+    }
+
+    nominees[k] = wind_and_nominate(edit shares[k], edit boards[k], uses, last)
+  })
+}
+
+fn wind_and_nominate(
+  edit chords: Share,
+  edit wound: Board,
+  uses: Uses,
+  last: Candidate?,
+) -> Candidate? {
+  proved require can_wind(wound, last), is_ready(chords, with_hop(wound, last), uses, last)
+  claim never panics
+  claim identical(wound, with_hop(old wound, last)), has_nominated(chords, wound, result)
+  claim chords.number == old chords.number, chords.count == old chords.count
+
+  wind_last(edit wound, last)
+  nominate(edit chords, wound, uses, last)
+}
+
+fn poll_on_one_board(
+  edit shares: [Share],
+  edit nominees: [Candidate?],
+  wound: Board,
+  uses: Uses,
+  last: Candidate?,
+) {
+  require nominees.size == shares.size
+  proved require every chords in shares { is_ready(chords, wound, uses, last) }
+  claim never panics
+  claim every k, chords in shares { has_nominated(chords, wound, nominees[k]) }
+  claim if are_dealt(old shares) { are_dealt(shares) }
+
+  parallel.each_index(shares.size, k => {
+    nominees[k] = nominate(edit shares[k], wound, uses, last)
+  })
+}
+
+fn wind_last(edit wound: Board, last: Candidate?) {
+  proved require can_wind(wound, last)
+  claim never panics
+  claim identical(wound, with_hop(old wound, last))
+
+  if last is some(hop) { wound.wind(hop.nail) }
 }
 
 fn best_of(nominees: [Candidate?]) -> Candidate? {
@@ -276,7 +338,8 @@ simd fn nominate(edit chords: Share, wound: Board, uses: Uses, last: Candidate?)
   spec earlier = wound.path[..wound.hops()]
   proved require is_ready(chords, wound, uses, last)
   claim never panics
-  claim has_nominated(old chords, chords, wound, result)
+  claim has_nominated(chords, wound, result)
+  claim chords.number == old chords.number, chords.count == old chords.count
 
   proof unfold is_ready(chords, wound, uses, last)
   simd512.enable()
@@ -311,7 +374,7 @@ fn Crew.into_board(take self) -> Board {
   claim result == old @board()
 
   var wound = @boards.swap_remove(0)
-  if @last_winner is some(hop) { wound.wind(hop.nail) }
+  wind_last(edit wound, @last_winner)
   wound
 }
 

@@ -36,6 +36,17 @@ spec fn wound_along(job: Job, path: [Nail]) -> Board? {
   after_winding(before, to)
 }
 
+spec fn can_wind(wound: Board, last: Candidate?) -> Bool {
+  hop = last else return true
+  hop.nail < wound.nail_count and hop.nail != wound.current_nail() and wound.hops() < board.max_hops
+}
+
+spec fn with_hop(wound: Board, last: Candidate?) -> Board {
+  opaque
+
+  if last is some(hop) and can_wind(wound, last) { after_winding(wound, hop.nail) } else { wound }
+}
+
 // A claim can't call `wind` itself, since that edits the board.
 fn after_winding(before: Board, to: Nail) -> Board {
   require to < before.nail_count, to != before.current_nail(), before.hops() < board.max_hops
@@ -46,6 +57,10 @@ fn after_winding(before: Board, to: Nail) -> Board {
   var wound = copy before
   wound.wind(to)
   wound
+}
+
+spec fn are_dealt(shares: [Share]) -> Bool {
+  every k, chords in shares { chords.number == k and chords.count == shares.size }
 }
 
 spec fn has_true_ceilings(chords: Share, job: Job, path: [Nail]) -> Bool {
@@ -83,16 +98,14 @@ spec fn is_ready(chords: Share, wound: Board, uses: Uses, last: Candidate?) -> B
 
 // Whether a worker has found the best of the chords that it was dealt, and left their ceilings
 // true.
-spec fn has_nominated(dealt: Share, chords: Share, wound: Board, nominee: Candidate?) -> Bool {
+spec fn has_nominated(chords: Share, wound: Board, nominee: Candidate?) -> Bool {
   opaque
 
   from = wound.current_nail()
-  chords.number == dealt.number
-    and chords.count == dealt.count
-    and has_true_ceilings(chords, wound.job(), wound.path)
+  has_true_ceilings(chords, wound.job(), wound.path)
     and (if nominee is some(best) { is_candidate(wound, best) } else { true })
     and every nail in 0..wound.nail_count {
-      if dealt.has(from, nail) {
+      if chords.has(from, nail) {
         holds_off(nominee, nail, wound.job().score(wound.path, from, nail))
       }
     }
