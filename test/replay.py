@@ -1,34 +1,14 @@
 #!/usr/bin/env python3
 """Replays the built program's full-size plan by README.md's description, in numbers that can't
 overflow, and checks the recorded residual and every pixel of the preview."""
-import hashlib
-import math
 import os
 import struct
 import subprocess
 import zlib
 
+from model import chord, darknesses, digest, nail_point, read_plan
+
 SIDE = 500
-
-
-def digest(numbers):
-    return hashlib.sha256(struct.pack(f"<{len(numbers)}i", *numbers)).hexdigest()
-
-
-def nail_point(nail, count):
-    angle, radius = math.tau * nail / count, (SIDE - 1) / 2
-    # The extra millionth rounds a half up, whichever way the float fell.
-    return [int(radius * (1 + t) + 0.500001) for t in (math.sin(angle), -math.cos(angle))]
-
-
-def subtract_chord(residual, a, b, darkness):
-    is_steep = abs(a[1] - b[1]) > abs(a[0] - b[0])
-    (start, first), (end, last) = sorted((a[::-1], b[::-1]) if is_steep else (a, b))
-    slope = math.trunc((last - first) * 65536 / (end - start))
-    ink = (darkness * math.isqrt(65536**2 + slope**2) + 32768) >> 16
-    for along in range(start, end + 1):
-        across = first + (((along - start) * slope + 32768) >> 16)
-        residual[along * SIDE + across if is_steep else across * SIDE + along] -= ink
 
 
 def png_rows(file):
@@ -45,18 +25,19 @@ def png_rows(file):
 for arguments in (["sample", "dog.pgm"], ["plan", "dog.pgm"]):
     subprocess.run([os.environ["PROGRAM"], *arguments], check=True)
 
-lines = open("nails.txt").read().splitlines()
-header = dict(line.split() for line in lines[1:6])
-points = [nail_point(int(nail), int(header["nails"])) for nail in lines[6:]]
+header, path = read_plan("nails.txt")
+points = [nail_point(SIDE, nail, int(header["nails"])) for nail in path]
 assert len(points) == 10_001
 
 greys = open("dog.pgm", "rb").read()[-SIDE * SIDE :]
-picture = [((255 - grey) * 10_000 + 127) // 255 for grey in greys]
+picture = darknesses(greys)
 assert digest(picture) == header["picture"]
 
 residual = picture.copy()
 for a, b in zip(points, points[1:]):
-    subtract_chord(residual, a, b, int(header["darkness"]))
+    pixels, ink = chord(SIDE, a, b, int(header["darkness"]))
+    for at in pixels:
+        residual[at] -= ink
 assert digest(residual) == header["residual"]
 
 laid = [min(dark - owed, 10_000) for dark, owed in zip(picture, residual)]

@@ -1,0 +1,36 @@
+"""The rules as README.md describes them, in numbers that can't overflow, for the scripts here."""
+import hashlib
+import math
+import struct
+
+
+def digest(numbers):
+    return hashlib.sha256(struct.pack(f"<{len(numbers)}i", *numbers)).hexdigest()
+
+
+def darknesses(greys, white=255):
+    return [((white - grey) * 10_000 + white // 2) // white for grey in greys]
+
+
+def nail_point(side, nail, count):
+    angle, radius = math.tau * nail / count, (side - 1) / 2
+    # The extra millionth rounds a half up, whichever way the float fell.
+    return [int(radius * (1 + t) + 0.500001) for t in (math.sin(angle), -math.cos(angle))]
+
+
+def chord(side, a, b, darkness):
+    """Returns the pixels between two points, and how much the thread darkens each."""
+    is_steep = abs(a[1] - b[1]) > abs(a[0] - b[0])
+    (start, first), (end, last) = sorted((a[::-1], b[::-1]) if is_steep else (a, b))
+    slope = math.trunc((last - first) * 65536 / (end - start))
+    pixels = []
+    for along in range(start, end + 1):
+        across = first + (((along - start) * slope + 32768) >> 16)
+        pixels.append(along * side + across if is_steep else across * side + along)
+    return pixels, (darkness * math.isqrt(65536**2 + slope**2) + 32768) >> 16
+
+
+def read_plan(name):
+    """Returns a saved plan's header and its nails."""
+    lines = open(name).read().splitlines()
+    return dict(line.split() for line in lines[1:6]), [int(nail) for nail in lines[6:]]

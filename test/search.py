@@ -1,0 +1,81 @@
+#!/usr/bin/env python3
+"""Compares the built program, on real threads and large pictures, with a search that squares every
+residual of every chord at every hop. It checks the nails, the residual and the reported error."""
+import collections
+import functools
+import math
+import os
+import random
+import subprocess
+
+import model
+
+
+def search(side, picture, nails, darkness, hops):
+    points = [model.nail_point(side, nail, nails) for nail in range(nails)]
+    chord = functools.cache(lambda ends: model.chord(side, *(points[n] for n in ends), darkness))
+    path, residual, repeats = [0], picture.copy(), collections.Counter()
+
+    def score(to):
+        ends = frozenset((path[-1], to))
+        pixels, ink = chord(ends)
+        penalty = repeats[ends] * ink
+        owed = [residual[at] - penalty for at in pixels]
+        return sum([r * r - (r - ink) * (r - ink) for r in owed])
+
+    for _ in range(hops):
+        # Of equal scores, max keeps the first.
+        path.append(max((to for to in range(nails) if to != path[-1]), key=score))
+        ends = frozenset(path[-2:])
+        repeats[ends] += 1
+        pixels, ink = chord(ends)
+        for at in pixels:
+            residual[at] -= ink
+    return path, residual
+
+
+def error(side, residual):
+    offsets = [(2 * at + 1 - side) ** 2 for at in range(side)]
+    is_inside = (across + down <= side * side for down in offsets for across in offsets)
+    squares = [r * r for r, counts in zip(residual, is_inside) if counts]
+    return math.isqrt(sum(squares) // len(squares))
+
+
+def save_picture(width, height, white):
+    """Saves grainy patches, and returns the darkness of the square in their middle."""
+    grain, side, size = random.Random(width), min(width, height), 1 if white < 256 else 2
+    rows = [
+        [
+            int(((x // 90 * 3 + y // 70 * 5) % 7 + grain.random()) * white / 7)
+            for x in range(width)
+        ]
+        for y in range(height)
+    ]
+    with open("in.pgm", "wb") as file:
+        file.write(b"P5 %d %d %d\n" % (width, height, white))
+        file.writelines(b"".join(grey.to_bytes(size, "big") for grey in row) for row in rows)
+    left, top = (width - side) // 2, (height - side) // 2
+    middle = [grey for row in rows[top : top + side] for grey in row[left : left + side]]
+    return model.darknesses(middle, white)
+
+
+def check(width, height, white, nails, darkness, hops):
+    side = min(width, height)
+    path, residual = search(side, save_picture(width, height, white), nails, darkness, hops)
+    assert min(residual) < 10_000 - 65_535, "some pixel should outgrow its 16-bit cell"
+    digest, percent = model.digest(residual), "%d.%02d%%" % divmod(error(side, residual), 100)
+
+    for workers in (1, 2, 3):
+        options = f"--nails {nails} --darkness {darkness} --hops {hops} --workers {workers}"
+        command = [os.environ["PROGRAM"], "plan", "in.pgm", *options.split()]
+        report = subprocess.check_output(command, env={**os.environ, "STET_CORES": "3"}, text=True)
+        header, planned = model.read_plan("nails.txt")
+        assert planned == path, options
+        assert header["residual"] == digest, options
+        assert f"an error of {percent}" in report, options
+
+
+# Both have enough nails to be given three workers. In the first, each has a copy of the residual.
+# The second is over 1,500 pixels, so they share one.
+check(width=611, height=640, white=1000, nails=113, darkness=10_000, hops=250)
+check(width=1650, height=1603, white=255, nails=47, darkness=10_000, hops=200)
