@@ -88,3 +88,19 @@ test "plan says when many hops are wasted" with scenarios {
       .ends_with("No chord helped at 2 of the hops. Try fewer hops or a lower darkness.\n")
   })
 }
+
+// Nine of these threads are just enough for the one pixel.
+test "a tenth of the hops may be wasted without a word" with scenarios {
+  with_tool(() => {
+    write_file("dot.pgm", "P2 1 1 10 1")
+    expect run_command("plan dot.pgm --darkness 1000 --hops 10").stdout.ends_with("of 10.00%\n")
+    expect run_command("plan dot.pgm --darkness 1000 --hops 11").stdout.contains("at 2 of the hops")
+  })
+}
+
+test "an output that can't be saved is reported" with scenarios {
+  with_tool(() => {
+    expect run_command("plan in.pgm --nails 4 --hops 1 {each("--out", "--preview")} nowhere/new")
+      == refusal("\"nowhere/new\": no such file or folder")
+  })
+}

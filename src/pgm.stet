@@ -24,6 +24,7 @@ pub fn encode(image: Picture) -> List<u8> {
 // may hold several pictures, so whatever follows the first is ignored.
 pub fn decode(take file: List<u8>) -> Picture {
   claim never panics
+  claim terminates
 
   is_text = file.starts_with("P2")
   if not is_text and not file.starts_with("P5") { fail Problem.not_pgm }
@@ -82,6 +83,8 @@ fn Reader.number(edit self) -> Size {
   claim @rest.size <= old @rest.size
 
   loop {
+    decreases @rest.size
+
     @rest = @rest[@rest.skip(0, blanks)..]
     if not @rest.starts_with("#") { break }
     @skip_comment()

@@ -23,6 +23,11 @@ test "a wide or a tall picture gives the square in its middle" {
   expect pixels_of("P2 1 4 10  0 1 2 3") == [9000]
 }
 
+test "whatever follows the first picture is ignored" {
+  expect pixels_of("P2 1 1 10 1\nP2 1 1 10 2") == [9000]
+  expect pixels_of(binary("P5 1 1 {each(100, 255)} ", [0, 200, 'x'])) == [10_000]
+}
+
 test "a damaged picture is refused" {
   expect read(each("", "P", "P6 1 1 255\nabc")) fails :not_pgm
   expect read(

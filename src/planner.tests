@@ -145,3 +145,11 @@ test "a thread can be chosen for any picture" {
 test "hops are idle once the picture is dark enough" {
   expect plan(flat(1, 300), 9, 100, 5, 1).idle_hops == 2
 }
+
+test "a small job gets one worker, and a larger one gets more" {
+  expect most_useful_workers(100, 100) == 1
+
+  // The scripts in test/ count on these, or they would quietly run on one thread.
+  expect most_useful_workers(500, 240) >= 5
+  expect most_useful_workers(611, 113) >= 3 and most_useful_workers(1603, 47) >= 3
+}
