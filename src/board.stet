@@ -107,7 +107,6 @@ pub simd fn Board.preview(take self) -> Picture {
 
     image.read_row(y, edit row)
     @residual.read_row(y, edit owed)
-    prove every x in 0..image.side { row[x] - owed[x] == job.ink_laid(path, x, y) }
     keep_only_thread(edit row, owed)
     image.write_row(y, row)
   }

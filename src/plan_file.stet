@@ -1,8 +1,6 @@
 // The saved plan: a header that has all that a replay needs, and then one nail on each line.
 must only panic explicitly
 
-part proofs/plan_file
-
 import codec
 import sha256
 import ./board { Board }
@@ -84,12 +82,17 @@ pub fn encode(wound: Board) -> Text {
   text
 }
 
+spec fn has_whole_lines(text: [u8]) -> Bool { text.size == 0 or text[text.size - 1] == '\n' }
+
+spec fn is_one_line(line: [u8]) -> Bool {
+  every byte in line { byte != '\n' and byte != '\r' }
+}
+
 fn add_number(edit text: Text, label: Str, value: Size) {
   proved require has_whole_lines(text), is_one_line(label)
   claim has_whole_lines(text), text.line_list() == (old text).line_list() + [label + decimal(value)]
   claim has_number(label + decimal(value), label, value)
 
-  proof number_reads_back(value, 0)
   add_line(edit text, "{label}{value}")
 }
 
@@ -97,7 +100,6 @@ fn add_line(edit text: Text, line: Str) {
   proved require has_whole_lines(text), is_one_line(line)
   claim has_whole_lines(text), text.line_list() == (old text).line_list() + [line]
 
-  proof line_reads_back(text, line)
   text.add(line)
   text.push('\n')
 }
@@ -194,7 +196,6 @@ fn residual_digest(wound: Board) -> Text {
     invariant digest.numbers == owed[..y * side]
 
     wound.residual.read_row(y, edit row)
-    prove every x in 0..side { row[x] == owed[y * side + x] } by { index_splits(y, x, side) }
     digest.add_row(row)
   }
 
@@ -239,7 +240,6 @@ inline fn Digest.add_row(edit self, row: [i32]) {
   proved require @numbers.size + row.size <= picture.max_side * picture.max_side
   claim @numbers == old @numbers + row.map(value => Int(value))
 
-  spec before = @hash
   spec added = row.map(value => Int(value))
   for x, value in row {
     invariant every at in 0..4 * x { @row_bytes[at] == byte_of(row[at / 4], at % 4) }
@@ -248,14 +248,11 @@ inline fn Digest.add_row(edit self, row: [i32]) {
   }
 
   @hash.add(@row_bytes)
-  proof @hash.add_appends_input(before, bytes_of(@numbers), @row_bytes)
-  prove bytes_of(@numbers + added) == bytes_of(@numbers) + @row_bytes
   @numbers = proof_only(@numbers + added)
 }
 
 fn Digest.hex(self) -> Text {
   claim result == digest_of(@numbers)
 
-  proof @hash.digest_matches_spec(bytes_of(@numbers))
   codec.hex(@hash.digest())
 }

@@ -46,10 +46,6 @@ fn row_start(nail: Int) -> Size {
 fn Uses.new(nail_count: NailCount) -> Uses {
   claim result.nail_count == nail_count, result.path == [0]
 
-  prove every nail in 0..nail_count { row_start(nail) + nail <= row_start(nail_count) } by {
-    rows_are_apart(nail, nail_count)
-  }
-
   Uses { nail_count, counts: List.filled(row_start(nail_count), 0) }
 }
 
@@ -69,14 +65,7 @@ fn Uses.add(edit self, from: Nail, to: Nail) {
   claim @path == old @path + [to]
 
   (high, low) = (max(from, to), min(from, to))
-  prove every nail in 0..high { row_start(nail) + nail <= row_start(high) } by {
-    rows_are_apart(nail, high)
-  }
-
-  prove every nail in high + 1..=@nail_count { row_start(high) + high <= row_start(nail) } by {
-    rows_are_apart(high, nail)
-  }
-
+  prove every nail in high + 1..=@nail_count { row_start(high) + high <= row_start(nail) }
   @counts[row_start(high) + low] += 1
   @path = proof_only(@path + [to])
 }
@@ -233,8 +222,6 @@ fn Crew.poll(edit self) {
     if last is some(hop) {
       ceilings_stay_true(chords, before.job(), before.path, hop.nail)
     }
-
-    unfold is_ready(chords, wound, @uses, last)
   }
 
   if @boards.size == @shares.size {
@@ -268,10 +255,6 @@ fn poll_on_copies(
     invariant every j in 0..k {
       identical(boards[j], with_hop(old boards[j], last))
         and has_nominated(shares[j], boards[j], nominees[j])
-    }
-
-    invariant every j in k..shares.size {
-      identical(boards[j], old boards[j]) and identical(shares[j], old shares[j])
     }
 
     nominees[k] = wind_and_nominate(edit shares[k], edit boards[k], uses, last)
@@ -350,7 +333,6 @@ simd fn nominate(edit chords: Share, wound: Board, uses: Uses, last: Candidate?)
     back = wound.path[wound.path.size - 2]
     line = wound.chord(from, back)
     fall = 4 * line.ink * line.ink * (line.steps + 1)
-    prove earlier + [from] == wound.path
     prove hop.score - fall == job.score(wound.path, from, back) by {
       job.score_after_winding(earlier, from)
     }
@@ -360,7 +342,7 @@ simd fn nominate(edit chords: Share, wound: Board, uses: Uses, last: Candidate?)
     chords.note(from, Candidate { nail: back, score: hop.score - fall })
   }
 
-  prove has_true_ceilings(chords, job, wound.path)
+  // A fresh score becomes the chord's ceiling from its other end too.
   prove every nail in 0..job.nail_count {
     job.score(wound.path, nail, from) == job.score(wound.path, from, nail)
   } by {

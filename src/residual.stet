@@ -105,17 +105,6 @@ inline fn fill_row(edit cells: [u8], strip_size: StripSize, y: Coordinate, row: 
   }
 
   for strip in 0..row.size / strip_width {
-    invariant every x in 0..strip * strip_width {
-      cells.load_le16(address(strip_size, x, y)) == black - row[x]
-    }
-
-    invariant every above in 0..y {
-      every x in 0..row.size {
-        cell = address(strip_size, x, above)
-        cells.load_le16(cell) == (old cells).load_le16(cell)
-      }
-    }
-
     fill_cells(
       edit cells,
       address(strip_size, strip * strip_width, y),
@@ -455,7 +444,6 @@ pub simd fn Residual.subtract(edit self, line: Chord) {
 
   var walk = Walk(line, line.is_steep, @strip_size)
   for pass in 0..line.steps / lanes + 1 {
-    invariant walk.is_at(line, @strip_size, pass * lanes)
     invariant @has_subtracted(old self, line, pass * lanes)
 
     start = pass * lanes

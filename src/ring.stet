@@ -47,7 +47,19 @@ pub fn margin(side: Side, y: Coordinate) -> Coordinate {
   claim every x in 0..side { encloses(side, x, y) == (result <= x < side - result) }
 
   down = 2 * y + 1 - side
-  (side - (side * side - down * down).isqrt()) / 2
+  reach = (side * side - down * down).isqrt()
+
+  // Without this step, the proof takes a long search.
+  prove every x in 0..side { encloses(side, x, y) == ((2 * x + 1 - side).abs() <= reach) } by {
+    squares_keep_order((2 * x + 1 - side).abs(), reach)
+    squares_keep_order(reach + 1, (2 * x + 1 - side).abs())
+  }
+
+  (side - reach) / 2
+}
+
+proof fn squares_keep_order(low: Int, high: Int) {
+  claim if 0 <= low <= high { low * low <= high * high }
 }
 
 // Maps -1 to the first pixel and 1 to the last.

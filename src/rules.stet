@@ -119,7 +119,6 @@ pub proof fn Job.score_is_same_from_either_end(self, path: [Nail], a: Nail, b: N
   @chord_from_either_end(a, b)
   repeats_from_either_end(path, a, b)
   @score_from_sum(path, a, b)
-  @score_from_sum(path, b, a)
 }
 
 pub proof fn Job.score_never_rises(self, path: [Nail], next: Nail, a: Nail, b: Nail) {
@@ -128,7 +127,6 @@ pub proof fn Job.score_never_rises(self, path: [Nail], next: Nail, a: Nail, b: N
 
   line = @chord(a, b)
   @hop_lowers_sum(path, next, line, line.steps + 1)
-  @score_from_sum(path, a, b)
   @score_from_sum(path + [next], a, b)
 }
 

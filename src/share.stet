@@ -186,11 +186,6 @@ inline fn Share.set_one_way(edit self, from: Nail, column: Size, to: Nail, grade
         @ceiling(a, b) == if a == from and b == to { grade } else { (old self).ceiling(a, b) }
       }
     }
-  } by {
-    @column_of_chord(a, b)
-    (old self).column_of_chord(a, b)
-    index_splits(a, b / @count, @columns)
-    index_splits(from, column, @columns)
   }
 
   proof @column_of_chord(from, to)

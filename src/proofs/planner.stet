@@ -1,11 +1,6 @@
 // The terms and lemmas that tie the search to the rules.
 part of planner
 
-proof fn rows_are_apart(low: Int, high: Int) {
-  require 0 <= low < high <= ring.max_nails
-  claim row_start(low) + low <= row_start(high)
-}
-
 spec fn is_candidate(wound: Board, candidate: Candidate) -> Bool {
   candidate.nail < wound.nail_count
     and candidate.nail != wound.current_nail()

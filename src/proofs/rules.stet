@@ -15,7 +15,6 @@ pub proof fn Job.score_from_sum(self, path: [Nail], from: Nail, to: Nail) {
   spec owed = @owed_along(path, line, line.steps + 1) - total_ink * repeats(path, from, to)
   claim @score(path, from, to) == line.ink * (2 * owed - total_ink)
 
-  unfold @score(path, from, to)
   @gain_from_sum(path, from, to, line.steps + 1)
   sum_same(
     range_list(0, @image.side * @image.side),
@@ -60,12 +59,7 @@ pub proof fn repeats_from_either_end(path: [Nail], a: Nail, b: Nail) {
   claim repeats(path, a, b) == repeats(path, b, a)
 }
 
-proof fn Job.chord_from_either_end(self, a: Nail, b: Nail) {
-  claim @chord(a, b) == @chord(b, a)
-
-  unfold @chord(a, b)
-  unfold @chord(b, a)
-}
+proof fn Job.chord_from_either_end(self, a: Nail, b: Nail) { claim @chord(a, b) == @chord(b, a) }
 
 proof fn Job.hop_lowers_sum(self, path: [Nail], next: Nail, line: Chord, count: Int) {
   spec fall = @owed_along(path, line, count) - @owed_along(path + [next], line, count)

@@ -4,9 +4,6 @@ part of share
 proof fn Scale.keeps_order(self, low: Int, high: Int) {
   about @exact_grade(low), @exact_grade(high)
   claim if low <= high { @exact_grade(low) <= @exact_grade(high) }
-
-  unfold @exact_grade(low)
-  unfold @exact_grade(high)
 }
 
 proof fn first_nail_is_remainder(number: Nail, count: ShareCount, from: Nail, to: Int) {
@@ -22,10 +19,6 @@ proof fn Share.column_of_chord(self, from: Nail, to: Nail) {
       and from * @columns + column < @ceilings.size
       and @ceiling(from, to) == @ceilings[from * @columns + column]
   }
-
-  first_nail_is_remainder(@number, @count, from, to)
-  unfold @ceiling(from, to)
-  unfold nail_in(@number, @count, from, column)
 }
 
 proof fn Share.chord_in_column(self, from: Nail, column: Int) {
@@ -37,13 +30,9 @@ proof fn Share.chord_in_column(self, from: Nail, column: Int) {
   claim if @ceiling(from, nail) != no_chord { @has(from, nail) }
   claim every other in 0..@nail_count {
     if @has(from, other) and other / @count == column { other == nail }
-  } by {
-    first_nail_is_remainder(@number, @count, from, other)
   }
 
-  index_splits(column, first_nail(@number, @count, from), @count)
   first_nail_is_remainder(@number, @count, from, nail)
-  unfold @ceiling(from, nail)
 }
 
 spec fn nail_in(number: Nail, count: ShareCount, from: Nail, column: Int) -> Int {
