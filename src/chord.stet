@@ -81,3 +81,56 @@ pub spec fn Chord.ink_on(self, x: Int, y: Int) -> Int {
   step = @step_on(x, y)
   if 0 <= step <= @steps and @point(step).x == x and @point(step).y == y { @ink } else { 0 }
 }
+
+// The rules take their chords from this module, so these say what one looks like. It runs from nail
+// to nail with no gap, within three quarters of a pixel of the true line, and is never paler than
+// its thread.
+pub proof fn runs_from_nail_to_nail(side: Side, a: Point, b: Point, thread: Thread) {
+  require a.x < side, a.y < side, b.x < side, b.y < side
+
+  spec line = Chord(side, a, b, thread)
+  spec ends = (line.point(0), line.point(line.steps))
+  claim ends == (a, b) or ends == (b, a)
+  claim every step in 0..line.steps {
+    (here, next) = (line.point(step), line.point(step + 1))
+    max((next.x - here.x).abs(), (next.y - here.y).abs()) == 1
+  }
+
+  claim every step in 0..=line.steps {
+    4 * off_line(ends.0, ends.1, line.point(step)) <= 3 * line.steps
+  } by {
+    (first, last) = ends
+    here = line.point(step)
+    if line.is_steep {
+      rounding_is_small(transposed(first), transposed(last), transposed(here), line.slope)
+    } else {
+      rounding_is_small(first, last, here, line.slope)
+    }
+  }
+
+  claim line.ink >= thread
+}
+
+// How far across a point is from the line through two others, times the steps between those.
+spec fn off_line(a: Point, b: Point, point: Point) -> Int {
+  opaque
+
+  ((point.x - a.x) * (b.y - a.y) - (point.y - a.y) * (b.x - a.x)).abs()
+}
+
+// Cutting the slope costs a quarter of a pixel at most, and rounding to a pixel costs a half.
+proof fn rounding_is_small(a: Point, b: Point, point: Point, slope: Int) {
+  spec steps = b.x - a.x
+  spec step = point.x - a.x
+  spec cut = (b.y - a.y) * one - slope * steps
+  spec rounding = step * slope - (point.y - a.y) * one
+
+  require 0 <= step <= steps, cut.abs() <= steps, rounding.abs() <= one / 2
+
+  claim 4 * off_line(a, b, point) <= 3 * steps
+  claim off_line(transposed(a), transposed(b), transposed(point)) == off_line(a, b, point)
+
+  prove (step * cut).abs() <= one / 4 * steps
+  mul_monotonic(-one / 2, rounding, steps)
+  mul_monotonic(rounding, one / 2, steps)
+}
