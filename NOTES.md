@@ -22,7 +22,8 @@
 - A picture's shorter side may have at most 16,384 pixels. That and the limit on hops keep the
   arithmetic within 32 bits. The limit on nails bounds the table of used chords.
 - `plan` replaces an earlier plan and preview, but refuses to save either over the picture or over
-  each other. `sample` only saves to a name that's free.
+  each other. If one is a link to the other, which doesn't exist yet, the plan is saved and then the
+  preview is refused. `sample` only saves to a name that's free.
 - `--workers` is a limit. There are never more workers than cores, and a small picture with few
   nails gets fewer, or just one.
 - Any chord may be chosen, even one to the next nail or straight back to the last.

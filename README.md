@@ -49,23 +49,39 @@ on each line. Tie on at the first, and take the thread around each of the rest i
   row over 32-bit little-endian numbers.
 
 ## What's proved
+src/rules.stet defines the residual, a score and the best hop, from just the picture, the options and
+the path. The tuned code is proved against it, for every input, unless memory runs out.
 - The thread starts at nail 0, each hop goes on to another nail of the ring, and a finished plan has
   exactly as many hops as were asked for.
-- The plain search, which scores every chord on one thread, picks the best score, and of equal ones
-  the lowest nail. The scoring formula is only tested, and so is that `plan` agrees with this search.
-- The vector code that adds up a chord's pixels equals a plain sum, and none of its numbers wrap.
-  That a chord has the right pixels and darkness is only tested.
-- Decoding a picture never panics, whatever the file, unless memory runs out.
-
-## What's only tested, or checked as it runs
-- With any number of workers, the plan is the plain search's. Skipping chords doesn't change it.
+- Every hop has the best score, and of equal ones the lowest nail. Only one plan does that, so it's
+  the same with any number of workers, and the same as a plain search that skips no chord.
+- A score is the fall in the sum of the squared residuals, with repeats counted as above. It's the
+  same from either end and never rises.
 - After every hop of a plan or a replay, each pixel's residual is exactly the picture's darkness
   less that of the chords along the path.
-- Planning and replaying never panic. Where their arithmetic and indexes aren't proved to be in
-  range, they're checked as they run, so an overflow would stop the program and not give a wrong plan.
-- Whole plans are compared with a slow model that draws its own lines and squares every residual.
-- A Python script replays the full-size plan from the saved file, and checks the residual and every
-  pixel of the preview. `replay` checks the two digests each time that it runs.
-- The full-size plan has a recorded digest, which is checked on real threads with 1, 2, 3 and 5
-  workers. So far that has only been run on x86-64.
-- The nails' places, the file formats, and the refusals to overwrite a picture are tested.
+- `plan` saves that plan, for the picture that it read, with the digests described above.
+- A saved plan's text replays on its picture, to the same nails and exactly the same residual. A
+  replay only accepts a file whose digests are those of the picture and of what its nails leave.
+- Each of the preview's grey levels is that of the thread on its pixel. Writing the PNG is only tested.
+- A chord runs from one nail's pixel to the other's with no gap, within three quarters of a pixel of
+  the true line, and is never paler than its thread.
+- No number overflows and no index is out of range in the program's own code. Decoding a picture,
+  planning and replaying never panic, whatever the files, and decoding and planning always end.
+- Only `plan` can replace a file, and only once it has read the picture and its check has said that
+  the two are different files. That this check sees through links is only tested.
+
+The proofs trust Stet's compiler and library, including that a parallel loop has a plain loop's result.
+
+## What's only tested
+- The rules share three things with the code, so a slip there could pass the proofs: where the nails
+  are, a chord's exact rounding and darkness, and how grey levels convert to darkness and back. Each
+  has tests of its own, and test/model.py has a second version of the nails and the chords.
+- test/search.py compares real threads with a Python search that squares every residual, on pictures
+  of 611 and 1,603 pixels. It also checks the reported error. A slow model in Stet checks generated
+  plans of small pictures.
+- test/replay.py replays the full-size plan from the saved file, and checks the residual and every
+  pixel of the PNG.
+- That every computer plans the same nails rests on the compiler. The full-size plan has a recorded
+  digest, which is checked with 1, 2, 3 and 5 workers. So far that has only been run on x86-64.
+- Reading a PGM's pixels, refusing a damaged one, the default darkness, the number of workers, which
+  file each output goes to, the messages and the exit codes are tested.
