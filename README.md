@@ -62,7 +62,8 @@ the path. The tuned code is proved against it, for every input, unless memory ru
 - `plan` saves that plan, for the picture that it read, with the digests described above.
 - A saved plan's text replays on its picture, to the same nails and exactly the same residual. A
   replay only accepts a file whose digests are those of the picture and of what its nails leave.
-- Each of the preview's grey levels is that of the thread on its pixel. Writing the PNG is only tested.
+- Each of the preview's grey levels is that of the thread on its pixel. Writing the PNG is only
+  tested.
 - A chord runs from one nail's pixel to the other's with no gap, within three quarters of a pixel of
   the true line, and is never paler than its thread.
 - No number overflows and no index is out of range in the program's own code. Decoding a picture,
@@ -70,7 +71,9 @@ the path. The tuned code is proved against it, for every input, unless memory ru
 - Only `plan` can replace a file, and only once it has read the picture and its check has said that
   the two are different files. That this check sees through links is only tested.
 
-The proofs trust Stet's compiler and library, including that a parallel loop has a plain loop's result.
+The proofs trust Stet's compiler and library, including that a parallel loop has a plain loop's
+result. `stet prove` also assumes that the scoring function which a share is given returns. The one
+that the planner gives it is proved to.
 
 ## What's only tested
 - The rules share three things with the code, so a slip there could pass the proofs: where the nails
