@@ -56,6 +56,13 @@ test "no output overwrites the picture or the other output" with scenarios {
   })
 }
 
+test "a picture that's named as an output by mistake is kept" with scenarios {
+  with_tool(() => {
+    expect run_command("plan --hops 1 {each("--out", "--preview")} in.pgm").exit_code == 1
+    expect read_file("in.pgm") == stroke
+  })
+}
+
 test "an option that's out of range is refused" with scenarios {
   with_tool(() => {
     for option in [
