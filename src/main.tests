@@ -63,6 +63,54 @@ test "a picture that's named as an output by mistake is kept" with scenarios {
   })
 }
 
+// With so few names, an output often has a picture's. The last two are the default outputs'.
+table Name | file: Str {
+  dog      | "dog.pgm"
+  cat      | "cat"
+  nails    | "nails.txt"
+  png      | "preview.png"
+}
+
+table Format | contents: Str {
+  text       | "P2 1 1 9 0"
+  one_byte   | "P5\n1 1\n255\na"
+  two_byte   | "P5# a dog\n1 1 65535 ab"
+}
+
+type Typed =
+  | plan(picture: Name?, out: Name?, preview: Name?)
+  | replay(plan: Name, picture: Name?)
+  | sample(Name)
+
+fn argument(label: Str, name: Name?) -> Text {
+  if name is some(given) { " {label}{given.file}" } else { "" }
+}
+
+fn Typed.line(self) -> Text {
+  match self {
+    :plan(source, out, preview) => {
+      outputs = argument("--out ", out) + argument("--preview ", preview)
+      "plan --hops 1{argument("", source)}{outputs}"
+    }
+    :replay(file, source) => "replay {file.file}{argument("", source)}"
+    :sample(file) => "sample {file.file}"
+  }
+}
+
+test "no command changes any picture" (formats: [Format?; 4], typed: Typed) with scenarios {
+  set_time_limit(120s)
+  with_tool(() => {
+    for name in Name.all {
+      if formats[Int(name)] is some(format) { write_file(name.file, format.contents) }
+    }
+
+    expect run_command(typed.line()).exit_code is 0 | 1
+    for name in Name.all {
+      if formats[Int(name)] is some(format) { expect read_file(name.file) == format.contents }
+    }
+  })
+}
+
 test "an option that's out of range is refused" with scenarios {
   with_tool(() => {
     for option in [
