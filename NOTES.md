@@ -7,6 +7,9 @@
 - Does every chord have to be added up afresh at every hop? The spec has workers share out every
   chord and score it. They do share out every chord, but skip one whose last score shows that it
   can't win. The plan is the same, and comes several times sooner.
+- Should `plan` refuse to replace a photo in another format? It spares every PGM picture, but
+  `--preview dog.png` replaces a dog.png that the PGM was exported from. It could instead replace
+  only its own plans and previews, and the user would have to remove anything else first.
 
 ## Rules that must always hold
 1. I get the same nails on any computer, with any number of workers.
@@ -16,14 +19,15 @@
    to another nail that is on my ring.
 4. Replaying my plan against my picture gives exactly the residual that planning ended with.
 5. No number overflows, however dark the thread or long the plan.
-6. A damaged picture or plan is refused with a reason, and my picture is never overwritten.
+6. A damaged picture or plan is refused with a reason, and no PGM picture of mine is ever overwritten.
 
 ## Other rules that a user would notice
 - A picture's shorter side may have at most 16,384 pixels. That and the limit on hops keep the
   arithmetic within 32 bits. The limit on nails bounds the table of used chords.
-- `plan` replaces an earlier plan and preview, but refuses to save either over the picture or over
-  each other. If one is a link to the other, which doesn't exist yet, the plan is saved and then the
-  preview is refused. `sample` only saves to a name that's free.
+- `plan` replaces what's at its outputs' names, unless that's a picture, which is any file that
+  begins with P2 or P5, or a file that it can't read. `sample` only saves to a name that's free.
+- `plan` refuses to save its outputs over each other. If one is a link to the other, which doesn't
+  exist yet, the plan is saved and then the preview is refused.
 - `--workers` is a limit. There are never more workers than cores, and a small picture with few
   nails gets fewer, or just one.
 - Any chord may be chosen, even one to the next nail or straight back to the last.

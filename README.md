@@ -8,7 +8,7 @@ uses integers, so any computer plans the same nails.
 
     ./string-art plan                       # plans the sample dog: nails.txt and preview.png
     ./string-art sample dog.pgm             # saves the sample, to try as a picture of your own
-    ./string-art plan dog.pgm --nails 200 --hops 4000 -o dog.txt --preview dog.png
+    ./string-art plan dog.pgm --nails 200 --hops 4000 -o dog.txt --preview wound.png
     ./string-art replay dog.txt dog.pgm     # checks the plan against the picture
 
 The picture is a greyscale PGM (P5 or P2), which most image editors export. The ring fills the
@@ -69,7 +69,7 @@ the path. The tuned code is proved against it, for every input, unless memory ru
 - No number overflows and no index is out of range in the program's own code. Decoding a picture,
   planning and replaying never panic, whatever the files, and decoding and planning always end.
 - Only `plan` can replace a file, and only once it has read the picture and its check has said that
-  the two are different files. That this check sees through links is only tested.
+  the file isn't a picture. The check itself is only tested.
 
 The proofs trust Stet's compiler and library, including that a parallel loop has a plain loop's
 result. `stet prove` also assumes that the scoring function which a share is given returns. The one

@@ -45,6 +45,18 @@ fn read_picture(file: cli.File?) -> Picture {
   }
 }
 
+// A pipe or a terminal isn't read, since that could wait for ever.
+fn holds_picture(path: Path) -> Bool {
+  if io.stat(path)?.kind != :file { return false }
+  io.open(path).read_exact(0, pgm.signature_size) is some(start) and pgm.has_signature(start)
+}
+
+fn check_is_no_picture(output: Path) {
+  if holds_picture(output) {
+    fail error.other("{output}: it's a picture, so it isn't replaced")
+  }
+}
+
 // `is_same_file` sees hard links, and `is_within` sees two names for a file that doesn't exist yet.
 fn clash(a: Path, b: Path) -> Bool {
   io.is_same_file(a, b) or (io.is_within(a, b) and io.is_within(b, a))
@@ -57,11 +69,10 @@ fn check_outputs_differ(plan_path: Path, preview_path: Path) {
 }
 
 fn plan(source: cli.File?, options: PlanOptions) {
-  // Nothing is saved until the picture has been read, and found to be another file.
+  // Nothing is saved until the picture has been read, and nothing is saved over any picture.
   claim never uses files except [files.read, io.save]
   claim before io.save(path, _, _) {
-    read_picture(source) returned _
-      and if source is some(file) { clash(file.path(), path) returned false } else { true }
+    read_picture(source) returned _ and holds_picture(path) returned false
   }
 
   // The plan that's saved is the one that the rules give for that picture and these options.
@@ -82,16 +93,15 @@ fn plan(source: cli.File?, options: PlanOptions) {
 
   plan_path: Path = options.out?.path() else "nails.txt"
   preview_path: Path = options.preview?.path() else "preview.png"
-  if source is some(file) and (clash(file.path(), plan_path) or clash(file.path(), preview_path)) {
-    fail error.other("the plan or the preview would overwrite the picture")
-  }
-
   check_outputs_differ(plan_path, preview_path)
 
   // A chord crosses a small page every few pixels. This costs a large picture a megabyte or two.
   cores.use_huge_pages()
 
   image = read_picture(source)
+  check_is_no_picture(plan_path)
+  check_is_no_picture(preview_path)
+
   if options.workers is some(limit) { cores.at_most(limit) }
   workers = min(cores.count(), planner.most_useful_workers(image.side, options.nails))
   cores.at_most(workers)

@@ -49,7 +49,7 @@ test "a picture that can't be read is refused, and nothing is saved" with scenar
 test "no output overwrites the picture or the other output" with scenarios {
   with_tool(() => {
     expect run_command("plan in.pgm {each("--out", "--preview")} ./in.pgm")
-      == refusal("the plan or the preview would overwrite the picture")
+      == refusal("\"./in.pgm\": it's a picture, so it isn't replaced")
     expect run_command("plan in.pgm --out new --preview ./new")
       == refusal("the plan and the preview need different files")
     expect read_file("in.pgm") == stroke
@@ -60,6 +60,18 @@ test "a picture that's named as an output by mistake is kept" with scenarios {
   with_tool(() => {
     expect run_command("plan --hops 1 {each("--out", "--preview")} in.pgm").exit_code == 1
     expect read_file("in.pgm") == stroke
+  })
+}
+
+test "plan replaces an earlier plan and preview, or an empty file" with scenarios {
+  with_tool(() => {
+    write_file("nails.txt", "")
+    for hops in [0, 1] {
+      expect run_command("plan in.pgm --nails 4 --hops {hops} --darkness 10000").exit_code == 0
+      expect saved_text("nails.txt").contains("\nhops {hops}\n")
+    }
+
+    expect read_file_bytes("preview.png") == png.encode(pgm.decode(copy stroke.bytes))
   })
 }
 

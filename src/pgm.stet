@@ -12,6 +12,8 @@ pub table Problem | message: LogLine {
   cut_short       | "it ends before its last pixel"
 }
 
+pub const signature_size = 2
+
 const digits = ascii_set("0123456789")
 const blanks = ascii_set(" \t\r\n\u{b}\u{c}")
 const line_ends = ascii_set("\r\n")
@@ -20,16 +22,19 @@ pub fn encode(image: Picture) -> List<u8> {
   concat(["P5\n{image.side} {image.side}\n255\n", image.greys()])
 }
 
+// Whether a file begins as every picture does. That takes its first `signature_size` bytes.
+pub fn has_signature(file: [u8]) -> Bool { file.starts_with("P2") or file.starts_with("P5") }
+
 // Reads a binary (P5) or a text (P2) picture, and returns the largest square in its middle. A file
 // may hold several pictures, so whatever follows the first is ignored.
 pub fn decode(take file: List<u8>) -> Picture {
   claim never panics
   claim terminates
 
+  if not has_signature(file) { fail Problem.not_pgm }
   is_text = file.starts_with("P2")
-  if not is_text and not file.starts_with("P5") { fail Problem.not_pgm }
 
-  var reader = Reader { rest: file[2..] }
+  var reader = Reader { rest: file[signature_size..] }
   width = reader.number()
   height = reader.number()
   side = Side.of(min(width, height)) else fail Problem.bad_size

@@ -43,9 +43,19 @@ done
 expect_exit 0 "$PROGRAM" replay nails.txt
 expect_text out 'matches'
 
-ln dog.pgm link.pgm
-expect_exit 1 "$PROGRAM" plan dog.pgm -o link.pgm
-expect_text err 'would overwrite the picture'
+ln dog.pgm hard.pgm
+ln -s dog.pgm soft.pgm
+for link in hard.pgm soft.pgm; do
+  expect_exit 1 "$PROGRAM" plan dog.pgm -o $link
+  expect_text err "it's a picture"
+done
+
+# Looking for a picture doesn't get in the way of an output that's a device, a pipe or redirected.
+"$PROGRAM" plan --hops 5 -o /dev/stdout --preview /dev/null | cat > piped
+echo earlier > appended
+"$PROGRAM" plan --hops 5 -o /dev/stdout --preview /dev/null >> appended
+expect_text piped 'hops 5'
+expect_text appended 'hops 5'
 
 # A link to a file that doesn't exist yet is still a name for it, whichever output has the link.
 ln -s both.txt to-both
