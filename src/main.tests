@@ -156,6 +156,29 @@ test "plan says when many hops are wasted" with scenarios {
   })
 }
 
+// Returns the number that follows some words in a report, if it has them.
+fn number_after(report: Str, words: Str) -> Int? {
+  rest = try report.cut_text(words).1
+  rest[..rest.skip(0, ascii_set("0123456789"))].to_int()
+}
+
+fn wasted_hops(report: Str) -> Int? { number_after(report, "No chord helped at ") }
+
+fn darkness_option(darkness: Int?) -> Text {
+  if darkness is some(given) { " --darkness {given}" } else { "" }
+}
+
+test "the advice to try fewer hops doesn't waste more of the sample's" with scenarios {
+  set_time_limit(120s)
+  with_tool(() => {
+    report = run_command("plan --hops 500").stdout
+    expect wasted_hops(report) == 144 and report.contains("fewer hops")
+
+    advised = darkness_option(number_after(report, "--darkness "))
+    expect (wasted_hops(run_command("plan --hops 250{advised}").stdout) else 0) <= 144
+  })
+}
+
 // Nine of these threads are just enough for the one pixel.
 test "a tenth of the hops may be wasted without a word" with scenarios {
   with_tool(() => {
