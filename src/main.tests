@@ -179,6 +179,35 @@ test "the advice to try fewer hops doesn't waste more of the sample's" with scen
   })
 }
 
+type Few = Int where 2 <= it <= 60
+
+test "all advice can be followed, and fewer hops never waste more" (
+  side: Few,
+  nails: Few,
+  hops: Few,
+  darkness: Thread?,
+) with scenarios {
+  with_tool(() => {
+    write_file("dog.pgm", pgm.encode(dog.draw(side)))
+    command = "plan dog.pgm --nails {nails}"
+    report = run_command("{command} --hops {hops}{darkness_option(darkness)}").stdout
+    wasted = wasted_hops(report) else return
+
+    if report.contains("fewer hops") {
+      advised = darkness_option(number_after(report, "--darkness ") else darkness)
+      for fewer in [hops - 1, hops / 2] {
+        again = run_command("{command} --hops {fewer}{advised}")
+        expect again.exit_code == 0 and (wasted_hops(again.stdout) else 0) <= wasted
+      }
+    }
+
+    if report.contains("lower darkness") {
+      used = number_after(report, "at darkness ") else panic("a report gives the darkness")
+      expect run_command("{command} --hops {hops} --darkness {used - 1}").exit_code == 0
+    }
+  })
+}
+
 // Nine of these threads are just enough for the one pixel.
 test "a tenth of the hops may be wasted without a word" with scenarios {
   with_tool(() => {
