@@ -31,7 +31,8 @@
 - `--workers` is a limit. There are never more workers than cores, and a small picture with few
   nails gets fewer, or just one.
 - Any chord may be chosen, even one to the next nail or straight back to the last.
-- If no chord scores above zero at more than a tenth of the hops, `plan` says so.
+- If no chord scores above zero at more than a tenth of the hops, `plan` says so. It suggests a
+  lower darkness if there is one, or fewer hops of the same thread.
 - Overlapping threads add their darkness, in the search and in the preview. Real ones partly hide
   each other, so the darkest parts will come out somewhat lighter than the preview shows.
 - Whatever follows the first picture in a PGM file is ignored.

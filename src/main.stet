@@ -121,8 +121,14 @@ fn plan(source: cli.File?, options: PlanOptions) {
   // A few idle hops are normal, as the thread moves to where it's needed.
   if idle_hops > options.hops / 10 {
     idle = idle_hops.with_commas()
-    Console.print("No chord helped at {idle} of the hops. Try fewer hops or a lower darkness.")
+    Console.print("No chord helped at {idle} of the hops. Try {remedy(thread)}.")
   }
+}
+
+// Without --darkness, fewer hops would get a darker thread, and might waste more.
+fn remedy(thread: Thread) -> Text {
+  fewer = "fewer hops with --darkness {thread}"
+  if thread > 1 { "a lower darkness, or {fewer}" } else { fewer }
 }
 
 fn replay(file: cli.File, source: cli.File?) {

@@ -152,7 +152,11 @@ test "replay accepts a plan only for its own picture, and as it was saved" with 
 test "plan says when many hops are wasted" with scenarios {
   with_tool(() => {
     expect run_command("plan in.pgm --nails 4 --hops 3 --darkness 10000").stdout
-      .ends_with("No chord helped at 2 of the hops. Try fewer hops or a lower darkness.\n")
+      .ends_with("2 of the hops. Try a lower darkness, or fewer hops with --darkness 10000.\n")
+
+    write_file("white.pgm", "P2 1 1 9 9")
+    expect run_command("plan white.pgm --hops 3").stdout
+      .ends_with("No chord helped at 3 of the hops. Try fewer hops with --darkness 1.\n")
   })
 }
 
