@@ -59,9 +59,11 @@ the path. The tuned code is proved against it, for every input, unless memory ru
   same from either end and never rises.
 - After every hop of a plan or a replay, each pixel's residual is exactly the picture's darkness
   less that of the chords along the path.
-- `plan` saves that plan, for the picture that it read, with the digests described above.
+- `plan` saves that plan to `--out`, with the digests described above, and its preview to
+  `--preview`. They're for the picture that was decoded from the named file, or else for the dog.
 - A saved plan's text replays on its picture, to the same nails and exactly the same residual. A
-  replay only accepts a file whose digests are those of the picture and of what its nails leave.
+  replay only accepts a file whose digests are those of the picture and of what its nails leave,
+  and `replay` only reports a match for the two files that it was given.
 - Each of the preview's grey levels is that of the thread on its pixel. Writing the PNG is only
   tested.
 - A chord runs from one nail's pixel to the other's with no gap, within three quarters of a pixel of
@@ -86,5 +88,5 @@ that the planner gives it is proved to.
   pixel of the PNG.
 - That every computer plans the same nails rests on the compiler. The full-size plan has a recorded
   digest, which is checked with 1, 2, 3 and 5 workers. So far that has only been run on x86-64.
-- Reading a PGM's pixels, refusing a damaged one, the default darkness, the number of workers, which
-  file each output goes to, the messages and the exit codes are tested.
+- Reading a PGM's pixels, refusing a damaged one, the default darkness, the number of workers, that
+  the two outputs are different files, the messages and the exit codes are tested.

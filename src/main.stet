@@ -38,7 +38,19 @@ data PlanOptions {
 Command is cli.Cli
 PlanOptions is cli.Cli { out as "-o --out" }
 
+fn PlanOptions.plan_path(self) -> Path { @out?.path() else "nails.txt" }
+
+fn PlanOptions.preview_path(self) -> Path { @preview?.path() else "preview.png" }
+
 fn read_picture(file: cli.File?) -> Picture {
+  claim if succeeds {
+    if file is some(named) {
+      last io.read(named.path(), _) returned bytes and pgm.decode(bytes) returned result
+    } else {
+      dog.draw(sample_side) returned result
+    }
+  }
+
   named = file else return dog.draw(sample_side)
   pgm.decode(io.read(named.path())) catch pgm.Problem(problem) {
     fail error.other("{named}: {problem.message}")
@@ -85,14 +97,26 @@ fn plan(source: cli.File?, options: PlanOptions) {
       and wound.job().is_plan(wound.path)
   }
 
+  // The preview is of that plan.
+  claim before png.encode(shown) {
+    last plan_file.encode(wound) returned _ and Board.preview(wound) returned shown
+  }
+
+  // Each goes to its own file, and nothing else is saved.
+  claim io.save.calls.size <= 2
   claim if succeeds {
     any plan_file.encode(_) returned text {
-      any io.save(_, saved, _) returned _ { saved == text }
+      any io.save(path, saved, _) returned _ { path == options.plan_path() and saved == text }
     }
   }
 
-  plan_path: Path = options.out?.path() else "nails.txt"
-  preview_path: Path = options.preview?.path() else "preview.png"
+  claim if succeeds {
+    any png.encode(_) returned bytes {
+      any io.save(path, saved, _) returned _ { path == options.preview_path() and saved == bytes }
+    }
+  }
+
+  (plan_path, preview_path) = (options.plan_path(), options.preview_path())
   check_outputs_differ(plan_path, preview_path)
 
   // A chord crosses a small page every few pixels. This costs a large picture a megabyte or two.
@@ -132,6 +156,10 @@ fn remedy(thread: Thread) -> Text {
 }
 
 fn replay(file: cli.File, source: cli.File?) {
+  // It neither succeeds nor prints anything unless that file has replayed on that picture.
+  claim if succeeds { has_replayed(file, source) }
+  claim before Console.print(_) { has_replayed(file, source) }
+
   text = io.read_text(file.path())
   wound = plan_file.replay(text, read_picture(source)) catch plan_file.Problem(problem) {
     fail error.other("{file}: {problem.message()}")
@@ -139,6 +167,12 @@ fn replay(file: cli.File, source: cli.File?) {
 
   Console.print(summary(wound))
   Console.print("The residual matches the plan's exactly.")
+}
+
+spec fn has_replayed(file: cli.File, source: cli.File?) -> Bool {
+  last io.read_text(file.path(), _) returned text
+    and last read_picture(source) returned image
+    and plan_file.replay(text, image) returned _
 }
 
 fn summary(wound: Board) -> Text {
