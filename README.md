@@ -35,7 +35,9 @@ on each line. Tie on at the first, and take the thread around each of the rest i
 ## How it works
 - Each pixel is owed a darkness from 0 to 10,000. What's still owed is the residual, which goes
   negative where there's too much thread. The reported error is its root mean square in the ring.
-- Nails are on the pixels nearest to the circle through the middles of the outermost pixels.
+- Nails are on the pixels nearest to the circle through the middles of the outermost pixels, to
+  within a ten-thousandth of a pixel. A nail that's exactly between two takes the one nearer to the
+  picture's middle, or if they're equally near, the right or the lower one.
 - A chord has one pixel in each column, or each row if it's steep. Its slope is cut to 16 bits of
   fraction, and it's drawn from its left or top end, rounding to the nearest pixel. Each pixel loses
   the thread's darkness times the length of one step, so slanted threads aren't paler.

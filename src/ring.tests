@@ -21,6 +21,23 @@ test "the smallest and the largest rings" {
   expect_nearest_pixels(each(1, 2, max_side), each(2, 3, max_nails))
 }
 
+test "a nail between two pixels takes the inner one, or else the right or the lower one" {
+  expect nail_points(3, 12).map(point => point.x) == [1, 1, 2, 2, 2, 1, 1, 1, 0, 0, 0, 1]
+  expect nail_points(2, 4).map(point => (point.x, point.y)) == [(1, 0), (1, 1), (1, 1), (0, 1)]
+}
+
+// The other quarters mirror this one. An error of this much moves no nail by a ten-thousandth of a
+// pixel, even in the largest picture.
+test "every sine that any ring uses is right to a hundred-millionth" {
+  set_time_limit(120s)
+  for count in 2..=max_nails {
+    for steps in 0..=count {
+      exact = (tau / 4.0 * F64(steps) / F64(count)).sin()
+      expect (F64(sine(steps, count)) / F64(one) - exact).abs() < 1e-8
+    }
+  }
+}
+
 test "the ring encloses all but the corners" {
   expect encloses(1, 0, 0) and encloses(4, 1, 0) and encloses(4, 3, 2)
   expect not encloses(4, 0, 0) and not encloses(4, 3, 3)

@@ -14,8 +14,11 @@ def darknesses(greys, white=255):
 
 def nail_point(side, nail, count):
     angle, radius = math.tau * nail / count, (side - 1) / 2
-    # The extra millionth rounds a half up, whichever way the float fell.
-    return [int(radius * (1 + t) + 0.500001) for t in (math.sin(angle), -math.cos(angle))]
+    # The millionth settles a tie, whichever way the float fell.
+    return [
+        int(radius * (1 + t) + (0.499999 if t > 0.25 else 0.500001))
+        for t in (math.sin(angle), -math.cos(angle))
+    ]
 
 
 def chord(side, a, b, darkness):

@@ -75,7 +75,11 @@ def check(width, height, white, nails, darkness, hops):
         assert f"an error of {percent}" in report, options
 
 
-# Both have enough nails to be given three workers. In the first, each has a copy of the residual.
-# The second is over 1,500 pixels, so they share one.
+# These two have enough nails to be given three workers. In the first, each has a copy of the
+# residual. The second is over 1,500 pixels, so they share one.
 check(width=611, height=640, white=1000, nails=113, darkness=10_000, hops=250)
 check(width=1650, height=1603, white=255, nails=47, darkness=10_000, hops=200)
+
+# Here eight of the nails fall exactly between two pixels, and then four.
+check(width=99, height=99, white=255, nails=12, darkness=10_000, hops=60)
+check(width=100, height=100, white=255, nails=12, darkness=10_000, hops=60)
