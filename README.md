@@ -70,6 +70,7 @@ the path. The tuned code is proved against it, for every input, unless memory ru
   tested.
 - A chord runs from one nail's pixel to the other's with no gap, within three quarters of a pixel of
   the true line, and is never paler than its thread.
+- A grey level converts to the nearest darkness, and a darkness to the nearest grey level.
 - No number overflows and no index is out of range in the program's own code. Decoding a picture,
   planning and replaying never panic, whatever the files, and decoding and planning always end.
 - Only `plan` can replace a file, and only once it has read the picture and its check has said that
@@ -80,9 +81,9 @@ result. `stet prove` also assumes that the scoring function which a share is giv
 that the planner gives it is proved to.
 
 ## What's only tested
-- The rules share three things with the code, so a slip there could pass the proofs: where the nails
-  are, a chord's exact rounding and darkness, and how grey levels convert to darkness and back. Each
-  has tests of its own, and test/model.py has a second version of the nails and the chords.
+- The rules share two things with the code that have no exact claim, so a slip there could pass the
+  proofs: where the nails are, and a chord's exact rounding and darkness. Each has tests of its own,
+  and test/model.py has a second version of both.
 - test/search.py compares real threads with a Python search that squares every residual, on pictures
   of 611 and 1,603 pixels. It also checks the reported error. A slow model in Stet checks generated
   plans of small pictures.

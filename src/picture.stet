@@ -79,6 +79,14 @@ pub fn darkness_of(grey: u16, white: u16) -> Darkness {
 
 pub fn grey_of(darkness: Darkness) -> u8 { u8(255 - (u32(darkness) * 255 + black / 2) / black) }
 
+// The rules share those two conversions with the code, so this says what they have to give: the
+// nearest level on the other scale.
+pub proof fn conversions_are_nearest(grey: u16, white: u16, darkness: Darkness) {
+  require grey <= white, white > 0
+  claim 2 * (Int(darkness_of(grey, white)) * white - (Int(white) - grey) * black).abs() <= white
+  claim 2 * ((255 - Int(grey_of(darkness))) * black - Int(darkness) * 255).abs() <= black
+}
+
 // Returns the pixels as grey levels, from 0 for black to 255 for white.
 pub fn Picture.greys(self) -> List<u8> {
   match @pixels {
