@@ -10,6 +10,9 @@
 - Should `plan` refuse to replace a photo in another format? It spares every PGM picture, but
   `--preview dog.png` replaces a dog.png that the PGM was exported from. It could instead replace
   only its own plans and previews, and the user would have to remove anything else first.
+- Should a PGM be refused if what follows its pixels isn't another picture? That's ignored now, so a
+  file whose header gives too small a size, or whose LFs were turned into CR LFs, is planned from
+  the wrong pixels with no warning. Refusing would catch those, but also a file that's only padded.
 
 ## Rules that must always hold
 1. I get the same nails on any computer, with any number of workers.
@@ -28,6 +31,8 @@
   begins with P2 or P5, or a file that it can't read. `sample` only saves to a name that's free.
 - `plan` refuses to save its outputs over each other. If one is a link to the other, which doesn't
   exist yet, the plan is saved and then the preview is refused.
+- Each output is saved whole or not at all, and the plan comes first. So if the preview can't be
+  saved, or `plan` is killed between the two, the new plan may be beside an earlier preview.
 - `--workers` is a limit. There are never more workers than cores, and a small picture with few
   nails gets fewer, or just one.
 - Any chord may be chosen, even one to the next nail or straight back to the last.
@@ -37,3 +42,4 @@
   each other, so the darkest parts will come out somewhat lighter than the preview shows.
 - Whatever follows the first picture in a PGM file is ignored.
 - The exit code is 1 if a file is refused or can't be read or saved, and 2 for a wrong command line.
+  If only the report can't be printed, it's 101, or 141 for a closed pipe, and the files are saved.

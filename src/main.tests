@@ -1,5 +1,7 @@
 // These tests run the real main on a simulated machine.
-import server/scenarios { CommandResult, read_file, read_file_bytes, run_command, write_file }
+import server/scenarios {
+  CommandResult, read_file, read_file_bytes, run_command, set_disk_fault, write_file,
+}
 
 // A black stroke from the top nail to the bottom one, of four.
 const stroke = "P2 3 3 9\n9 0 9\n9 0 9\n9 0 9\n"
@@ -225,5 +227,23 @@ test "an output that can't be saved is reported" with scenarios {
   with_tool(() => {
     expect run_command("plan in.pgm --nails 4 --hops 1 {each("--out", "--preview")} nowhere/new")
       == refusal("\"nowhere/new\": no such file or folder")
+  })
+}
+
+test "a full disk leaves the earlier plan and preview as they were" with scenarios {
+  with_tool(() => {
+    expect run_command("plan in.pgm --hops 1").exit_code == 0
+    earlier = (read_file("nails.txt"), read_file_bytes("preview.png"))
+
+    set_disk_fault(:full)
+    expect run_command("plan in.pgm --hops 2") == refusal("\"nails.txt\": the disk is full")
+    expect (read_file("nails.txt"), read_file_bytes("preview.png")) == earlier
+  })
+}
+
+test "the plan is kept if its preview can't be saved" with scenarios {
+  with_tool(() => {
+    expect run_command("plan in.pgm --hops 2 --preview nowhere/new").exit_code == 1
+    expect run_command("replay nails.txt in.pgm").exit_code == 0
   })
 }
