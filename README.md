@@ -90,6 +90,7 @@ that the planner gives it is proved to.
 - test/replay.py replays the full-size plan from the saved file, and checks the residual and every
   pixel of the PNG.
 - That every computer plans the same nails rests on the compiler. The full-size plan has a recorded
-  digest, which is checked with 1, 2, 3 and 5 workers. So far that has only been run on x86-64.
+  digest, which is checked with 1, 2, 3 and 5 workers. It has been run on x86-64, with and without
+  AVX-512, and the planner gives the same digest as Wasm and as JavaScript. It hasn't run on ARM.
 - Reading a PGM's pixels, refusing a damaged one, the default darkness, the number of workers, that
   the two outputs are different files, the messages and the exit codes are tested.
