@@ -22,13 +22,13 @@
    to another nail that is on my ring.
 4. Replaying my plan against my picture gives exactly the residual that planning ended with.
 5. No number overflows, however dark the thread or long the plan.
-6. A damaged picture or plan is refused with a reason, and no PGM picture of mine is ever overwritten.
+6. A damaged picture or plan is refused with a reason, and my PGM pictures are never overwritten.
 
 ## Other rules that a user would notice
 - A picture's shorter side may have at most 16,384 pixels. That and the limit on hops keep the
   arithmetic within 32 bits. The limit on nails bounds the table of used chords.
-- `plan` replaces what's at its outputs' names, unless that's a picture, which is any file that
-  begins with P2 or P5, or a file that it can't read. `sample` only saves to a name that's free.
+- `plan` replaces what's at its outputs' names, unless it can't read the file, or the file begins
+  with P2 or P5 as a picture does. `sample` only saves to a name that's free.
 - `plan` refuses to save its outputs over each other. If one is a link to the other, which doesn't
   exist yet, the plan is saved and then the preview is refused.
 - Each output is saved whole or not at all, and the plan comes first. So if the preview can't be
