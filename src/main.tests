@@ -65,6 +65,17 @@ test "a picture that's named as an output by mistake is kept" with scenarios {
   })
 }
 
+test "a photo that's named as an output is kept, and nothing is saved" with scenarios {
+  with_tool(() => {
+    write_file("dog.png", "my only photo\n")
+    (option, noun) = each(("--preview", "preview"), ("-o", "plan"))
+    expect run_command("plan in.pgm --hops 1 {option} dog.png")
+      == refusal("dog.png: it isn't an earlier {noun}, so it isn't replaced")
+    expect read_file("dog.png") == "my only photo\n"
+    expect read_file("nails.txt") is none and read_file_bytes("preview.png") is none
+  })
+}
+
 test "plan replaces an earlier plan and preview, or an empty file" with scenarios {
   with_tool(() => {
     write_file("nails.txt", "")
