@@ -1,4 +1,5 @@
 // These tests run the real main on a simulated machine.
+import codec
 import server/scenarios {
   CommandResult, read_file, read_file_bytes, run_command, set_disk_fault, write_file,
 }
@@ -88,7 +89,7 @@ test "plan replaces an earlier plan and preview, or an empty file" with scenario
   })
 }
 
-// With so few names, an output often has a picture's. The last two are the default outputs'.
+// With so few names, an output often has another file's. The last two are the default outputs'.
 table Name | file: Str {
   dog      | "dog.pgm"
   cat      | "cat"
@@ -96,11 +97,57 @@ table Name | file: Str {
   png      | "preview.png"
 }
 
-table Format | contents: Str {
-  text       | "P2 1 1 9 0"
-  one_byte   | "P5\n1 1\n255\na"
-  two_byte   | "P5# a dog\n1 1 65535 ab"
+// What may be at a name. The PNG files were made with Python's zlib.
+type Contents =
+  | empty
+  | plan
+  | plan_words      // just the words that a plan begins with
+  | preview
+  | text_pgm
+  | one_byte_pgm
+  | two_byte_pgm
+  | jpeg
+  | blank
+  | short_of_plan   // those words, less a letter
+  | quotes_plan
+  | unmarked_png    // a photo, or a preview from before there was a mark
+  | other_software  // a PNG from "string-artist"
+  | late_mark       // a PNG that has the mark after its pixels
+  | cut_mark
+  | mark_in_no_png
+
+const png_header = "89504e470d0a1a0a0000000d49484452000000010000000108000000003a7e9b55"
+const png_mark = "0000001374455874536f66747761726500737472696e672d61727433ece160"
+const png_other_mark = "0000001674455874536f66747761726500737472696e672d6172746973744d331140"
+const png_pixels = "0000000a49444154789c636000000002000148afa471"
+const png_end = "0000000049454e44ae426082"
+
+fn from_hex(parts: [Str]) -> List<u8> { codec.from_hex(parts.join("")) else panic("it's hex") }
+
+fn Contents.bytes(self) -> List<u8> {
+  match self {
+    :empty => []
+    :plan => concat([plan_file.encode(Board(dog.draw(3), 4, 600))])
+    :plan_words => concat(["string-art plan"])
+    :preview => from_hex([png_header, png_mark, png_pixels, png_end])
+    :text_pgm => concat(["P2 1 1 9 0"])
+    :one_byte_pgm => concat(["P5\n1 1\n255\na"])
+    :two_byte_pgm => concat(["P5# a dog\n1 1 65535 ab"])
+    :jpeg => from_hex(["ffd8ffe000104a46494600"])
+    :blank => concat(["\n"])
+    :short_of_plan => concat(["string-art pla"])
+    :quotes_plan => concat(["# string-art plan 1\n"])
+    :unmarked_png => from_hex([png_header, png_pixels, png_end])
+    :other_software => from_hex([png_header, png_other_mark, png_pixels, png_end])
+    :late_mark => from_hex([png_header, png_pixels, png_mark, png_end])
+    :cut_mark => from_hex([png_header, png_mark[..png_mark.size - 2]])
+    :mark_in_no_png => from_hex(["00", png_header[2..], png_mark, png_pixels, png_end])
+  }
 }
+
+fn Contents.gives_way_to_plan(self) -> Bool { self is :empty | :plan | :plan_words }
+
+fn Contents.gives_way_to_preview(self) -> Bool { self is :empty | :preview }
 
 type Typed =
   | plan(picture: Name?, out: Name?, preview: Name?)
@@ -122,16 +169,55 @@ fn Typed.line(self) -> Text {
   }
 }
 
-test "no command changes any picture" (formats: [Format?; 4], typed: Typed) with scenarios {
+fn Typed.may_replace(self, name: Name, contents: Contents) -> Bool {
+  :plan(_, out, preview) = self else return false
+  (name == (out else :nails) and contents.gives_way_to_plan())
+    or (name == (preview else :png) and contents.gives_way_to_preview())
+}
+
+test "no command changes a file, unless it's empty or an earlier output of the same kind" (
+  disk: [Contents?; 4],
+  typed: Typed,
+) with scenarios {
   set_time_limit(120s)
   with_tool(() => {
     for name in Name.all {
-      if formats[Int(name)] is some(format) { write_file(name.file, format.contents) }
+      if disk[Int(name)] is some(contents) { write_file(name.file, contents.bytes()) }
     }
 
     expect run_command(typed.line()).exit_code is 0 | 1
     for name in Name.all {
-      if formats[Int(name)] is some(format) { expect read_file(name.file) == format.contents }
+      if disk[Int(name)] is some(contents) and not typed.may_replace(name, contents) {
+        expect read_file_bytes(name.file) == contents.bytes()
+      }
+    }
+  })
+}
+
+test "plan saves both outputs if it may replace both files, and otherwise neither" with scenarios {
+  set_time_limit(120s)
+  with_tool(() => {
+    command = "plan in.pgm --nails 4 --hops 1"
+    planned = run_command("{command} -o new.txt --preview new.png")
+    expect planned.exit_code == 0
+
+    (at_plan, at_preview) = (each(Contents.all), each(Contents.all))
+    write_file("nails.txt", at_plan.bytes())
+    write_file("preview.png", at_preview.bytes())
+    ended = run_command(command)
+    left = (read_file_bytes("nails.txt"), read_file_bytes("preview.png"))
+
+    if at_plan.gives_way_to_plan() and at_preview.gives_way_to_preview() {
+      expect ended == planned and left == (read_file_bytes("new.txt"), read_file_bytes("new.png"))
+    } else {
+      (name, noun) = if at_plan.gives_way_to_plan() {
+        ("preview.png", "preview")
+      } else {
+        ("nails.txt", "plan")
+      }
+
+      expect ended == refusal("{name}: it isn't an earlier {noun}, so it isn't replaced")
+      expect left == (at_plan.bytes(), at_preview.bytes())
     }
   })
 }
