@@ -43,4 +43,4 @@ with tempfile.TemporaryDirectory() as folder:
         digests |= {digest for _, digest in runs}
 
 print("saved:", *digests)
-assert digests == {"86f7cbac8c542260"}
+assert digests == {"c34a2467eef3c64b"}

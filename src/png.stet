@@ -8,6 +8,20 @@ import ./picture { Picture, Side }
 const signature: [u8; 8] = [0x89, 'P', 'N', 'G', '\r', '\n', 0x1a, '\n']
 const max_block_size = 65_535
 
+// A file begins with the signature and the image header, which is always a chunk of 13 bytes.
+const opening = concat([signature, u32(13).be_bytes(), "IHDR"])
+const header_end = 33
+
+// This chunk comes straight after the header, and tells a preview from anyone else's PNG.
+const mark = text_chunk("Software", "string-art")
+
+pub const mark_end = header_end + mark.size
+
+// Whether a file begins as those that `encode` writes do. That takes its first `mark_end` bytes.
+pub fn has_mark(file: [u8]) -> Bool {
+  file.starts_with(opening) and file.slice(header_end, mark_end) == mark
+}
+
 pub fn encode(image: Picture) -> List<u8> {
   match image.pixels {
     :greys(levels) => encode_greys(image.side, levels)
@@ -25,6 +39,7 @@ fn encode_greys(side: Side, greys: [u8]) -> List<u8> {
 
   var file = concat([signature])
   add_chunk(edit file, "IHDR", (edit out) => out.extend(header))
+  file.extend(mark)
   add_chunk(edit file, "IDAT", (edit out) => {
     var stream = StoredStream.start(edit out, side * (side + 1))
     for y in 0..side {
@@ -39,6 +54,12 @@ fn encode_greys(side: Side, greys: [u8]) -> List<u8> {
 
   add_chunk(edit file, "IEND", (edit _) => {})
   file
+}
+
+fn text_chunk(keyword: Str, text: Str) -> List<u8> {
+  var chunk = List<u8>()
+  add_chunk(edit chunk, "tEXt", (edit out) => out.extend("{keyword}\0{text}"))
+  chunk
 }
 
 // The contents are written straight into the file, and their size is filled in afterward.

@@ -5,11 +5,24 @@ import ./pictures
 test "a small picture, byte for byte" {
   expected = [
     "89504e470d0a1a0a0000000d494844520000000200000002080000000057dd52f8",
+    "0000001374455874536f66747761726500737472696e672d61727433ece160",
     "00000011494441547801010600f9ff00ff00007fff06fe027eb9bb52b2",
     "0000000049454e44ae426082",
   ]
 
   expect codec.hex(encode(pictures.of(2, [0, 10_000, 5000, 0]))) == expected.join("")
+}
+
+test "a file has the mark only if all of it is there, and the PNG's opening too" {
+  file = encode(pictures.flat(each(1, 300), 0))
+  for size in 0..70 { expect has_mark(file[..size]) == (size >= 64) }
+
+  // The header's fields and checksum vary with the picture.
+  for at in 0..70 {
+    var changed = copy file[..70]
+    changed[at] ^= 1
+    expect has_mark(changed) == (16 <= at < 33 or at >= 64)
+  }
 }
 
 fn zlib_stored(bytes: [u8]) -> List<u8> {

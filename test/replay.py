@@ -18,6 +18,8 @@ def png_rows(file):
         assert zlib.crc32(file[at + 4 : end]) == int.from_bytes(file[end : end + 4], "big")
         chunks[file[at + 4 : at + 8]] = file[at + 8 : end]
         at = end + 4
+    assert list(chunks) == [b"IHDR", b"tEXt", b"IDAT", b"IEND"]
+    assert chunks[b"tEXt"] == b"Software\0string-art"
     assert chunks[b"IHDR"] == struct.pack(">IIBBBBB", SIDE, SIDE, 8, 0, 0, 0, 0)
     return zlib.decompress(chunks[b"IDAT"])
 
