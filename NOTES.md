@@ -7,9 +7,6 @@
 - Does every chord have to be added up afresh at every hop? The spec has workers share out every
   chord and score it. They do share out every chord, but skip one whose last score shows that it
   can't win. The plan is the same, and comes several times sooner.
-- Should `plan` refuse to replace a photo in another format? It spares every PGM picture, but
-  `--preview dog.png` replaces a dog.png that the PGM was exported from. It could instead replace
-  only its own plans and previews, and the user would have to remove anything else first.
 - Should a PGM be refused if what follows its pixels isn't another picture? That's ignored now, so a
   file whose header gives too small a size, or whose LFs were turned into CR LFs, is planned from
   the wrong pixels with no warning. Refusing would catch those, but also a file that's only padded.
@@ -22,13 +19,16 @@
    to another nail that is on my ring.
 4. Replaying my plan against my picture gives exactly the residual that planning ended with.
 5. No number overflows, however dark the thread or long the plan.
-6. A damaged picture or plan is refused with a reason, and my PGM pictures are never overwritten.
+6. A damaged picture or plan is refused with a reason.
+7. No command replaces a file of mine, unless it's empty or is an earlier output of the same kind.
+8. I can run the same `plan` command again, and it replaces its own plan and preview.
 
 ## Other rules that a user would notice
 - A picture's shorter side may have at most 16,384 pixels. That and the limit on hops keep the
   arithmetic within 32 bits. The limit on nails bounds the table of used chords.
-- `plan` replaces what's at its outputs' names, unless it can't read the file, or the file begins
-  with P2 or P5 as a picture does. `sample` only saves to a name that's free.
+- `plan` refuses an output's file if it can't read it. `sample` only saves to a name that's free.
+- An output may be a device. /dev/stdout and /dev/stderr, or /dev/fd/1 and 2, are printed to, so they
+  go wherever the shell has redirected them, unless that's a PGM picture.
 - `plan` refuses to save its outputs over each other. If one is a link to the other, which doesn't
   exist yet, the plan is saved and then the preview is refused.
 - Each output is saved whole or not at all, and the plan comes first. So if the preview can't be

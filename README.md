@@ -28,6 +28,16 @@ The sample takes about 0.1 s, and a 2,000-pixel picture 0.5 s. A hop is so short
 a quarter of the time at best, and on a busy machine `--workers 1` is quicker. A 1,000-pixel picture
 needs 7 MB, and 2 MB more for each further worker. slow/load.py times twelve typical plans.
 
+## What it replaces
+`plan` only replaces its own work, under any name or link. If either output would replace anything
+else, it says so and saves neither.
+- The plan may replace an empty file, or one that begins `string-art plan`.
+- The preview may replace an empty file, or a PNG that has this program's mark. That's a text entry
+  with the keyword `Software` and the text `string-art`, straight after the image header.
+
+A preview from an earlier version has no mark, so it's refused like any other PNG. Remove it, and
+run `plan` again. A plan or a preview that you've edited still counts as one if it begins the same.
+
 ## Winding a plan
 Number the nails clockwise, from 0 at the top. The plan has six lines of header, and then one nail
 on each line. Tie on at the first, and take the thread around each of the rest in turn.
@@ -73,8 +83,8 @@ the path. The tuned code is proved against it, for every input, unless memory ru
 - A grey level converts to the nearest darkness, and a darkness to the nearest grey level.
 - No number overflows and no index is out of range in the program's own code. Decoding a picture,
   planning and replaying never panic, whatever the files, and decoding and planning always end.
-- Only `plan` can replace a file, and only once it has read the picture and its check has said that
-  the file isn't a picture. The check itself is only tested.
+- Only `plan` can replace a file, and only once it has read the picture and its check has passed both
+  outputs' files. The check itself is only tested.
 
 The proofs trust Stet's compiler and library, including that a parallel loop has a plain loop's
 result. `stet prove` also assumes that the scoring function which a share is given returns. The one

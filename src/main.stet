@@ -57,15 +57,37 @@ fn read_picture(file: cli.File?) -> Picture {
   }
 }
 
-// A pipe or a terminal isn't read, since that could wait for ever.
-fn holds_picture(path: Path) -> Bool {
-  if io.stat(path)?.kind != :file { return false }
-  io.open(path).read_exact(0, pgm.signature_size) is some(start) and pgm.has_signature(start)
+table Output | noun: LogLine {
+  plan       | "plan"
+  preview    | "preview"
 }
 
-fn check_is_no_picture(output: Path) {
-  if holds_picture(output) {
-    fail error.other("{output}: it's a picture, so it isn't replaced")
+// This much of a file is enough to tell whose it is.
+const start_size = max(plan_file.signature.size, png.mark_end)
+
+// A save to one of these names is printed. If that's redirected to a file, it doesn't replace it.
+const printed_to: List<Text> = ["/dev/stdout", "/dev/fd/1", "/dev/stderr", "/dev/fd/2"]
+
+fn may_save(output: Output, path: Path) -> Bool {
+  // A pipe or a terminal isn't read, since that could wait for ever.
+  if io.stat(path)?.kind != :file { return true }
+
+  var buffer = List.filled(start_size, u8(0))
+  size = io.open(path).read_at(0, edit buffer)
+  start = buffer[..size]
+
+  // Even adding to a picture would damage it.
+  if printed_to.has(path.display()) { return not pgm.has_signature(start) }
+
+  start.is_empty() or match output {
+    :plan => start.starts_with(plan_file.signature)
+    :preview => png.has_mark(start)
+  }
+}
+
+fn check_may_save(output: Output, path: Path) {
+  if not may_save(output, path) {
+    fail error.other("{path}: it isn't an earlier {output.noun}, so it isn't replaced")
   }
 }
 
@@ -81,10 +103,13 @@ fn check_outputs_differ(plan_path: Path, preview_path: Path) {
 }
 
 fn plan(source: cli.File?, options: PlanOptions) {
-  // Nothing is saved until the picture has been read, and nothing is saved over any picture.
+  // Nothing is saved until the picture has been read, and both outputs' files have passed.
   claim never uses files except [files.read, io.save]
   claim before io.save(path, _, _) {
-    read_picture(source) returned _ and holds_picture(path) returned false
+    read_picture(source) returned _
+      and may_save(:plan, options.plan_path()) returned true
+      and may_save(:preview, options.preview_path()) returned true
+      and (path == options.plan_path() or path == options.preview_path())
   }
 
   // The plan that's saved is the one that the rules give for that picture and these options.
@@ -123,8 +148,8 @@ fn plan(source: cli.File?, options: PlanOptions) {
   cores.use_huge_pages()
 
   image = read_picture(source)
-  check_is_no_picture(plan_path)
-  check_is_no_picture(preview_path)
+  check_may_save(:plan, plan_path)
+  check_may_save(:preview, preview_path)
 
   if options.workers is some(limit) { cores.at_most(limit) }
   workers = min(cores.count(), planner.most_useful_workers(image.side, options.nails))

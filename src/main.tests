@@ -15,6 +15,10 @@ fn refusal(message: Str) -> CommandResult {
   CommandResult { exit_code: 1, stderr: "string-art: {message}\n" }
 }
 
+fn not_replaced(name: Str, noun: Str) -> CommandResult {
+  refusal("\"{name}\": it isn't an earlier {noun}, so it isn't replaced")
+}
+
 fn saved_text(name: Str) -> Text { read_file(name) else panic("{name} wasn't saved") }
 
 test "sample saves the dog" with scenarios {
@@ -51,8 +55,8 @@ test "a picture that can't be read is refused, and nothing is saved" with scenar
 
 test "no output overwrites the picture or the other output" with scenarios {
   with_tool(() => {
-    expect run_command("plan in.pgm {each("--out", "--preview")} ./in.pgm")
-      == refusal("\"./in.pgm\": it's a picture, so it isn't replaced")
+    (option, noun) = each(("--out", "plan"), ("--preview", "preview"))
+    expect run_command("plan in.pgm {option} ./in.pgm") == not_replaced("./in.pgm", noun)
     expect run_command("plan in.pgm --out new --preview ./new")
       == refusal("the plan and the preview need different files")
     expect read_file("in.pgm") == stroke
@@ -70,8 +74,7 @@ test "a photo that's named as an output is kept, and nothing is saved" with scen
   with_tool(() => {
     write_file("dog.png", "my only photo\n")
     (option, noun) = each(("--preview", "preview"), ("-o", "plan"))
-    expect run_command("plan in.pgm --hops 1 {option} dog.png")
-      == refusal("dog.png: it isn't an earlier {noun}, so it isn't replaced")
+    expect run_command("plan in.pgm --hops 1 {option} dog.png") == not_replaced("dog.png", noun)
     expect read_file("dog.png") == "my only photo\n"
     expect read_file("nails.txt") is none and read_file_bytes("preview.png") is none
   })
@@ -89,6 +92,54 @@ test "plan replaces an earlier plan and preview, or an empty file" with scenario
   })
 }
 
+const cross = """
+  P2
+  5 5
+  255
+  255 255 0 255 255
+  255 200 0 200 255
+  40 40 0 40 40
+  255 200 0 200 255
+  255 255 0 255 255
+
+  """
+
+const plan_cross = "plan dog.pgm --nails 8 --hops 3 --darkness 2000"
+
+test "a default name is no more free to replace than another" with scenarios {
+  with_tool(() => {
+    write_file("dog.pgm", cross)
+    write_file("nails.txt", "buy 240 nails\n")
+    expect run_command(plan_cross) == not_replaced("nails.txt", "plan")
+  })
+}
+
+test "plan replaces its own work, but only with the same kind" with scenarios {
+  with_tool(() => {
+    write_file("dog.pgm", "{cross}\n# the end\n")
+    for name in ["nails.txt", "preview.png"] { write_file(name, "") }
+    expect run_command(plan_cross).stdout
+      == "3 hops among 8 nails at darkness 2000, with an error of 43.94%\n"
+    expect run_command("plan dog.pgm --nails 8 --hops 2 --darkness 3000").stdout
+      == "2 hops among 8 nails at darkness 3000, with an error of 45.37%\n"
+
+    expect run_command("{plan_cross} -o other.txt --preview nails.txt")
+      == not_replaced("nails.txt", "preview")
+    expect run_command("{plan_cross} -o preview.png --preview other.png")
+      == not_replaced("preview.png", "plan")
+    expect read_file("other.txt") is none and read_file_bytes("other.png") is none
+  })
+}
+
+test "an output that can't be read is refused, even if it's empty" with scenarios {
+  with_tool(() => {
+    write_file("preview.png", "")
+    scenarios.main_host().edit_disk(disk => disk.denied.push("preview.png"))
+    expect run_command("plan in.pgm --hops 1") == refusal("\"preview.png\": access is denied")
+    expect read_file("nails.txt") is none
+  })
+}
+
 // With so few names, an output often has another file's. The last two are the default outputs'.
 table Name | file: Str {
   dog      | "dog.pgm"
@@ -101,14 +152,14 @@ table Name | file: Str {
 type Contents =
   | empty
   | plan
-  | plan_words      // just the words that a plan begins with
+  | plan_words  // just the words that a plan begins with
   | preview
   | text_pgm
   | one_byte_pgm
   | two_byte_pgm
   | jpeg
   | blank
-  | short_of_plan   // those words, less a letter
+  | short_of_plan  // those words, less a letter
   | quotes_plan
   | unmarked_png    // a photo, or a preview from before there was a mark
   | other_software  // a PNG from "string-artist"
@@ -216,7 +267,7 @@ test "plan saves both outputs if it may replace both files, and otherwise neithe
         ("nails.txt", "plan")
       }
 
-      expect ended == refusal("{name}: it isn't an earlier {noun}, so it isn't replaced")
+      expect ended == not_replaced(name, noun)
       expect left == (at_plan.bytes(), at_preview.bytes())
     }
   })

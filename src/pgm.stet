@@ -12,7 +12,7 @@ pub table Problem | message: LogLine {
   cut_short       | "it ends before its last pixel"
 }
 
-pub const signature_size = 2
+const signature_size = 2
 
 const digits = ascii_set("0123456789")
 const blanks = ascii_set(" \t\r\n\u{b}\u{c}")
@@ -22,7 +22,7 @@ pub fn encode(image: Picture) -> List<u8> {
   concat(["P5\n{image.side} {image.side}\n255\n", image.greys()])
 }
 
-// Whether a file begins as every picture does. That takes its first `signature_size` bytes.
+// Whether a file begins as every picture does.
 pub fn has_signature(file: [u8]) -> Bool { file.starts_with("P2") or file.starts_with("P5") }
 
 // Reads a binary (P5) or a text (P2) picture, and returns the largest square in its middle. A file

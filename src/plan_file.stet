@@ -7,6 +7,9 @@ import ./board { Board }
 import ./picture { Darkness, Picture, Side }
 import ./ring
 
+// A plan of any version begins with these words.
+pub const signature = "string-art plan"
+
 const first_line = "string-art plan 1"
 const header_lines = 6
 

@@ -47,15 +47,39 @@ ln dog.pgm hard.pgm
 ln -s dog.pgm soft.pgm
 for link in hard.pgm soft.pgm; do
   expect_exit 1 "$PROGRAM" plan dog.pgm -o $link
-  expect_text err "it's a picture"
+  expect_text err "\"$link\": it isn't an earlier plan"
+  expect_exit 1 "$PROGRAM" plan dog.pgm --preview $link
+  expect_text err "\"$link\": it isn't an earlier preview"
 done
 
-# Looking for a picture doesn't get in the way of an output that's a device, a pipe or redirected.
+# A link to an earlier output leads the new one there, and stays a link.
+ln -s again.txt to-plan
+ln -s again.png to-preview
+expect_exit 0 "$PROGRAM" plan --hops 5 -o to-plan --preview to-preview
+expect_text again.txt 'hops 5'
+if cmp -s preview.png again.png; then echo "again.png wasn't replaced"; exit 1; fi
+test -L to-plan
+test -L to-preview
+
+# Looking at what's there doesn't get in the way of an output that's a device, a pipe or redirected.
 "$PROGRAM" plan --hops 5 -o /dev/stdout --preview /dev/null | cat > piped
-echo earlier > appended
-"$PROGRAM" plan --hops 5 -o /dev/stdout --preview /dev/null >> appended
 expect_text piped 'hops 5'
-expect_text appended 'hops 5'
+for stream in /dev/stdout /dev/fd/1 /dev/stderr /dev/fd/2; do
+  echo earlier > appended
+  "$PROGRAM" plan --hops 5 -o $stream --preview /dev/null >> appended 2>&1
+  expect_text appended earlier
+  expect_text appended 'hops 5'
+done
+
+# These would replace the file that's redirected, or add to a picture.
+echo mine > mine
+cp dog.pgm copy.pgm
+for redirected in '/dev/fd/3 3>> mine' '/dev/stdin < mine' 'mine >> mine' '/dev/stdout >> dog.pgm'; do
+  expect_exit 1 sh -c "\"\$PROGRAM\" plan --hops 5 -o $redirected"
+  expect_text err "it isn't an earlier plan"
+done
+echo mine | cmp - mine
+cmp dog.pgm copy.pgm
 
 # A link to a file that doesn't exist yet is still a name for it, whichever output has the link.
 ln -s both.txt to-both
