@@ -112,6 +112,14 @@ fn plan(source: cli.File?, options: PlanOptions) {
       and (path == options.plan_path() or path == options.preview_path())
   }
 
+  // They've passed since the planning, which may have taken minutes.
+  claim before io.save(_, _, _) {
+    after planner.plan returned _ {
+      may_save(:plan, options.plan_path()) returned true
+        and may_save(:preview, options.preview_path()) returned true
+    }
+  }
+
   // The plan that's saved is the one that the rules give for that picture and these options.
   claim before plan_file.encode(wound) {
     last read_picture returned image
