@@ -27,6 +27,8 @@
 - A picture's shorter side may have at most 16,384 pixels. That and the limit on hops keep the
   arithmetic within 32 bits. The limit on nails bounds the table of used chords.
 - `plan` refuses an output's file if it can't read it. `sample` only saves to a name that's free.
+- `plan` looks at its outputs' files before it plans, and again before it saves. It takes no lock, so
+  a file that another program puts there just as the outputs are being saved can still be replaced.
 - An output may be a device. /dev/stdout and /dev/stderr, or /dev/fd/1 and 2, are printed to, so they
   go wherever the shell has redirected them, unless that's a PGM picture.
 - `plan` refuses to save its outputs over each other. If one is a link to the other, which doesn't

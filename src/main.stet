@@ -91,6 +91,11 @@ fn check_may_save(output: Output, path: Path) {
   }
 }
 
+fn check_may_save_both(plan_path: Path, preview_path: Path) {
+  check_may_save(:plan, plan_path)
+  check_may_save(:preview, preview_path)
+}
+
 // `is_same_file` sees hard links, and `is_within` sees two names for a file that doesn't exist yet.
 fn clash(a: Path, b: Path) -> Bool {
   io.is_same_file(a, b) or (io.is_within(a, b) and io.is_within(b, a))
@@ -156,8 +161,7 @@ fn plan(source: cli.File?, options: PlanOptions) {
   cores.use_huge_pages()
 
   image = read_picture(source)
-  check_may_save(:plan, plan_path)
-  check_may_save(:preview, preview_path)
+  check_may_save_both(plan_path, preview_path)
 
   if options.workers is some(limit) { cores.at_most(limit) }
   workers = min(cores.count(), planner.most_useful_workers(image.side, options.nails))
@@ -166,6 +170,8 @@ fn plan(source: cli.File?, options: PlanOptions) {
   outcome = planner.plan(image, options.nails, thread, options.hops, workers)
   Outcome { board: wound, idle_hops } = take outcome
 
+  // Another file may have taken either name meanwhile.
+  check_may_save_both(plan_path, preview_path)
   io.save(plan_path, plan_file.encode(wound))
 
   // A link that led nowhere before may lead to the plan now.
