@@ -76,15 +76,18 @@ the path. The tuned code is proved against it, for every input, unless memory ru
 - A saved plan's text replays on its picture, to the same nails and exactly the same residual. A
   replay only accepts a file whose digests are those of the picture and of what its nails leave,
   and `replay` only reports a match for the two files that it was given.
-- Each of the preview's grey levels is that of the thread on its pixel. Writing the PNG is only
-  tested.
+- Each of the preview's grey levels is that of the thread on its pixel. Writing them into the PNG
+  is only tested.
 - A chord runs from one nail's pixel to the other's with no gap, within three quarters of a pixel of
   the true line, and is never paler than its thread.
 - A grey level converts to the nearest darkness, and a darkness to the nearest grey level.
 - No number overflows and no index is out of range in the program's own code. Decoding a picture,
   planning and replaying never panic, whatever the files, and decoding and planning always end.
-- Only `plan` can replace a file, and only once it has read the picture and its check has passed both
-  outputs' files. The check itself is only tested.
+- Only `plan` can replace a file, and it saves nothing until it has planned and then checked both
+  outputs' names. A regular file there passes just when it's empty or begins as that output does,
+  unless the name is that of standard output or error.
+- Every plan and preview that's saved begins that way, so it passes the check of a later run. That
+  the mark's bytes are the text entry described above is only tested.
 
 The proofs trust Stet's compiler and library, including that a parallel loop has a plain loop's
 result. `stet prove` also assumes that the scoring function which a share is given returns. The one
@@ -103,4 +106,5 @@ that the planner gives it is proved to.
   digest, which is checked with 1, 2, 3 and 5 workers. It has been run on x86-64, with and without
   AVX-512, and the planner gives the same digest as Wasm and as JavaScript. It hasn't run on ARM.
 - Reading a PGM's pixels, refusing a damaged one, the default darkness, the number of workers, that
-  the two outputs are different files, the messages and the exit codes are tested.
+  the two outputs are different files, outputs that are links or devices, the messages and the exit
+  codes are tested.

@@ -69,6 +69,19 @@ const start_size = max(plan_file.signature.size, png.mark_end)
 const printed_to: List<Text> = ["/dev/stdout", "/dev/fd/1", "/dev/stderr", "/dev/fd/2"]
 
 fn may_save(output: Output, path: Path) -> Bool {
+  // A regular file that would be replaced passes just when it's empty or of the output's own kind.
+  claim never uses files except [files.read]
+  claim if succeeds { io.stat(path) returned _ }
+  claim every contents: List<u8> {
+    if succeeds and is_replaced(path) and io.holds(path.display(), contents) {
+      result
+        == (contents.is_empty() or match output {
+          :plan => contents.starts_with("string-art plan")
+          :preview => png.has_mark(contents)
+        })
+    }
+  }
+
   // A pipe or a terminal isn't read, since that could wait for ever.
   if io.stat(path)?.kind != :file { return true }
 
@@ -83,6 +96,10 @@ fn may_save(output: Output, path: Path) -> Bool {
     :plan => start.starts_with(plan_file.signature)
     :preview => png.has_mark(start)
   }
+}
+
+spec fn is_replaced(path: Path) -> Bool {
+  last io.stat(path) returned found and found?.kind == :file and not printed_to.has(path.display())
 }
 
 fn check_may_save(output: Output, path: Path) {

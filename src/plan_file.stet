@@ -60,6 +60,7 @@ spec fn is_same_winding(a: Board, b: Board) -> Bool {
 pub fn encode(wound: Board) -> Text {
   claim never panics
   claim records(result.lines(), wound)
+  claim result.starts_with(signature)
 
   var text = ""
   add_line(edit text, first_line)

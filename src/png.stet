@@ -23,6 +23,8 @@ pub fn has_mark(file: [u8]) -> Bool {
 }
 
 pub fn encode(image: Picture) -> List<u8> {
+  claim has_mark(result)
+
   match image.pixels {
     :greys(levels) => encode_greys(image.side, levels)
     :darknesses(_) => encode_greys(image.side, image.greys())
@@ -31,6 +33,7 @@ pub fn encode(image: Picture) -> List<u8> {
 
 fn encode_greys(side: Side, greys: [u8]) -> List<u8> {
   require greys.size == side * side
+  claim has_mark(result)
 
   var header = List<u8>()
   header.put_be32(u32(side))
@@ -39,11 +42,15 @@ fn encode_greys(side: Side, greys: [u8]) -> List<u8> {
 
   var file = concat([signature])
   add_chunk(edit file, "IHDR", (edit out) => out.extend(header))
+  prove file.size == header_end and file.starts_with(opening)
   file.extend(mark)
+  prove has_mark(file)
+  spec start = file
   add_chunk(edit file, "IDAT", (edit out) => {
     var stream = StoredStream.start(edit out, side * (side + 1))
     for y in 0..side {
       invariant stream.left == (side - y) * (side + 1)
+      invariant out.starts_with(start)
 
       stream.add(edit out, [0])  // The row isn't filtered.
       stream.add(edit out, greys.chunk(y, side))
@@ -52,7 +59,9 @@ fn encode_greys(side: Side, greys: [u8]) -> List<u8> {
     out.put_be32(stream.checksum.value())
   })
 
+  prove file.starts_with(start)
   add_chunk(edit file, "IEND", (edit _) => {})
+  prove file.starts_with(start)
   file
 }
 
@@ -85,10 +94,12 @@ fn StoredStream.start(edit out: List<u8>, size: Size) -> StoredStream {
 fn StoredStream.add(edit self, edit out: List<u8>, bytes: [u8]) {
   require bytes.size <= @left
   claim @left == old @left - bytes.size
+  claim out.starts_with(old out)
 
   @checksum.add(bytes)
   var rest = bytes
   while not rest.is_empty() {
+    invariant out.starts_with(old out)
     decreases rest.size
 
     if @left_in_block == 0 {
