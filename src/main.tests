@@ -131,6 +131,28 @@ test "plan replaces its own work, but only with the same kind" with scenarios {
   })
 }
 
+test "a picture with pixels left over is refused, and nothing is saved" with scenarios {
+  with_tool(() => {
+    write_file("dog.pgm", cross)
+    expect run_command("{plan_cross} -o dog.txt --preview dog.png").exit_code == 0
+
+    crlf = "P5\r\n5 5\r\n255\r\n~~!~~~x!x~00!00~x!x~~~!~~"
+    write_file("dog.pgm", each(cross.replace("\n5 5\n", "\n4 5\n"), crlf, "{cross}0"))
+    expect run_command(each(plan_cross, "replay dog.txt dog.pgm"))
+      == refusal("dog.pgm: it has more after its last pixel")
+    expect read_file("nails.txt") is none and read_file_bytes("preview.png") is none
+  })
+}
+
+test "a second picture in the file isn't read" with scenarios {
+  with_tool(() => {
+    write_file("dog.pgm", "P5\n5 5\n255\n~~!~~~x!x~00!00~x!x~~~!~~\nP5\n1 1\n255\n!")
+    expect run_command(plan_cross) == CommandResult {
+      stdout: "3 hops among 8 nails at darkness 2000, with an error of 54.23%\n",
+    }
+  })
+}
+
 test "an output that can't be read is refused, even if it's empty" with scenarios {
   with_tool(() => {
     write_file("preview.png", "")
