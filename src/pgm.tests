@@ -57,3 +57,100 @@ test "an 8-bit picture reads like the same one in text" (width: Few, height: Few
     expect pixels_of(binary("P5{header}", greys)) == pixels_of(text)
   }
 }
+
+// Each of these is read by different code.
+table Format | magic: Str | white: Int {
+  text       | "P2"       | 255
+  full_byte  | "P5"       | 255
+  part_byte  | "P5"       | 254
+  two_bytes  | "P5"       | 65_535
+}
+
+fn Format.header(self, width: Int, height: Int) -> List<u8> {
+  concat(["{@magic}\n{width} {height}\n{@white}\n"])
+}
+
+// Each pixel is written with a blank before it if it's text, and is its grey twice if it's 16-bit.
+fn Format.raster(self, greys: [u8]) -> List<u8> {
+  greys.flat_map(grey => match self {
+    :text => concat([" {grey}"])
+    :full_byte | :part_byte => concat([[grey]])
+    :two_bytes => concat([[grey, grey]])
+  })
+}
+
+// The rule for what may follow the last pixel, a byte at a time.
+fn may_follow(format: Format, rest: [u8]) -> Bool {
+  var is_in_comment = false
+  for at, byte in rest {
+    if is_in_comment {
+      is_in_comment = byte is not '\r' | '\n'
+    } else if byte == '#' and format == :text {
+      is_in_comment = true
+    } else if byte is not ' ' | 9..=13 {
+      return byte == 'P' and rest.get(at + 1) is some('2' | '5')
+    }
+  }
+
+  true
+}
+
+fn check_ending(format: Format, width: Few, height: Few, rest: [u8]) {
+  greys = List.filled_by(width * height, at => u8(at))
+  sound = format.header(width, height) + format.raster(greys)
+
+  // A digit straight after a text pixel would be part of it.
+  gap = if format == :text and rest.first()?.is_digit() == true { " " } else { "" }
+  file = concat([sound, gap, rest])
+  if may_follow(format, rest) {
+    expect read(file) == read(sound)
+  } else {
+    expect read(file) fails Problem(_)
+  }
+}
+
+table Piece | bytes: Str {
+  space     | " "
+  cr        | "\r"
+  lf        | "\n"
+  hash      | "#"
+  p         | "P"
+  two       | "2"
+  p5        | "P5"
+  p6        | "P6"
+  padding   | "\0"
+}
+
+test "a picture is read only if it ends properly" (width: Few, height: Few, pieces: List<Piece>) {
+  rest = pieces.flat_map(piece => copy piece.bytes.bytes)
+  for format in Format.all { check_ending(format, width, height, rest) }
+}
+
+test "any byte after the last pixel is judged by that rule, alone or in company" {
+  (format, before, after) = (each(Format.all), each("", "\n", "P", "#", "#\r"), each("", "x", "P2"))
+  for byte in 0..256 {
+    check_ending(format, 2, 3, concat([before, [u8(byte)], after]))
+  }
+}
+
+// No grey here looks like a blank or a P, which README.md gives as the limit.
+type Light = u8 where 100 <= it <= 254
+
+test "no header of the wrong size gets a picture read" (
+  format: Format,
+  greys: [Light; 81],
+  count: Few,
+  rows: Few,
+) {
+  raster = format.raster(greys[..count * rows].map(grey => u8(grey)))
+  for width in 1..10 {
+    for height in 1..10 {
+      file = format.header(width, height) + raster
+      match (width * height - count * rows).sign() {
+        0 => expect read(file).side == min(width, height)
+        1 => expect read(file) fails :cut_short
+        else => expect read(file) fails Problem(_)
+      }
+    }
+  }
+}
