@@ -7,9 +7,6 @@
 - Does every chord have to be added up afresh at every hop? The spec has workers share out every
   chord and score it. They do share out every chord, but skip one whose last score shows that it
   can't win. The plan is the same, and comes several times sooner.
-- Should a PGM be refused if what follows its pixels isn't another picture? That's ignored now, so a
-  file whose header gives too small a size, or whose LFs were turned into CR LFs, is planned from
-  the wrong pixels with no warning. Refusing would catch those, but also a file that's only padded.
 
 ## Rules that must always hold
 1. I get the same nails on any computer, with any number of workers.
@@ -22,6 +19,7 @@
 6. A damaged picture or plan is refused with a reason.
 7. No command replaces a file of mine, unless it's empty or is an earlier output of the same kind.
 8. I can run the same `plan` command again, and it replaces its own plan and preview.
+9. A sound picture gets the same nails as it did before, and my saved plans of it still replay.
 
 ## Other rules that a user would notice
 - A picture's shorter side may have at most 16,384 pixels. That and the limit on hops keep the
@@ -42,6 +40,5 @@
   lower darkness if there is one, or fewer hops of the same thread.
 - Overlapping threads add their darkness, in the search and in the preview. Real ones partly hide
   each other, so the darkest parts will come out somewhat lighter than the preview shows.
-- Whatever follows the first picture in a PGM file is ignored.
 - The exit code is 1 if a file is refused or can't be read or saved, and 2 for a wrong command line.
   If only the report can't be printed, it's 101, or 141 for a closed pipe, and the files are saved.

@@ -10,6 +10,7 @@ pub table Problem | message: LogLine {
   bad_white       | "its greatest grey level has to be from 1 to 65535"
   above_white     | "a pixel is above its greatest grey level"
   cut_short       | "it ends before its last pixel"
+  left_over       | "it has more after its last pixel"
 }
 
 const signature_size = 2
@@ -26,7 +27,7 @@ pub fn encode(image: Picture) -> List<u8> {
 pub fn has_signature(file: [u8]) -> Bool { file.starts_with("P2") or file.starts_with("P5") }
 
 // Reads a binary (P5) or a text (P2) picture, and returns the largest square in its middle. A file
-// may hold several pictures, so whatever follows the first is ignored.
+// may hold several pictures, and only the first is read.
 pub fn decode(take file: List<u8>) -> Picture {
   claim never panics
   claim terminates
@@ -47,6 +48,8 @@ pub fn decode(take file: List<u8>) -> Picture {
     // Any byte is a grey level, so there's only the size to check.
     header_size = Size.of(file.size - reader.rest.size) else never
     if reader.rest.size / width < height { fail Problem.cut_short }
+    reader.rest = reader.rest[width * height..]
+    reader.end_picture(is_text)
     return crop(file, header_size + top * width + left, width, side)
   }
 
@@ -67,6 +70,7 @@ pub fn decode(take file: List<u8>) -> Picture {
     }
   }
 
+  reader.end_picture(is_text)
   Picture { side, pixels: :darknesses(pixels) }
 }
 
@@ -87,14 +91,7 @@ type Reader { rest: [u8] }
 fn Reader.number(edit self) -> Size {
   claim @rest.size <= old @rest.size
 
-  loop {
-    decreases @rest.size
-
-    @rest = @rest[@rest.skip(0, blanks)..]
-    if not @rest.starts_with("#") { break }
-    @skip_comment()
-  }
-
+  @skip_blanks_and_comments()
   if @rest.is_empty() { fail Problem.cut_short }
   end = @rest.skip(0, digits)
   number = @rest[..end].parse_digits(10) else fail Problem.bad_number
@@ -102,12 +99,32 @@ fn Reader.number(edit self) -> Size {
   Size.of(number) else fail Problem.bad_number
 }
 
+fn Reader.skip_blanks_and_comments(edit self) {
+  claim @rest.size <= old @rest.size
+
+  loop {
+    decreases @rest.size
+
+    @skip_blanks()
+    if not @rest.starts_with("#") { break }
+    @skip_comment()
+  }
+}
+
+fn Reader.skip_blanks(edit self) { @rest = @rest[@rest.skip(0, blanks)..] }
+
 fn Reader.skip_comment(edit self) { @rest = @rest[(@rest.find_in(line_ends) else @rest.size)..] }
 
 // Exactly one blank comes before binary pixels, since the first of them may look like another.
 fn Reader.end_header(edit self) {
   if @rest.starts_with("#") { @skip_comment() }
   if not blanks.has(@byte()) { fail Problem.bad_number }
+}
+
+// Anything here but another picture may be pixels that a damaged header left out.
+fn Reader.end_picture(edit self, is_text: Bool) {
+  if is_text { @skip_blanks_and_comments() } else { @skip_blanks() }
+  if not (@rest.is_empty() or has_signature(@rest)) { fail Problem.left_over }
 }
 
 fn Reader.binary_grey(edit self, white: u16) -> Size {

@@ -23,9 +23,11 @@ test "a wide or a tall picture gives the square in its middle" {
   expect pixels_of("P2 1 4 10  0 1 2 3") == [9000]
 }
 
-test "whatever follows the first picture is ignored" {
+test "only another picture may follow the first, and it isn't read" {
   expect pixels_of("P2 1 1 10 1\nP2 1 1 10 2") == [9000]
-  expect pixels_of(binary("P5 1 1 {each(100, 255)} ", [0, 200, 'x'])) == [10_000]
+  header = "P5 1 1 {each(100, 255)} "
+  expect pixels_of(binary(header, [0, 'P', '5', 200, 'x'])) == [10_000]
+  expect read(binary(header, [0, 200, 'x'])) fails :left_over
 }
 
 test "a damaged picture is refused" {
@@ -46,15 +48,19 @@ test "a saved picture reads back the same" (greys: [u8; 9]) {
 
 type Few = Int where 1 <= it <= 9
 
+fn in_text(header: Str, greys: [u8]) -> Text { "P2{header}{greys.map(grey => "{grey}").join(" ")}" }
+
 // Text pictures are read by the general code, a pixel at a time.
 test "an 8-bit picture reads like the same one in text" (width: Few, height: Few, greys: List<u8>) {
   header = " {width} {height} 255\n"
-  text = "P2{header}{greys.map(grey => "{grey}").join(" ")}"
+  text = in_text(header, greys)
   if greys.size < width * height {
     expect read(text) fails :cut_short
     expect read(binary("P5{header}", greys)) fails :cut_short
   } else {
-    expect pixels_of(binary("P5{header}", greys)) == pixels_of(text)
+    pixels = greys[..width * height]
+    expect pixels_of(binary("P5{header}", pixels)) == pixels_of(in_text(header, pixels))
+    if greys.size > pixels.size { expect read(text) fails :left_over }
   }
 }
 
@@ -105,7 +111,7 @@ fn check_ending(format: Format, width: Few, height: Few, rest: [u8]) {
   if may_follow(format, rest) {
     expect read(file) == read(sound)
   } else {
-    expect read(file) fails Problem(_)
+    expect read(file) fails :left_over
   }
 }
 
@@ -149,7 +155,7 @@ test "no header of the wrong size gets a picture read" (
       match (width * height - count * rows).sign() {
         0 => expect read(file).side == min(width, height)
         1 => expect read(file) fails :cut_short
-        else => expect read(file) fails Problem(_)
+        else => expect read(file) fails :left_over
       }
     }
   }

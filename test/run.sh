@@ -43,6 +43,15 @@ done
 expect_exit 0 "$PROGRAM" replay nails.txt
 expect_text out 'matches'
 
+# The sample with too small a size in its header, and with its LFs turned into CR LFs.
+for damage in 'b"500 500", b"499 500", 1' 'b"\n", b"\r\n"'; do
+  python3 -c "open('damaged.pgm', 'wb').write(open('dog.pgm', 'rb').read().replace($damage))"
+  for command in plan 'replay nails.txt'; do
+    expect_exit 1 "$PROGRAM" $command damaged.pgm
+    expect_text err 'damaged.pgm: it has more after its last pixel'
+  done
+done
+
 ln dog.pgm hard.pgm
 ln -s dog.pgm soft.pgm
 for link in hard.pgm soft.pgm; do
