@@ -1,12 +1,8 @@
 # Notes
 
 ## Open questions about the spec
-- Should a plan stop once no chord improves the picture? The spec speaks of a fixed number of hops,
-  so a plan always has exactly as many as were asked for. When every chord would do harm, the one
-  that does the least is taken.
-- Does every chord have to be added up afresh at every hop? The spec has workers share out every
-  chord and score it. They do share out every chord, but skip one whose last score shows that it
-  can't win. The plan is the same, and comes several times sooner.
+- Is `-o /dev/stdout >> log` a device, or a file that isn't an earlier plan? It counts as a device,
+  and adds the plan to the log, since that replaces nothing.
 
 ## Rules that must always hold
 1. I get the same nails on any computer, with any number of workers.
@@ -35,6 +31,8 @@
   saved, or `plan` is killed between the two, the new plan may be beside an earlier preview.
 - `--workers` is a limit. There are never more workers than cores, and a small picture with few
   nails gets fewer, or just one.
+- `--hops N` gives exactly N hops. When every chord would do harm, the one that does least is taken.
+- A chord that can't win may be skipped, so long as the plan is the plain search's.
 - Any chord may be chosen, even one to the next nail or straight back to the last.
 - If no chord scores above zero at more than a tenth of the hops, `plan` says so. It suggests a
   lower darkness if there is one, or fewer hops of the same thread.
