@@ -2,7 +2,8 @@
 
 ## Open questions about the spec
 - Is `-o /dev/stdout >> log` a device, or a file that isn't an earlier plan? It counts as a device,
-  and adds the plan to the log, since that replaces nothing.
+  and adds the plan to the log, since that replaces nothing. The program can't tell that from a
+  redirection such as `1<> file`, which does write over the file.
 
 ## Rules that must always hold
 1. I get the same nails on any computer, with any number of workers.
@@ -21,10 +22,10 @@
 - A picture's shorter side may have at most 16,384 pixels. That and the limit on hops keep the
   arithmetic within 32 bits. The limit on nails bounds the table of used chords.
 - `plan` refuses an output's file if it can't read it. `sample` only saves to a name that's free.
-- `plan` looks at its outputs' files before it plans, and again before it saves. It takes no lock, so
-  a file that another program puts there just as the outputs are being saved can still be replaced.
-- An output may be a device. /dev/stdout and /dev/stderr, or /dev/fd/1 and 2, are printed to, so they
-  go wherever the shell has redirected them, unless that's a PGM picture.
+- `plan` looks at its outputs' files before it plans, and again before it saves. It takes no lock,
+  so a file that another program puts there just as they're being saved can still be replaced.
+- An output may be a device. One named /dev/stdout, /dev/stderr, /dev/fd/1 or /dev/fd/2 is printed,
+  so it goes wherever the shell has redirected that stream, unless that's a PGM picture.
 - `plan` refuses to save its outputs over each other. If one is a link to the other, which doesn't
   exist yet, the plan is saved and then the preview is refused.
 - Each output is saved whole or not at all, and the plan comes first. So if the preview can't be
