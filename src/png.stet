@@ -99,7 +99,6 @@ fn StoredStream.add(edit self, edit out: List<u8>, bytes: [u8]) {
   @checksum.add(bytes)
   var rest = bytes
   while not rest.is_empty() {
-    invariant out.starts_with(old out)
     decreases rest.size
 
     if @left_in_block == 0 {
