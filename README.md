@@ -14,11 +14,11 @@ uses integers, so any computer plans the same nails.
 The picture is a greyscale PGM (P5 or P2), which most image editors export. The ring fills the
 largest square in its middle. It isn't scaled, so shrink a photo to about 500 pixels first.
 
-After its last pixel, a picture may have blanks, and comments too if it's P2. Then the file must end,
-or go on with `P2` or `P5`, as a second picture would, which isn't read. `plan` and `replay` refuse
-anything else, even padding, since that's how a wrong size in the header shows, or LFs that were
-turned into CR LFs. Leftover pixels that happen to look like blanks, or like the start of a picture,
-aren't noticed.
+After its last pixel, a picture may have blanks, and comments too if it's P2. Then the file must
+end, or go on with `P2` or `P5`, as a second picture would, which isn't read. `plan` and `replay`
+refuse anything else, even padding, since that's how a wrong size in the header shows, or LFs that
+were turned into CR LFs. Leftover pixels that happen to look like blanks, or like the start of a
+picture, aren't noticed.
 
 | Option | Range | Default |
 |-|-|-|

@@ -45,6 +45,8 @@ fn encode_greys(side: Side, greys: [u8]) -> List<u8> {
   prove file.size == header_end and file.starts_with(opening)
   file.extend(mark)
   prove has_mark(file)
+
+  // The later chunks leave the mark alone.
   spec start = file
   add_chunk(edit file, "IDAT", (edit out) => {
     var stream = StoredStream.start(edit out, side * (side + 1))
