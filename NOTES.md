@@ -1,9 +1,7 @@
 # Notes
 
 ## Open questions about the spec
-- Is `-o /dev/stdout >> log` a device, or a file that isn't an earlier plan? It counts as a device,
-  and adds the plan to the log, since that replaces nothing. The program can't tell that from a
-  redirection such as `1<> file`, which does write over the file.
+None.
 
 ## Rules that must always hold
 1. I get the same nails on any computer, with any number of workers.
@@ -11,12 +9,16 @@
    and of equal ones the lowest nail.
 3. I can wind the plan with one unbroken thread: each hop starts where the last one ended, and goes
    to another nail that is on my ring.
-4. Replaying my plan against my picture gives exactly the residual that planning ended with.
+4. Every saved plan, old or new, replays against my picture to exactly the residual that planning
+   ended with.
 5. No number overflows, however dark the thread or long the plan.
 6. A damaged picture or plan is refused with a reason.
 7. No command replaces a file of mine, unless it's empty or is an earlier output of the same kind.
 8. I can run the same `plan` command again, and it replaces its own plan and preview.
 9. A sound picture gets the same nails as it did before, and my saved plans of it still replay.
+10. A plan never takes more thread than my spool has.
+11. A chosen count has the least error of all that fit, and is the shortest that does. It has the
+    nails and the preview that `--hops` gives for that count and darkness.
 
 ## Other rules that a user would notice
 - A picture's shorter side may have at most 16,384 pixels. That and the limit on hops keep the
@@ -26,6 +28,7 @@
   so a file that another program puts there just as they're being saved can still be replaced.
 - An output may be a device. One named /dev/stdout, /dev/stderr, /dev/fd/1 or /dev/fd/2 is printed,
   so it goes wherever the shell has redirected that stream, unless that's a PGM picture.
+  So `-o /dev/stdout >> log` adds the plan to the log, and `1<> file` writes over the file.
 - `plan` refuses to save its outputs over each other. If one is a link to the other, which doesn't
   exist yet, the plan is saved and then the preview is refused.
 - Each output is saved whole or not at all, and the plan comes first. So if the preview can't be
@@ -35,9 +38,17 @@
 - `--hops N` gives exactly N hops. When every chord would do harm, the one that does least is taken.
 - A chord that can't win may be skipped, so long as the plan is the plain search's.
 - Any chord may be chosen, even one to the next nail or straight back to the last.
-- If no chord scores above zero at more than a tenth of the hops, `plan` says so. It suggests a
-  lower darkness if there is one, or fewer hops of the same thread.
+- If no chord scores above zero at more than a tenth of the hops, `plan` says so, unless it chose
+  the count. With `--thread` it suggests `--max-hops`. Otherwise it suggests a lower darkness if
+  there is one, or fewer hops of the same thread.
+- Choosing a count searches all of `--max-hops`, however short the spool, since the report says what
+  more thread would do. The chosen count may be 0.
+- A plan may take the spool's last millimetre. Nothing is allowed for tying on and off.
+- `--hops` is only refused for its spool after the search, since the length depends on the nails.
+- If `--thread` gives a darkness above 2,500, `plan` suggests a side for the picture: the diameter ÷
+  the thickness ÷ 10, rounded up.
 - Overlapping threads add their darkness, in the search and in the preview. Real ones partly hide
   each other, so the darkest parts will come out somewhat lighter than the preview shows.
-- The exit code is 1 if a file is refused or can't be read or saved, and 2 for a wrong command line.
-  If only the report can't be printed, it's 101, or 141 for a closed pipe, and the files are saved.
+- The exit code is 1 if a file, a thread's darkness or a spool is refused, or a file can't be read or
+  saved. It's 2 for a wrong command line. If only the report can't be printed, it's 101, or 141 for
+  a closed pipe, and the files are saved.
