@@ -8,12 +8,13 @@ import io
 import ./board { Board, HopCount }
 import ./chord { Thread }
 import ./dog
+import ./measure
 import ./pgm
 import ./picture { Picture }
 import ./plan_file
 import ./planner { Outcome, Workers }
 import ./png
-import ./ring { NailCount }
+import ./ring { Diameter, NailCount }
 
 const sample_side = 500
 
@@ -32,11 +33,12 @@ data PlanOptions {
   nails: NailCount = 240,  // how many nails the ring has
   hops: HopCount = 10_000,  // how many chords to wind
   darkness: Thread?,  // how much a thread darkens a pixel, of 10000 (default to suit the picture)
+  diameter: Diameter?,  // the ring's diameter, to learn how much thread the plan takes
   workers: Workers?,  // the most workers to score the chords with (default one for each core)
 }
 
 Command is cli.Cli
-PlanOptions is cli.Cli { out as "-o --out" }
+PlanOptions is cli.Cli { out as "-o --out", diameter as "--ring MM" }
 
 fn PlanOptions.plan_path(self) -> Path { @out?.path() else "nails.txt" }
 
@@ -193,7 +195,7 @@ fn plan(source: cli.File?, options: PlanOptions) {
 
   // A link that led nowhere before may lead to the plan now.
   check_outputs_differ(plan_path, preview_path)
-  report = summary(wound)
+  report = summary(wound, options.diameter)
   preview = wound.preview()
   io.save(preview_path, png.encode(preview))
   Console.print(report)
@@ -221,7 +223,7 @@ fn replay(file: cli.File, source: cli.File?) {
     fail error.other("{file}: {problem.message()}")
   }
 
-  Console.print(summary(wound))
+  Console.print(summary(wound, none))
   Console.print("The residual matches the plan's exactly.")
 }
 
@@ -231,10 +233,13 @@ spec fn has_replayed(file: cli.File, source: cli.File?) -> Bool {
     and plan_file.replay(text, image) returned _
 }
 
-fn summary(wound: Board) -> Text {
+fn summary(wound: Board, diameter: Diameter?) -> Text {
   hops = wound.hops().with_noun("hop", "hops")
   miss = percent(wound.error())
-  "{hops} among {wound.nail_count} nails at darkness {wound.thread}, with an error of {miss}"
+  line = "{hops} among {wound.nail_count} nails at darkness {wound.thread}, with an error of {miss}"
+  across = diameter else return line
+  length = measure.in_metres(measure.length(across, wound.nail_count, wound.path))
+  "{line}\nIt takes {length} of thread on a {across} mm ring."
 }
 
 fn percent(darkness: Int) -> Text { "{darkness / 100}.{(darkness % 100).zero_pad(2)}%" }

@@ -299,6 +299,7 @@ test "an option that's out of range is refused" with scenarios {
   with_tool(() => {
     for option in [
       "nails 1", "nails 4097", "hops 100001", "darkness 0", "darkness 10001", "workers 0",
+      "ring 9", "ring 10001", "ring 600.5",
     ] {
       expect run_command("plan in.pgm --{option}").exit_code == 2
     }
@@ -415,5 +416,14 @@ test "the plan is kept if its preview can't be saved" with scenarios {
   with_tool(() => {
     expect run_command("plan in.pgm --hops 2 --preview nowhere/new").exit_code == 1
     expect run_command("replay nails.txt in.pgm").exit_code == 0
+  })
+}
+
+test "with a ring, plan says how much thread it takes" with scenarios {
+  with_tool(() => {
+    first_line = "1 hop among 4 nails at darkness 10000, with an error of 0.00%\n"
+    (diameter, length) = each((10, "0.015"), (600, "0.605"), (10_000, "10.005"))
+    expect run_command("plan in.pgm --nails 4 --hops 1 --darkness 10000 --ring {diameter}").stdout
+      == "{first_line}It takes {length} m of thread on a {diameter} mm ring.\n"
   })
 }

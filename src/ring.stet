@@ -10,6 +10,11 @@ pub type NailCount = Int where 2 <= it <= max_nails, "has to be from 2 to 4096"
 pub type Nail = Int where 0 <= it < max_nails
 pub type Coordinate = Int where 0 <= it < max_side
 
+// The real ring is measured in millimetres.
+pub const min_diameter = 10
+pub const max_diameter = 10_000
+pub type Diameter = Int where min_diameter <= it <= max_diameter, "has to be from 10 to 10000"
+
 pub data Point { x: Coordinate, y: Coordinate }
 
 // Fractions here have 30 bits.
@@ -32,6 +37,15 @@ pub fn nail_point(side: Side, count: NailCount, nail: Nail) -> Point {
     x: to_pixel(sine(4 * nail, count), side),
     y: to_pixel(sine(4 * nail + 3 * count, count), side),
   }
+}
+
+// Returns how far apart two nails are on the real ring, to the nearest millimetre.
+pub fn distance(diameter: Diameter, count: NailCount, a: Nail, b: Nail) -> Size {
+  claim never panics
+  claim result <= diameter
+
+  // A chord is the diameter times the sine of half of its angle.
+  (diameter * sine(2 * (a - b).abs(), count).abs() + one / 2) / one
 }
 
 // Whether a pixel's middle is inside the circle that touches the picture's edges.

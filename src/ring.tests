@@ -38,6 +38,28 @@ test "every sine that any ring uses is right to a hundred-millionth" {
   }
 }
 
+fn expect_nearest_distances(diameter: Diameter, count: NailCount, from: Nail) {
+  radius = F64(diameter) / 2.0
+  for to in 0..count {
+    (a, b) = (tau * F64(from) / F64(count), tau * F64(to) / F64(count))
+    exact = radius * ((a.sin() - b.sin()).powi(2) + (a.cos() - b.cos()).powi(2)).sqrt()
+    expect (F64(distance(diameter, count, from, to)) - exact).abs() < 0.501
+    expect distance(diameter, count, from, to) == distance(diameter, count, to, from)
+  }
+}
+
+test "a distance is the true one, to the nearest millimetre" (
+  diameter: Diameter,
+  count: NailCount,
+  from: Nail,
+) {
+  expect_nearest_distances(diameter, count, from % count)
+}
+
+test "distances on the smallest and the largest rings" {
+  expect_nearest_distances(each(min_diameter, max_diameter), each(2, 3, max_nails), 1)
+}
+
 test "the ring encloses all but the corners" {
   expect encloses(1, 0, 0) and encloses(4, 1, 0) and encloses(4, 3, 2)
   expect not encloses(4, 0, 0) and not encloses(4, 3, 3)

@@ -5,7 +5,7 @@ part proofs/rules
 
 import ./chord { Chord, Thread }
 import ./picture { Picture, black }
-import ./ring { Nail, NailCount }
+import ./ring { Diameter, Nail, NailCount }
 
 // All that a plan depends on, but for its length.
 pub spec data Job { image: Picture, nail_count: NailCount, thread: Thread }
@@ -109,6 +109,14 @@ pub spec fn Job.idle_hops(self, path: [Nail]) -> Int {
   if path.size < 2 { return 0 }
   last = path.size - 1
   @idle_hops(path[..last]) + Int(@score(path[..last], path[last - 1], path[last]) <= 0)
+}
+
+// How many millimetres of thread a path takes. Each hop has 5 to go round its nail.
+pub spec fn thread_used(diameter: Diameter, nail_count: NailCount, path: [Nail]) -> Int {
+  if path.size < 2 { return 0 }
+  last = path.size - 1
+  hop = ring.distance(diameter, nail_count, path[last - 1], path[last]) + 5
+  thread_used(diameter, nail_count, path[..last]) + hop
 }
 
 // The planner may only skip chords because of the next three facts.
