@@ -145,9 +145,10 @@ fn plan(source: cli.File?, options: PlanOptions) {
   }
 
   // The plan that's saved is the one that the rules give for that picture and these options.
-  claim before plan_file.encode(wound) {
+  claim before plan_file.encode(wound, diameter) {
     last read_picture returned image
       and wound.image == image
+      and diameter == options.diameter
       and wound.nail_count == options.nails
       and wound.hops() == options.hops
       and wound.thread == (options.darkness else wound.thread)
@@ -156,13 +157,13 @@ fn plan(source: cli.File?, options: PlanOptions) {
 
   // The preview is of that plan.
   claim before png.encode(shown) {
-    last plan_file.encode(wound) returned _ and Board.preview(wound) returned shown
+    last plan_file.encode(wound, _) returned _ and Board.preview(wound) returned shown
   }
 
   // Each goes to its own file, and nothing else is saved.
   claim io.save.calls.size <= 2
   claim if succeeds {
-    any plan_file.encode(_) returned text {
+    any plan_file.encode(_, _) returned text {
       any io.save(path, saved, _) returned _ { path == options.plan_path() and saved == text }
     }
   }
@@ -191,7 +192,7 @@ fn plan(source: cli.File?, options: PlanOptions) {
 
   // Another file may have taken either name meanwhile.
   check_may_save_both(plan_path, preview_path)
-  io.save(plan_path, plan_file.encode(wound))
+  io.save(plan_path, plan_file.encode(wound, options.diameter))
 
   // A link that led nowhere before may lead to the plan now.
   check_outputs_differ(plan_path, preview_path)
@@ -219,11 +220,11 @@ fn replay(file: cli.File, source: cli.File?) {
   claim before Console.print(_) { has_replayed(file, source) }
 
   text = io.read_text(file.path())
-  wound = plan_file.replay(text, read_picture(source)) catch plan_file.Problem(problem) {
+  saved = plan_file.replay(text, read_picture(source)) catch plan_file.Problem(problem) {
     fail error.other("{file}: {problem.message()}")
   }
 
-  Console.print(summary(wound, none))
+  Console.print(summary(saved.board, saved.diameter))
   Console.print("The residual matches the plan's exactly.")
 }
 

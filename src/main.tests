@@ -200,7 +200,7 @@ fn from_hex(parts: [Str]) -> List<u8> { codec.from_hex(parts.join("")) else pani
 fn Contents.bytes(self) -> List<u8> {
   match self {
     :empty => []
-    :plan => concat([plan_file.encode(Board(dog.draw(3), 4, 600))])
+    :plan => concat([plan_file.encode(Board(dog.draw(3), 4, 600), none)])
     :plan_words => concat(["string-art plan"])
     :preview => from_hex([png_header, png_mark, png_pixels, png_end])
     :text_pgm => concat(["P2 1 1 9 0"])
@@ -425,5 +425,48 @@ test "with a ring, plan says how much thread it takes" with scenarios {
     (diameter, length) = each((10, "0.015"), (600, "0.605"), (10_000, "10.005"))
     expect run_command("plan in.pgm --nails 4 --hops 1 --darkness 10000 --ring {diameter}").stdout
       == "{first_line}It takes {length} m of thread on a {diameter} mm ring.\n"
+  })
+}
+
+test "replay says how much thread a plan for a ring takes" with scenarios {
+  with_tool(() => {
+    planned = run_command("plan in.pgm --nails 4 --hops 1 --darkness 10000 --ring 600").stdout
+    expect saved_text("nails.txt").starts_with("string-art plan 2\n")
+    expect saved_text("nails.txt").ends_with("hops 1\nring 600\nlength 605\n0\n2\n")
+    expect run_command("replay nails.txt in.pgm")
+      == CommandResult { stdout: "{planned}The residual matches the plan's exactly.\n" }
+
+    // Either version of a plan replaces the other.
+    expect run_command("plan in.pgm --hops 1").exit_code == 0
+    expect saved_text("nails.txt").starts_with("string-art plan 1\n")
+    expect run_command("plan in.pgm --hops 1 --ring 600").exit_code == 0
+  })
+}
+
+const edited_plan = """
+  string-art plan 2
+  picture 0691283ebecb2f0915d28ccbd94f4e878c173e42e66dd36148c1706e2a28157f
+  residual 53f42be23e1660629219af6ec7007020a621bb7437a11137c4fa8947d842dcd4
+  nails 8
+  darkness 2000
+  hops 3
+  ring 200
+  length 307
+  0
+  4
+  0
+  3
+
+  """
+
+test "replay refuses a plan whose length isn't what its nails take" with scenarios {
+  with_tool(() => {
+    write_file("cross.pgm", cross)
+    write_file("edited.txt", edited_plan)
+    expect run_command("replay edited.txt cross.pgm")
+      == refusal("edited.txt: its nails don't take the length that it records")
+
+    write_file("edited.txt", edited_plan.replace("length 307", "length 600"))
+    expect run_command("replay edited.txt cross.pgm").exit_code == 0
   })
 }

@@ -8,10 +8,6 @@ import ./rules
 // Going round a nail takes this much thread.
 const turn = 5
 
-const longest_hop = ring.max_diameter + turn
-
-pub const max_length = max_hops * longest_hop
-
 fn hop_length(diameter: Diameter, nail_count: NailCount, from: Nail, to: Nail) -> Size {
   ring.distance(diameter, nail_count, from, to) + turn
 }
@@ -20,12 +16,12 @@ fn hop_length(diameter: Diameter, nail_count: NailCount, from: Nail, to: Nail) -
 pub fn length(diameter: Diameter, nail_count: NailCount, path: [Nail]) -> Size {
   require 1 <= path.size <= max_hops + 1
   claim never panics
-  claim result == rules.thread_used(diameter, nail_count, path), result <= max_length
+  claim result == rules.thread_used(diameter, nail_count, path)
 
   var total = 0
   for hop in 1..path.size {
     invariant total == rules.thread_used(diameter, nail_count, path[..hop])
-    invariant 0 <= total <= (hop - 1) * longest_hop
+    invariant 0 <= total <= (hop - 1) * (ring.max_diameter + turn)
 
     total += hop_length(diameter, nail_count, path[hop - 1], path[hop])
   }

@@ -4,20 +4,31 @@ must only panic explicitly
 import codec
 import sha256
 import ./board { Board }
+import ./measure
 import ./picture { Darkness, Picture, Side }
-import ./ring
+import ./ring { Diameter }
+import ./rules
 
 // A plan of any version begins with these words.
 pub const signature = "string-art plan"
 
-const first_line = "string-art plan 1"
-const header_lines = 6
+pub data Plan { board: Board, diameter: Diameter? }
+
+// A plan for a real ring is of version 2, which has two more lines of header.
+fn first_line(has_ring: Bool) -> Str {
+  if has_ring { "string-art plan 2" } else { "string-art plan 1" }
+}
+
+fn header_lines(has_ring: Bool) -> Size {
+  if has_ring { 8 } else { 6 }
+}
 
 pub type Problem =
   | bad_line(number: Int, expected: Literal)
   | wrong_length
   | other_picture
   | other_residual
+  | other_length
 
 pub fn Problem.message(self) -> LogLine {
   match self {
@@ -25,30 +36,39 @@ pub fn Problem.message(self) -> LogLine {
     :wrong_length => "it should list one more nail than it has hops"
     :other_picture => "it was planned for another picture"
     :other_residual => "its nails don't leave the residual that it records"
+    :other_length => "its nails don't take the length that it records"
   }
 }
 
-// Whether a file's lines are the plan of a board.
-pub spec fn records(lines: [List<u8>], wound: Board) -> Bool {
-  lines.size == header_lines + wound.path.size
-    and lines[0] == first_line
+// Whether a file's lines are the plan of a board, on a ring of that diameter if there is one.
+pub spec fn records(lines: [List<u8>], wound: Board, diameter: Diameter?) -> Bool {
+  start = header_lines(diameter is not none)
+  lines.size == start + wound.path.size
+    and lines[0] == first_line(diameter is not none)
     and lines[1] == "picture " + digest_of(wound.image.darknesses())
     and lines[2] == "residual " + digest_of(wound.job().residual(wound.path))
     and has_number(lines[3], "nails ", wound.nail_count)
     and has_number(lines[4], "darkness ", wound.thread)
     and has_number(lines[5], "hops ", wound.hops())
-    and lines[header_lines] == "0"
-    and every hop, nail in wound.path { lines[header_lines + hop].parse_digits(10) == nail }
+    and (if diameter is some(across) {
+      has_number(lines[6], "ring ", across)
+        and has_number(lines[7], "length ", rules.thread_used(across, wound.nail_count, wound.path))
+    } else {
+      true
+    })
+    and lines[start] == "0"
+    and every hop, nail in wound.path { lines[start + hop].parse_digits(10) == nail }
 }
 
 spec fn has_number(line: [u8], label: [u8], value: Int) -> Bool {
   line.starts_with(label) and line[label.size..].parse_digits(10) == value
 }
 
-// Any plan that's saved replays, to the same nails and exactly the same residual.
-pub proof fn saved_plan_replays(planned: Board) {
-  claim replay(encode(planned), planned.image) returns replayed
-    and is_same_winding(replayed, planned)
+// Any plan that's saved replays, to the same ring and nails, and exactly the same residual.
+pub proof fn saved_plan_replays(planned: Board, diameter: Diameter?) {
+  claim replay(encode(planned, diameter), planned.image) returns replayed
+    and is_same_winding(replayed.board, planned)
+    and replayed.diameter == diameter
 }
 
 spec fn is_same_winding(a: Board, b: Board) -> Bool {
@@ -57,18 +77,22 @@ spec fn is_same_winding(a: Board, b: Board) -> Bool {
   }
 }
 
-pub fn encode(wound: Board) -> Text {
+pub fn encode(wound: Board, diameter: Diameter?) -> Text {
   claim never panics
-  claim records(result.lines(), wound)
+  claim records(result.lines(), wound, diameter)
   claim result.starts_with(signature)
 
   var text = ""
-  add_line(edit text, first_line)
+  add_line(edit text, first_line(diameter is not none))
   add_line(edit text, "picture {picture_digest(wound.image)}")
   add_line(edit text, "residual {residual_digest(wound)}")
   add_number(edit text, "nails ", wound.nail_count)
   add_number(edit text, "darkness ", wound.thread)
   add_number(edit text, "hops ", wound.hops())
+  if diameter is some(across) {
+    add_number(edit text, "ring ", across)
+    add_number(edit text, "length ", measure.length(across, wound.nail_count, wound.path))
+  }
 
   spec header = text.line_list()
   for hop, nail in wound.path {
@@ -108,33 +132,45 @@ fn add_line(edit text: Text, line: Str) {
   text.push('\n')
 }
 
-// Winds a saved plan over its picture, and fails unless that leaves the residual that it records.
-pub fn replay(file: Str, take image: Picture) -> Board {
+// Winds a saved plan over its picture, and fails unless that leaves the residual that it records,
+// and takes any length that it records.
+pub fn replay(file: Str, take image: Picture) -> Plan {
   claim never panics
-  claim if succeeds { result.image == old image and records(file.lines(), result) }
-  claim every saved: Board {
-    if saved.image == old image and records(file.lines(), saved) {
-      succeeds and is_same_winding(result, saved)
+  claim if succeeds {
+    result.board.image == old image and records(file.lines(), result.board, result.diameter)
+  }
+
+  claim every saved: Plan {
+    if saved.board.image == old image and records(file.lines(), saved.board, saved.diameter) {
+      succeeds and is_same_winding(result.board, saved.board) and result.diameter == saved.diameter
     }
   }
 
   lines = file.lines()
-  if lines.first() != first_line { fail Problem.bad_line(1, first_line) }
+  has_ring = lines.first() == first_line(true)
+  if lines.first() != first_line(has_ring) { fail Problem.bad_line(1, "string-art plan 1 or 2") }
   recorded_picture = field(lines, 2, "picture ") else fail Problem.bad_line(2, "picture DIGEST")
   recorded_residual = field(lines, 3, "residual ") else fail Problem.bad_line(3, "residual DIGEST")
   nail_count = number(lines, 4, "nails ", 2, ring.max_nails, "nails N, from 2 to 4096")
   thread = number(lines, 5, "darkness ", 1, picture.black, "darkness N, from 1 to 10000")
   hops = number(lines, 6, "hops ", 0, board.max_hops, "hops N, from 0 to 100000")
+  var diameter: Diameter? = none, length = 0
+  if has_ring {
+    expected: Literal = "ring N, from 10 to 10000"
+    diameter = number(lines, 7, "ring ", ring.min_diameter, ring.max_diameter, expected)
+    length = number(lines, 8, "length ", 0, Int.max_value(), "length N")
+  }
 
-  if lines.size != header_lines + 1 + hops { fail Problem.wrong_length }
-  if lines[header_lines] != "0" { fail Problem.bad_line(header_lines + 1, "nail 0") }
+  start = header_lines(has_ring)
+  if lines.size != start + 1 + hops { fail Problem.wrong_length }
+  if lines[start] != "0" { fail Problem.bad_line(start + 1, "nail 0") }
   if picture_digest(image) != recorded_picture { fail Problem.other_picture }
 
   var wound = Board(image, nail_count, thread)
   spec job = wound.job()
-  for at in header_lines + 1..lines.size {
-    invariant wound.path.size == at - header_lines, wound.job() == job
-    invariant every hop, nail in wound.path { lines[header_lines + hop].parse_digits(10) == nail }
+  for at in start + 1..lines.size {
+    invariant wound.path.size == at - start, wound.job() == job
+    invariant every hop, nail in wound.path { lines[start + hop].parse_digits(10) == nail }
 
     if lines[at].parse_digits(10) is some(nail)
         and nail < nail_count
@@ -145,14 +181,18 @@ pub fn replay(file: Str, take image: Picture) -> Board {
     }
   }
 
-  prove every saved: Board {
-    if saved.image == job.image and records(lines, saved) {
-      saved.job() == job and saved.path == wound.path
+  prove every saved: Plan {
+    if saved.board.image == job.image and records(lines, saved.board, saved.diameter) {
+      saved.board.job() == job and saved.board.path == wound.path and saved.diameter == diameter
     }
   }
 
   if residual_digest(wound) != recorded_residual { fail Problem.other_residual }
-  wound
+  if diameter is some(across) and measure.length(across, nail_count, wound.path) != length {
+    fail Problem.other_length
+  }
+
+  Plan { board: wound, diameter }
 }
 
 // Returns what follows the label on a line of the header. Lines are numbered from 1.

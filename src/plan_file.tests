@@ -26,24 +26,41 @@ const saved = """
 
   """
 
-expect encode(wound_board()) == saved
+expect encode(wound_board(), none) == saved
+
+// The hops are 600, 424 and 600 mm across.
+const saved_for_ring =
+  saved.replace("plan 1", "plan 2").replace("hops 3\n", "hops 3\nring 600\nlength 1639\n")
+
+expect encode(wound_board(), 600) == saved_for_ring
 
 test "a plan replays with either kind of line ending" {
-  expect replay(saved.replace("\n", each("\n", "\r\n")), grey_square()) == wound_board()
+  ending = each("\n", "\r\n")
+  expect replay(saved.replace("\n", ending), grey_square())
+    == Plan { board: wound_board(), diameter: none }
+  expect replay(saved_for_ring.replace("\n", ending), grey_square())
+    == Plan { board: wound_board(), diameter: 600 }
 }
 
 type Few = Int where 2 <= it <= 30
 
-test "a replay gives back the planner's board" (side: Few, nails: Few, thread: Thread, hops: u8) {
+test "a replay gives back the planner's board" (
+  side: Few,
+  nails: Few,
+  thread: Thread,
+  hops: u8,
+  diameter: Diameter?,
+) {
   planned = planner.plan(dog.draw(side), nails, thread, hops, 3).board
-  expect replay(encode(planned), dog.draw(side)) == planned
+  expect replay(encode(planned, diameter), dog.draw(side)) == Plan { board: planned, diameter }
 }
 
-fn replay_edited(from: Str, to: Str) -> Board { replay(saved.replace(from, to), grey_square()) }
+fn replay_edited(from: Str, to: Str) -> Plan { replay(saved.replace(from, to), grey_square()) }
 
 test "a damaged header is refused" {
   expect replay("", grey_square()) fails :bad_line(1, _)
-  expect replay_edited("plan 1", "plan 2") fails :bad_line(1, _)
+  expect replay_edited("plan 1", each("plan 0", "plan 3", "plan 21")) fails :bad_line(1, _)
+  expect replay_edited("plan 1", "plan 2") fails :bad_line(7, _)
   expect replay_edited("picture", "pitcher") fails :bad_line(2, _)
   expect replay_edited("residual", "") fails :bad_line(3, _)
   expect replay_edited("nails 4", each("nails", "nails 1", "nails 4097")) fails :bad_line(4, _)
@@ -63,4 +80,18 @@ test "another nail, thread or picture is noticed" {
 
   other = pictures.of(3, List.filled_by(9, at => if at == 8 { 1001 } else { 1000 }))
   expect replay(saved, other) fails :other_picture
+}
+
+fn replay_edited_ring(from: Str, to: Str) -> Plan {
+  replay(saved_for_ring.replace(from, to), grey_square())
+}
+
+test "a damaged ring or length is refused" {
+  expect replay_edited_ring("plan 2", "plan 1") fails :wrong_length
+  expect replay_edited_ring("ring 600", each("ring", "ring 9", "ring 10001")) fails :bad_line(7, _)
+  expect replay_edited_ring("length 1639", each("length", "length 1.639")) fails :bad_line(8, _)
+  expect replay_edited_ring("length 1639", each("length 1638", "length 1640")) fails :other_length
+  expect replay_edited_ring("ring 600", "ring 601") fails :other_length
+  expect replay_edited_ring("\n0\n", "\n1\n") fails :bad_line(9, _)
+  expect replay_edited_ring("\n1\n", "\n2\n") fails :bad_line(11, _)
 }
