@@ -83,6 +83,40 @@ pub fn Board.wind(edit self, to: Nail) {
   @path.push(to)
 }
 
+// Returns the board as it was after some of its hops.
+pub fn Board.first_hops(take self, hops: HopCount) -> Board {
+  require hops <= @hops()
+  claim never panics
+  claim result.path == (old @path)[..hops + 1], result.job() == old @job()
+
+  if hops == @hops() { return self }
+  (path, nail_count, thread) = (copy @path, @nail_count, @thread)
+  var wound = Board(@into_picture(), nail_count, thread)
+  for hop in 1..hops + 1 { wound.wind(path[hop]) }
+  wound
+}
+
+// This frees the residual, so that a large picture doesn't need room for two.
+fn Board.into_picture(take self) -> Picture { (take @image).into_owned() }
+
+// Returns how much a hop would reduce the sum of the squared residuals in the ring.
+pub fn Board.improvement(self, to: Nail) -> Int {
+  require to < @nail_count
+  claim never panics
+  claim result == @job().squared_error(@path) - @job().squared_error(@path + [to])
+
+  line = @chord(@current_nail(), to)
+  var total = 0
+  for step in 0..line.steps + 1 {
+    point = line.point(step)
+    if ring.encloses(line.side, point.x, point.y) {
+      total += 2 * @residual.at(point.x, point.y) - line.ink
+    }
+  }
+
+  line.ink * total
+}
+
 // Returns how the thread looks on a white board. To save memory, it's drawn over the picture.
 pub simd fn Board.preview(take self) -> Picture {
   spec job = old @job()

@@ -6,6 +6,7 @@ import cores
 import error
 import io
 import ./board { Board, HopCount }
+import ./choice
 import ./chord { Thread }
 import ./dog
 import ./measure
@@ -17,6 +18,7 @@ import ./png
 import ./ring { Diameter, NailCount }
 
 const sample_side = 500
+const default_hops = 10_000
 
 // Only `plan` can replace a file.
 claim never uses files except [files.read, io.save_new, plan]
@@ -31,11 +33,12 @@ data PlanOptions {
   out: cli.File?,  // where to save the plan (default nails.txt)
   preview: cli.File?,  // where to save the preview, as a PNG (default preview.png)
   nails: NailCount = 240,  // how many nails the ring has
-  hops: HopCount = 10_000,  // how many chords to wind
+  hops: HopCount?,  // how many chords to wind (default 10000)
+  max_hops: HopCount?,  // wind the count of chords, up to this, that has the least error
   darkness: Thread?,  // how much a thread darkens a pixel, of 10000 (default to suit the picture)
   diameter: Diameter?,  // the ring's diameter, to learn how much thread the plan takes
   workers: Workers?,  // the most workers to score the chords with (default one for each core)
-}
+} where hops is none or max_hops is none, "--max-hops can't go with --hops"
 
 Command is cli.Cli
 PlanOptions is cli.Cli { out as "-o --out", diameter as "--ring MM" }
@@ -43,6 +46,10 @@ PlanOptions is cli.Cli { out as "-o --out", diameter as "--ring MM" }
 fn PlanOptions.plan_path(self) -> Path { @out?.path() else "nails.txt" }
 
 fn PlanOptions.preview_path(self) -> Path { @preview?.path() else "preview.png" }
+
+fn PlanOptions.chooses_count(self) -> Bool { @max_hops is not none }
+
+fn PlanOptions.hops_to_search(self) -> HopCount { @hops else @max_hops else default_hops }
 
 fn read_picture(file: cli.File?) -> Picture {
   claim if succeeds {
@@ -150,9 +157,13 @@ fn plan(source: cli.File?, options: PlanOptions) {
       and wound.image == image
       and diameter == options.diameter
       and wound.nail_count == options.nails
-      and wound.hops() == options.hops
       and wound.thread == (options.darkness else wound.thread)
       and wound.job().is_plan(wound.path)
+      and if options.chooses_count() {
+        wound.job().is_best_plan(wound.path, options.hops_to_search())
+      } else {
+        wound.hops() == options.hops_to_search()
+      }
   }
 
   // The preview is of that plan.
@@ -186,9 +197,11 @@ fn plan(source: cli.File?, options: PlanOptions) {
   if options.workers is some(limit) { cores.at_most(limit) }
   workers = min(cores.count(), planner.most_useful_workers(image.side, options.nails))
   cores.at_most(workers)
-  thread = options.darkness else planner.thread_for(image, options.hops)
-  outcome = planner.plan(image, options.nails, thread, options.hops, workers)
-  Outcome { board: wound, idle_hops } = take outcome
+  hops = options.hops_to_search()
+  thread = options.darkness else planner.thread_for(image, hops)
+  outcome = planner.plan(image, options.nails, thread, hops, workers)
+  Outcome { board: searched, idle_hops } = take outcome
+  wound = if options.chooses_count() { choice.choose(searched) } else { searched }
 
   // Another file may have taken either name meanwhile.
   check_may_save_both(plan_path, preview_path)
@@ -202,7 +215,7 @@ fn plan(source: cli.File?, options: PlanOptions) {
   Console.print(report)
 
   // A few idle hops are normal, as the thread moves to where it's needed.
-  if idle_hops > options.hops / 10 {
+  if not options.chooses_count() and idle_hops > hops / 10 {
     idle = idle_hops.with_commas()
     Console.print("No chord helped at {idle} of the hops. Try {remedy(thread)}.")
   }

@@ -299,7 +299,7 @@ test "an option that's out of range is refused" with scenarios {
   with_tool(() => {
     for option in [
       "nails 1", "nails 4097", "hops 100001", "darkness 0", "darkness 10001", "workers 0",
-      "ring 9", "ring 10001", "ring 600.5",
+      "ring 9", "ring 10001", "ring 600.5", "max-hops -1", "max-hops 100001",
     ] {
       expect run_command("plan in.pgm --{option}").exit_code == 2
     }
@@ -468,5 +468,59 @@ test "replay refuses a plan whose length isn't what its nails take" with scenari
 
     write_file("edited.txt", edited_plan.replace("length 307", "length 600"))
     expect run_command("replay edited.txt cross.pgm").exit_code == 0
+  })
+}
+
+const bar = """
+  P2
+  5 5
+  255
+  255 255 255 255 255
+  255 255 255 255 255
+  0 0 0 0 0
+  255 255 255 255 255
+  255 255 255 255 255
+
+  """
+
+// The first hop only does harm, on the way to the bar.
+test "--max-hops keeps the count with the least error, and gives no advice" with scenarios {
+  with_tool(() => {
+    write_file("bar.pgm", bar)
+    expect run_command("plan bar.pgm --nails 4 --darkness 5000 --max-hops 12") == CommandResult {
+      stdout: "2 hops among 4 nails at darkness 5000, with an error of 31.18%\n",
+    }
+  })
+}
+
+fn outputs() -> (Text?, List<u8>?) { (read_file("nails.txt"), read_file_bytes("preview.png")) }
+
+test "a chosen count has the plan and the preview that --hops gives for it" (
+  side: Few,
+  nails: Few,
+  max_hops: Few,
+  darkness: Thread?,
+) with scenarios {
+  with_tool(() => {
+    write_file("dog.pgm", pgm.encode(dog.draw(side)))
+    command = "plan dog.pgm --nails {nails}"
+    longest = run_command("{command} --hops {max_hops}{darkness_option(darkness)}").stdout
+    used = darkness_option(number_after(longest, "at darkness "))
+
+    report = run_command("{command} --max-hops {max_hops}{darkness_option(darkness)}").stdout
+    chosen = outputs()
+    hops = number_after(saved_text("nails.txt"), "\nhops ") else panic("a plan gives its hops")
+    expect report.lines().size == 1
+    expect run_command("{command} --hops {hops}{used}").stdout.starts_with(report)
+    expect outputs() == chosen
+  })
+}
+
+test "options that can't go together are refused" with scenarios {
+  with_tool(() => {
+    for options in ["--hops 5 --max-hops 5"] {
+      refused = run_command("plan in.pgm {options}")
+      expect refused.exit_code == 2 and refused.stdout == "" and outputs() == (none, none)
+    }
   })
 }

@@ -49,7 +49,7 @@ pub fn distance(diameter: Diameter, count: NailCount, a: Nail, b: Nail) -> Size 
 }
 
 // Whether a pixel's middle is inside the circle that touches the picture's edges.
-fn encloses(side: Side, x: Coordinate, y: Coordinate) -> Bool {
+pub fn encloses(side: Side, x: Coordinate, y: Coordinate) -> Bool {
   (across, down) = (2 * x + 1 - side, 2 * y + 1 - side)
   across * across + down * down <= side * side
 }

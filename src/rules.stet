@@ -104,6 +104,34 @@ pub proof fn Job.has_one_plan(self, path: [Nail], other: [Nail]) {
   if last > 0 { @has_one_plan(path[..last], other[..last]) }
 }
 
+// The sum of the squared residuals in the ring.
+pub spec fn Job.squared_error(self, path: [Nail]) -> Int {
+  opaque
+
+  range_list(0, @image.side * @image.side).sum(at => @square(path, at))
+}
+
+spec fn Job.square(self, path: [Nail], at: Int) -> Int {
+  (x, y) = (at % @image.side, at / @image.side)
+  if at < 0 or y >= @image.side or not ring.encloses(@image.side, x, y) { return 0 }
+  @owed(path, x, y) * @owed(path, x, y)
+}
+
+// Whether a path has the least error of the plans of 0 to `max_hops` hops, and is the shortest that
+// does.
+pub spec fn Job.is_best_plan(self, path: [Nail], max_hops: Int) -> Bool {
+  least = @squared_error(path)
+  @is_allowed(path, max_hops) and every other: List<Nail> {
+    rival = @squared_error(other)
+    not @is_allowed(other, max_hops)
+      or if other.size < path.size { rival > least } else { rival >= least }
+  }
+}
+
+pub spec fn Job.is_allowed(self, path: [Nail], max_hops: Int) -> Bool {
+  @is_plan(path) and path.size <= max_hops + 1
+}
+
 // How many of a path's hops didn't score above zero.
 pub spec fn Job.idle_hops(self, path: [Nail]) -> Int {
   if path.size < 2 { return 0 }

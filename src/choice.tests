@@ -1,0 +1,78 @@
+import ./chord { Thread }
+import ./dog
+import ./picture { Darkness, Picture, black }
+import ./pictures { flat }
+import ./planner
+import ./ring { NailCount }
+
+fn planned(image: Picture, nails: NailCount, thread: Thread, hops: HopCount) -> Board {
+  planner.plan(image, nails, thread, hops, 1).board
+}
+
+// A model of the choice. It plans each count afresh, and squares every residual in the ring.
+
+fn model_error(wound: Board) -> Int {
+  side = wound.image.side
+  var squares = 0
+  for at, owed in pictures.owed(wound.residual) {
+    (across, down) = (2 * (at % side) + 1 - side, 2 * (at / side) + 1 - side)
+    if across * across + down * down <= side * side { squares += owed * owed }
+  }
+
+  squares
+}
+
+fn every_plan(image: Picture, nails: NailCount, thread: Thread, max_hops: HopCount) -> List<Board> {
+  List.filled_by(max_hops + 1, hops => planned(image, nails, thread, hops))
+}
+
+fn model_choice(plans: [Board]) -> Board {
+  plans.min_by(wound => (model_error(wound), wound.hops())) else panic("no hops always fit")
+}
+
+type Few = Int where 1 <= it <= 24
+
+// On so small a picture, many of the nails are on pixels outside the ring.
+test "the choice matches the model" (
+  side: Few,
+  pattern: List<Darkness>,
+  other_nails: Few,
+  thread: Thread,
+  max_hops: Few,
+) {
+  pixels = List.filled_by(side * side, at => {
+    if pattern.is_empty() { Darkness(0) } else { pattern[at % pattern.size] }
+  })
+
+  plans = every_plan(pictures.of(side, pixels), other_nails + 1, thread, max_hops)
+  expect choose(plans[max_hops]) == model_choice(plans)
+}
+
+test "the dog's count matches the model" {
+  plans = every_plan(dog.draw(24), 12, 2000, 60)
+  chosen = choose(plans[60])
+  expect chosen == model_choice(plans) and 0 < chosen.hops() < 60
+}
+
+// The thread has to cross white to reach the bar.
+test "a hop that does harm is kept if later ones repay it" {
+  bar = pictures.of(5, List.filled_by(25, at => if at / 5 == 2 { Darkness(black) } else { 0 }))
+  plans = every_plan(bar, 4, 5000, 12)
+  expect model_error(plans[1]) > model_error(plans[0]) and choose(plans[12]) == plans[2]
+}
+
+// One thread leaves the pixel 50 too pale, and two leave it 50 too dark.
+test "of equal errors, the shorter plan is kept" {
+  expect choose(planned(flat(1, 150), 9, 100, 5)).hops() == 1
+  expect choose(planned(flat(1, 151), 9, 100, 5)).hops() == 2
+}
+
+test "a gain too small for the report to show still counts" {
+  chosen = choose(planned(flat(41, 5000), 2, 1, 2))
+  expect chosen.hops() == 2 and chosen.error() == chosen.first_hops(1).error()
+}
+
+test "a white picture gets no hops, even if the harm outgrows 64 bits" {
+  set_time_limit(120s)
+  expect choose(planned(flat(17, 0), 2, black, each(0, 1, board.max_hops))).path == [0]
+}
