@@ -9,7 +9,7 @@ import ./board { Board, HopCount }
 import ./choice
 import ./chord { Thread }
 import ./dog
-import ./measure
+import ./measure { Thickness }
 import ./pgm
 import ./picture { Picture }
 import ./plan_file
@@ -37,19 +37,37 @@ data PlanOptions {
   max_hops: HopCount?,  // wind the count of chords, up to this, that has the least error
   darkness: Thread?,  // how much a thread darkens a pixel, of 10000 (default to suit the picture)
   diameter: Diameter?,  // the ring's diameter, to learn how much thread the plan takes
+  thickness: Thickness?,  // the thread's thickness, which sets the darkness (needs --ring)
   workers: Workers?,  // the most workers to score the chords with (default one for each core)
-} where hops is none or max_hops is none, "--max-hops can't go with --hops"
+}
+  where hops is none or max_hops is none, "--max-hops can't go with --hops",
+    thickness is none or diameter is not none, "--thread needs --ring",
+    thickness is none or darkness is none, "--thread can't go with --darkness"
 
 Command is cli.Cli
-PlanOptions is cli.Cli { out as "-o --out", diameter as "--ring MM" }
+
+PlanOptions is cli.Cli {
+  out as "-o --out", diameter as "--ring MM", thickness as "--thread MM"
+}
 
 fn PlanOptions.plan_path(self) -> Path { @out?.path() else "nails.txt" }
 
 fn PlanOptions.preview_path(self) -> Path { @preview?.path() else "preview.png" }
 
-fn PlanOptions.chooses_count(self) -> Bool { @max_hops is not none }
+fn PlanOptions.chooses_count(self) -> Bool {
+  @hops is none and (@max_hops is not none or @thickness is not none)
+}
 
 fn PlanOptions.hops_to_search(self) -> HopCount { @hops else @max_hops else default_hops }
+
+fn PlanOptions.thread_for(self, image: Picture) -> Thread {
+  (some(thickness), some(diameter)) = (@thickness, @diameter) else {
+    return @darkness else planner.thread_for(image, @hops_to_search())
+  }
+
+  measure.darkness(thickness, image.side, diameter)
+    else fail error.other("on this ring and picture, that thread's darkness isn't from 1 to 10000")
+}
 
 fn read_picture(file: cli.File?) -> Picture {
   claim if succeeds {
@@ -158,6 +176,7 @@ fn plan(source: cli.File?, options: PlanOptions) {
       and diameter == options.diameter
       and wound.nail_count == options.nails
       and wound.thread == (options.darkness else wound.thread)
+      and is_real_darkness(wound, options)
       and wound.job().is_plan(wound.path)
       and if options.chooses_count() {
         wound.job().is_best_plan(wound.path, options.hops_to_search())
@@ -198,7 +217,7 @@ fn plan(source: cli.File?, options: PlanOptions) {
   workers = min(cores.count(), planner.most_useful_workers(image.side, options.nails))
   cores.at_most(workers)
   hops = options.hops_to_search()
-  thread = options.darkness else planner.thread_for(image, hops)
+  thread = options.thread_for(image)
   outcome = planner.plan(image, options.nails, thread, hops, workers)
   Outcome { board: searched, idle_hops } = take outcome
   wound = if options.chooses_count() { choice.choose(searched) } else { searched }
@@ -213,16 +232,33 @@ fn plan(source: cli.File?, options: PlanOptions) {
   preview = wound.preview()
   io.save(preview_path, png.encode(preview))
   Console.print(report)
+  advise(options, thread, idle_hops)
+}
 
+spec fn is_real_darkness(wound: Board, options: PlanOptions) -> Bool {
+  (some(thickness), some(diameter)) = (options.thickness, options.diameter) else return true
+  measure.darkness(thickness, wound.image.side, diameter) == wound.thread
+}
+
+fn advise(options: PlanOptions, thread: Thread, idle_hops: Size) {
   // A few idle hops are normal, as the thread moves to where it's needed.
-  if not options.chooses_count() and idle_hops > hops / 10 {
+  if not options.chooses_count() and idle_hops > options.hops_to_search() / 10 {
     idle = idle_hops.with_commas()
-    Console.print("No chord helped at {idle} of the hops. Try {remedy(thread)}.")
+    Console.print("No chord helped at {idle} of the hops. Try {remedy(options, thread)}.")
+  }
+
+  if options.thickness is some(thickness)
+      and options.diameter is some(diameter)
+      and thread > measure.coarse_darkness {
+    side = measure.suitable_side(thickness, diameter)
+    Console.print("Shrink the picture to about {side} pixels for this thread.")
   }
 }
 
-// Without --darkness, fewer hops would get a darker thread, and might waste more.
-fn remedy(thread: Thread) -> Text {
+fn remedy(options: PlanOptions, thread: Thread) -> Text {
+  if options.thickness is not none { return "--max-hops in place of --hops" }
+
+  // Without --darkness, fewer hops would get a darker thread, and might waste more.
   fewer = "fewer hops with --darkness {thread}"
   if thread > 1 { "a lower darkness, or {fewer}" } else { fewer }
 }

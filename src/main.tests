@@ -516,11 +516,77 @@ test "a chosen count has the plan and the preview that --hops gives for it" (
   })
 }
 
-test "options that can't go together are refused" with scenarios {
+test "options that can't go together, or that need a ring, are refused" with scenarios {
   with_tool(() => {
-    for options in ["--hops 5 --max-hops 5"] {
+    for options in [
+      "--hops 5 --max-hops 5",
+      "--thread 0.15",
+      "--ring 600 --thread 0.15 --darkness 1250",
+    ] {
       refused = run_command("plan in.pgm {options}")
       expect refused.exit_code == 2 and refused.stdout == "" and outputs() == (none, none)
     }
+  })
+}
+
+test "a thickness that's out of range or badly written is refused" with scenarios {
+  with_tool(() => {
+    for thickness in ["0", "0.000", "5.001", ".5", "1.", "0.1500", "+1", "1e0"] {
+      expect run_command("plan in.pgm --ring 20 --thread {thickness}").exit_code == 2
+    }
+
+    for thickness in ["0.001", "5"] {
+      expect run_command("plan in.pgm --ring 20 --thread {thickness} --hops 1").exit_code == 0
+    }
+  })
+}
+
+test "a real thread sets the darkness, and has the count chosen" with scenarios {
+  set_time_limit(120s)
+  with_tool(() => {
+    report = """
+      1,529 hops among 240 nails at darkness 1250, with an error of 24.79%
+      It takes 812.359 m of thread on a 600 mm ring.
+
+      """
+
+    expect run_command("plan --ring 600 --thread 0.15") == CommandResult { stdout: report }
+    expect run_command("replay nails.txt").stdout
+      == "{report}The residual matches the plan's exactly.\n"
+  })
+}
+
+test "a thread that's too fine or too thick for the picture is refused" with scenarios {
+  with_tool(() => {
+    expect run_command("plan in.pgm {each("--ring 61 --thread 0.001", "--ring 14 --thread 5")}")
+      == refusal("on this ring and picture, that thread's darkness isn't from 1 to 10000")
+    expect outputs() == (none, none)
+  })
+}
+
+const coarse_cross = "plan cross.pgm --nails 8 --hops 12 --ring 70 --thread 4.3"
+
+const coarse_cross_report = """
+  12 hops among 8 nails at darkness 3071, with an error of 44.38%
+  It takes 0.703 m of thread on a 70 mm ring.
+  No chord helped at 5 of the hops. Try --max-hops in place of --hops.
+  Shrink the picture to about 2 pixels for this thread.
+
+  """
+
+test "the advice for a real thread is to choose the count, and shrink the picture" with scenarios {
+  with_tool(() => {
+    write_file("cross.pgm", cross)
+    expect run_command(coarse_cross) == CommandResult { stdout: coarse_cross_report }
+  })
+}
+
+test "only a real thread that's darker than 2,500 calls for a smaller picture" with scenarios {
+  with_tool(() => {
+    command = "plan in.pgm --max-hops 0 --ring 30"
+    expect run_command("{command} --thread 2.501").stdout
+      .ends_with("ring.\nShrink the picture to about 2 pixels for this thread.\n")
+    expect run_command("{command} {each("--thread 2.5", "--darkness 2501")}").stdout
+      .ends_with("It takes 0.000 m of thread on a 30 mm ring.\n")
   })
 }

@@ -2,8 +2,52 @@
 must only panic explicitly
 
 import ./board { max_hops }
+import ./chord { Thread }
+import ./picture { Side, black }
 import ./ring { Diameter, Nail, NailCount }
 import ./rules
+
+// A number with up to three decimals, as it's typed.
+pub data Thousandths { count: Size }
+
+pub Thousandths is Shown {
+  fn text(self) -> Text { "{@count / 1000}.{(@count % 1000).zero_pad(3)}" }
+}
+
+pub Thousandths is FromText {
+  misfit = "has to be digits, with up to three more after a point"
+
+  fn read(text: Str) -> Thousandths? {
+    (whole, after_point) = text.cut('.')
+    decimals = after_point else "0"
+    if whole.is_empty() or not (1 <= decimals.size <= 3) { return none }
+    count = try "{whole}{decimals.pad_end(3, '0')}".parse_digits(10)
+    Thousandths { count: try Size.of(count) }
+  }
+}
+
+// This is typed in millimetres, so it counts micrometres.
+pub type Thickness = Thousandths where 1 <= it.count <= 5000, "has to be from 0.001 to 5"
+
+// Returns the share of a pixel that a thread hides, or none if that's no darkness or over black.
+pub fn darkness(thickness: Thickness, side: Side, diameter: Diameter) -> Thread? {
+  // It's the nearest whole number to this over the diameter, and halves go up.
+  spec exact = 10 * thickness.count * side
+  claim every thread: Thread {
+    (result == thread) == ((2 * thread - 1) * diameter <= 2 * exact < (2 * thread + 1) * diameter)
+  }
+
+  width = 1000 * diameter
+  Thread.of((black * thickness.count * side + width / 2) / width)
+}
+
+// A thread that's darker than this is too coarse for its picture's pixels.
+pub const coarse_darkness = 2500
+
+// Returns the side of a picture on which a thread hides about a tenth of a pixel.
+pub fn suitable_side(thickness: Thickness, diameter: Diameter) -> Int {
+  (1000 * diameter).ceil_div(10 * thickness.count)
+}
 
 // Going round a nail takes this much thread.
 const turn = 5

@@ -18,3 +18,46 @@ test "a length in metres has three decimals" {
   expect in_metres(0) == "0.000 m" and in_metres(703) == "0.703 m"
   expect in_metres(1_270_050) == "1,270.050 m" and in_metres(1_000_500_000) == "1,000,500.000 m"
 }
+
+test "a number has digits, and up to three more after a point" {
+  for (text, count) in [
+    ("0", 0),
+    ("5", 5000),
+    ("0.15", 150),
+    ("4.3", 4300),
+    ("0.001", 1),
+    ("007.010", 7010),
+    ("1000000.000", 1_000_000_000),
+    ("000000000000000000000000001", 1000),
+  ] {
+    expect Thousandths.read(text) == Thousandths { count }
+  }
+
+  for text in [
+    "", ".", ".5", "5.", "0.1500", "1.2.3", "1..", "+1", "-1", "1.+1", "1.-1", "1e3", "1,000",
+    "1_0", " 1", "1 ", "0x1", "1.é", "99999999999999999999",
+  ] {
+    expect Thousandths.read(text) is none
+  }
+}
+
+fn microns(count: Size) -> Thickness { Thousandths { count } }
+
+test "a thread's darkness is the nearest whole number, with halves up" {
+  expect darkness(microns(150), 500, 600) == 1250 and darkness(microns(4300), 5, 70) == 3071
+  expect darkness(microns(1), 1, 20) == 1 and darkness(microns(1), 1, 21) is none
+  expect darkness(microns(1), 3, 20) == 2 and darkness(microns(1), 3, 21) == 1
+}
+
+test "a thread may be as dark as black, but no darker" {
+  expect darkness(microns(1000), 600, 600) == black and darkness(microns(1000), 601, 600) is none
+
+  // These are 10,000.4 and 10,000.5.
+  expect darkness(microns(1087), 92, 100) == black and darkness(microns(339), 59, 20) is none
+  expect darkness(microns(5000), picture.max_side, 10) is none
+}
+
+test "the suitable side is rounded up" {
+  expect suitable_side(microns(150), 600) == 400 and suitable_side(microns(4300), 70) == 2
+  expect suitable_side(microns(5000), 10) == 1 and suitable_side(microns(1), 10_000) == 1_000_000
+}
