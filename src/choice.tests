@@ -1,9 +1,10 @@
+import ./board { HopCount }
 import ./chord { Thread }
 import ./dog
 import ./picture { Darkness, Picture, black }
 import ./pictures { flat }
 import ./planner
-import ./ring { NailCount }
+import ./ring { Diameter, NailCount }
 
 fn planned(image: Picture, nails: NailCount, thread: Thread, hops: HopCount) -> Board {
   planner.plan(image, nails, thread, hops, 1).board
@@ -26,9 +27,24 @@ fn every_plan(image: Picture, nails: NailCount, thread: Thread, max_hops: HopCou
   List.filled_by(max_hops + 1, hops => planned(image, nails, thread, hops))
 }
 
-fn model_choice(plans: [Board]) -> Board {
+fn least_error(plans: [Board]) -> Board {
   plans.min_by(wound => (model_error(wound), wound.hops())) else panic("no hops always fit")
 }
+
+fn length_of(wound: Board, diameter: Diameter) -> Size {
+  measure.length(diameter, wound.nail_count, wound.path)
+}
+
+fn model_choice(plans: [Board], spool: Spool?) -> Choice {
+  best = least_error(plans)
+  limit = spool else return Choice { board: best }
+  kept = least_error(plans.filter(wound => length_of(wound, limit.diameter) <= limit.length))
+  if kept == best { return Choice { board: kept } }
+  without_spool = Forgone { length: length_of(best, limit.diameter), error: best.error() }
+  Choice { board: kept, without_spool }
+}
+
+fn best_of(take searched: Board) -> Board { choose(searched, none).board }
 
 type Few = Int where 1 <= it <= 24
 
@@ -39,40 +55,50 @@ test "the choice matches the model" (
   other_nails: Few,
   thread: Thread,
   max_hops: Few,
+  spool_length: u8?,
 ) {
   pixels = List.filled_by(side * side, at => {
     if pattern.is_empty() { Darkness(0) } else { pattern[at % pattern.size] }
   })
 
   plans = every_plan(pictures.of(side, pixels), other_nails + 1, thread, max_hops)
-  expect choose(plans[max_hops]) == model_choice(plans)
+  spool = spool_length.map(length => Spool { length, diameter: 10 })
+  expect choose(plans[max_hops], spool) == model_choice(plans, spool)
 }
 
-test "the dog's count matches the model" {
+test "the dog's count matches the model, wherever the spool runs out" {
+  set_time_limit(120s)
   plans = every_plan(dog.draw(24), 12, 2000, 60)
-  chosen = choose(plans[60])
-  expect chosen == model_choice(plans) and 0 < chosen.hops() < 60
+  chosen = choose(plans[60], none)
+  expect chosen == model_choice(plans, none) and 0 < chosen.board.hops() < 60
+
+  for wound in plans[1..] {
+    for short in [0, 1] {
+      spool = Spool { length: length_of(wound, 600) - short, diameter: 600 }
+      expect choose(plans[60], spool) == model_choice(plans, spool)
+    }
+  }
 }
 
 // The thread has to cross white to reach the bar.
 test "a hop that does harm is kept if later ones repay it" {
   bar = pictures.of(5, List.filled_by(25, at => if at / 5 == 2 { Darkness(black) } else { 0 }))
   plans = every_plan(bar, 4, 5000, 12)
-  expect model_error(plans[1]) > model_error(plans[0]) and choose(plans[12]) == plans[2]
+  expect model_error(plans[1]) > model_error(plans[0]) and best_of(plans[12]) == plans[2]
 }
 
 // One thread leaves the pixel 50 too pale, and two leave it 50 too dark.
 test "of equal errors, the shorter plan is kept" {
-  expect choose(planned(flat(1, 150), 9, 100, 5)).hops() == 1
-  expect choose(planned(flat(1, 151), 9, 100, 5)).hops() == 2
+  expect best_of(planned(flat(1, 150), 9, 100, 5)).hops() == 1
+  expect best_of(planned(flat(1, 151), 9, 100, 5)).hops() == 2
 }
 
 test "a gain too small for the report to show still counts" {
-  chosen = choose(planned(flat(41, 5000), 2, 1, 2))
+  chosen = best_of(planned(flat(41, 5000), 2, 1, 2))
   expect chosen.hops() == 2 and chosen.error() == chosen.first_hops(1).error()
 }
 
 test "a white picture gets no hops, even if the harm outgrows 64 bits" {
   set_time_limit(120s)
-  expect choose(planned(flat(17, 0), 2, black, each(0, 1, board.max_hops))).path == [0]
+  expect best_of(planned(flat(17, 0), 2, black, each(0, 1, board.max_hops))).path == [0]
 }

@@ -5,17 +5,19 @@ import cli
 import cores
 import error
 import io
+import system
 import ./board { Board, HopCount }
-import ./choice
+import ./choice { Choice }
 import ./chord { Thread }
 import ./dog
-import ./measure { Thickness }
+import ./measure { Metres, Spool, Thickness }
 import ./pgm
 import ./picture { Picture }
 import ./plan_file
 import ./planner { Outcome, Workers }
 import ./png
 import ./ring { Diameter, NailCount }
+import ./rules
 
 const sample_side = 500
 const default_hops = 10_000
@@ -38,16 +40,18 @@ data PlanOptions {
   darkness: Thread?,  // how much a thread darkens a pixel, of 10000 (default to suit the picture)
   diameter: Diameter?,  // the ring's diameter, to learn how much thread the plan takes
   thickness: Thickness?,  // the thread's thickness, which sets the darkness (needs --ring)
+  metres: Metres?,  // how much thread there is (needs --ring)
   workers: Workers?,  // the most workers to score the chords with (default one for each core)
 }
   where hops is none or max_hops is none, "--max-hops can't go with --hops",
     thickness is none or diameter is not none, "--thread needs --ring",
-    thickness is none or darkness is none, "--thread can't go with --darkness"
+    thickness is none or darkness is none, "--thread can't go with --darkness",
+    metres is none or diameter is not none, "--spool needs --ring"
 
 Command is cli.Cli
 
 PlanOptions is cli.Cli {
-  out as "-o --out", diameter as "--ring MM", thickness as "--thread MM"
+  out as "-o --out", diameter as "--ring MM", thickness as "--thread MM", metres as "--spool M"
 }
 
 fn PlanOptions.plan_path(self) -> Path { @out?.path() else "nails.txt" }
@@ -55,10 +59,14 @@ fn PlanOptions.plan_path(self) -> Path { @out?.path() else "nails.txt" }
 fn PlanOptions.preview_path(self) -> Path { @preview?.path() else "preview.png" }
 
 fn PlanOptions.chooses_count(self) -> Bool {
-  @hops is none and (@max_hops is not none or @thickness is not none)
+  @hops is none and (@max_hops is not none or @thickness is not none or @metres is not none)
 }
 
 fn PlanOptions.hops_to_search(self) -> HopCount { @hops else @max_hops else default_hops }
+
+fn PlanOptions.spool(self) -> Spool? {
+  Spool { length: (try @metres).count, diameter: try @diameter }
+}
 
 fn PlanOptions.thread_for(self, image: Picture) -> Thread {
   (some(thickness), some(diameter)) = (@thickness, @diameter) else {
@@ -179,10 +187,18 @@ fn plan(source: cli.File?, options: PlanOptions) {
       and is_real_darkness(wound, options)
       and wound.job().is_plan(wound.path)
       and if options.chooses_count() {
-        wound.job().is_best_plan(wound.path, options.hops_to_search())
+        wound.job().is_best_plan(wound.path, options.hops_to_search(), options.spool())
       } else {
         wound.hops() == options.hops_to_search()
       }
+  }
+
+  // It takes no more thread than the spool has.
+  claim before plan_file.encode(wound, diameter) {
+    if options.metres is some(metres) {
+      diameter is some(across)
+        and rules.thread_used(across, wound.nail_count, wound.path) <= metres.count
+    }
   }
 
   // The preview is of that plan.
@@ -220,7 +236,12 @@ fn plan(source: cli.File?, options: PlanOptions) {
   thread = options.thread_for(image)
   outcome = planner.plan(image, options.nails, thread, hops, workers)
   Outcome { board: searched, idle_hops } = take outcome
-  wound = if options.chooses_count() { choice.choose(searched) } else { searched }
+  Choice { board: wound, without_spool } = if options.chooses_count() {
+    choice.choose(searched, options.spool())
+  } else {
+    check_fits(searched, options.spool())
+    Choice { board: searched }
+  }
 
   // Another file may have taken either name meanwhile.
   check_may_save_both(plan_path, preview_path)
@@ -232,12 +253,28 @@ fn plan(source: cli.File?, options: PlanOptions) {
   preview = wound.preview()
   io.save(preview_path, png.encode(preview))
   Console.print(report)
+  if without_spool is some(better) {
+    length = measure.in_metres(better.length)
+    Console.print("With {length}, the error would be {percent(better.error)}.")
+  }
+
   advise(options, thread, idle_hops)
 }
 
 spec fn is_real_darkness(wound: Board, options: PlanOptions) -> Bool {
   (some(thickness), some(diameter)) = (options.thickness, options.diameter) else return true
   measure.darkness(thickness, wound.image.side, diameter) == wound.thread
+}
+
+fn check_fits(wound: Board, spool: Spool?) {
+  claim succeeds == rules.fits(spool, wound.nail_count, wound.path)
+
+  limit = spool else return
+  length = measure.length(limit.diameter, wound.nail_count, wound.path)
+  if length > limit.length {
+    needed = system.unquoted_line(measure.in_metres(length))
+    fail error.other("the plan takes {needed} of thread, which is more than the spool has")
+  }
 }
 
 fn advise(options: PlanOptions, thread: Thread, idle_hops: Size) {

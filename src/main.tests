@@ -522,6 +522,7 @@ test "options that can't go together, or that need a ring, are refused" with sce
       "--hops 5 --max-hops 5",
       "--thread 0.15",
       "--ring 600 --thread 0.15 --darkness 1250",
+      "--spool 500",
     ] {
       refused = run_command("plan in.pgm {options}")
       expect refused.exit_code == 2 and refused.stdout == "" and outputs() == (none, none)
@@ -588,5 +589,72 @@ test "only a real thread that's darker than 2,500 calls for a smaller picture" w
       .ends_with("ring.\nShrink the picture to about 2 pixels for this thread.\n")
     expect run_command("{command} {each("--thread 2.5", "--darkness 2501")}").stdout
       .ends_with("It takes 0.000 m of thread on a 30 mm ring.\n")
+  })
+}
+
+test "a spool that's out of range or badly written is refused" with scenarios {
+  with_tool(() => {
+    for metres in ["0", "1000000.001", ".5", "5.", "0.7030", "1,000"] {
+      expect run_command("plan in.pgm --ring 20 --spool {metres}").exit_code == 2
+    }
+
+    for metres in ["0.001", "1000000"] {
+      expect run_command("plan in.pgm --ring 20 --spool {metres} --max-hops 1").exit_code == 0
+    }
+  })
+}
+
+test "a short spool changes the count, and the report says what more would do" with scenarios {
+  set_time_limit(120s)
+  with_tool(() => {
+    report = """
+      906 hops among 240 nails at darkness 1250, with an error of 30.34%
+      It takes 499.814 m of thread on a 600 mm ring.
+      With 812.359 m, the error would be 24.79%.
+
+      """
+
+    expect run_command("plan --ring 600 --thread 0.15 --spool 500")
+      == CommandResult { stdout: report }
+  })
+}
+
+test "--hops is refused if it doesn't fit the spool, and nothing is saved" with scenarios {
+  with_tool(() => {
+    write_file("cross.pgm", cross)
+    expect run_command("{coarse_cross} --spool 0.702")
+      == refusal("the plan takes 0.703 m of thread, which is more than the spool has")
+    expect outputs() == (none, none)
+
+    expect run_command("{coarse_cross} --spool 0.703")
+      == CommandResult { stdout: coarse_cross_report }
+  })
+}
+
+test "a spool by itself has the count chosen, at the darkness for 10,000 hops" with scenarios {
+  with_tool(() => {
+    write_file("dog.pgm", pgm.encode(dog.draw(30)))
+    command = "plan dog.pgm --nails 8 --ring 600"
+    chosen = run_command("{command} --spool 1000000")
+    expect chosen == run_command("{command} --max-hops 10000")
+    expect number_after(chosen.stdout, "at darkness ")
+      == number_after(run_command(command).stdout, "at darkness ")
+  })
+}
+
+// The one hop that fits would only do harm.
+test "a spool may leave no hops, and its line comes before the advice" with scenarios {
+  with_tool(() => {
+    write_file("bar.pgm", bar)
+    report = """
+      0 hops among 4 nails at darkness 5000, with an error of 48.79%
+      It takes 0.000 m of thread on a 50 mm ring.
+      With 0.095 m, the error would be 31.18%.
+      Shrink the picture to about 1 pixels for this thread.
+
+      """
+
+    expect run_command("plan bar.pgm --nails 4 --ring 50 --thread 5 --spool 0.094").stdout == report
+    expect run_command("replay nails.txt bar.pgm").exit_code == 0
   })
 }

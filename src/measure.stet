@@ -73,6 +73,31 @@ pub fn length(diameter: Diameter, nail_count: NailCount, path: [Nail]) -> Size {
   total
 }
 
+// This is typed in metres, so it counts millimetres.
+pub type Metres = Thousandths
+  where 1 <= it.count <= 1_000_000_000, "has to be from 0.001 to 1000000"
+
+// How much thread there is, and the ring that it's for.
+pub data Spool { length: Size, diameter: Diameter }
+
+// Returns how many of a path's hops there's enough thread for.
+pub fn Spool.hops_that_fit(self, nail_count: NailCount, path: [Nail]) -> Size {
+  require 1 <= path.size <= max_hops + 1
+  claim never panics
+  claim result < path.size
+  claim every hops in 0..path.size {
+    rules.fits(self, nail_count, path[..hops + 1]) == (hops <= result)
+  }
+
+  var left: Int = @length
+  for hop in 1..path.size {
+    left -= hop_length(@diameter, nail_count, path[hop - 1], path[hop])
+    if left < 0 { return hop - 1 }
+  }
+
+  path.size - 1
+}
+
 pub fn in_metres(length: Size) -> Text {
   "{(length / 1000).with_commas()}.{(length % 1000).zero_pad(3)} m"
 }

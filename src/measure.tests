@@ -14,6 +14,12 @@ test "the longest plan on the largest ring" {
   expect length(10_000, 2, List.filled_by(max_hops + 1, hop => Nail(hop % 2))) == 1_000_500_000
 }
 
+test "hops fit a spool up to its last millimetre" {
+  for (length, hops) in [(1, 0), (604, 0), (605, 1), (909, 1), (910, 2), (1435, 3), (9999, 3)] {
+    expect Spool { length, diameter: 600 }.hops_that_fit(6, [0, 3, 4, 0]) == hops
+  }
+}
+
 test "a length in metres has three decimals" {
   expect in_metres(0) == "0.000 m" and in_metres(703) == "0.703 m"
   expect in_metres(1_270_050) == "1,270.050 m" and in_metres(1_000_500_000) == "1,000,500.000 m"

@@ -4,6 +4,7 @@
 part proofs/rules
 
 import ./chord { Chord, Thread }
+import ./measure { Spool }
 import ./picture { Picture, black }
 import ./ring { Diameter, Nail, NailCount }
 
@@ -117,19 +118,19 @@ spec fn Job.square(self, path: [Nail], at: Int) -> Int {
   @owed(path, x, y) * @owed(path, x, y)
 }
 
-// Whether a path has the least error of the plans of 0 to `max_hops` hops, and is the shortest that
-// does.
-pub spec fn Job.is_best_plan(self, path: [Nail], max_hops: Int) -> Bool {
+// Whether a path has the least error of the plans of 0 to `max_hops` hops that fit the spool, and
+// is the shortest that does.
+pub spec fn Job.is_best_plan(self, path: [Nail], max_hops: Int, spool: Spool?) -> Bool {
   least = @squared_error(path)
-  @is_allowed(path, max_hops) and every other: List<Nail> {
+  @is_allowed(path, max_hops, spool) and every other: List<Nail> {
     rival = @squared_error(other)
-    not @is_allowed(other, max_hops)
+    not @is_allowed(other, max_hops, spool)
       or if other.size < path.size { rival > least } else { rival >= least }
   }
 }
 
-pub spec fn Job.is_allowed(self, path: [Nail], max_hops: Int) -> Bool {
-  @is_plan(path) and path.size <= max_hops + 1
+spec fn Job.is_allowed(self, path: [Nail], max_hops: Int, spool: Spool?) -> Bool {
+  @is_plan(path) and path.size <= max_hops + 1 and fits(spool, @nail_count, path)
 }
 
 // How many of a path's hops didn't score above zero.
@@ -145,6 +146,11 @@ pub spec fn thread_used(diameter: Diameter, nail_count: NailCount, path: [Nail])
   last = path.size - 1
   hop = ring.distance(diameter, nail_count, path[last - 1], path[last]) + 5
   thread_used(diameter, nail_count, path[..last]) + hop
+}
+
+pub spec fn fits(spool: Spool?, nail_count: NailCount, path: [Nail]) -> Bool {
+  limit = spool else return true
+  thread_used(limit.diameter, nail_count, path) <= limit.length
 }
 
 // The planner may only skip chords because of the next three facts.
