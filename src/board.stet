@@ -92,7 +92,13 @@ pub fn Board.first_hops(take self, hops: HopCount) -> Board {
   if hops == @hops() { return self }
   (path, nail_count, thread) = (copy @path, @nail_count, @thread)
   var wound = Board(@into_picture(), nail_count, thread)
-  for hop in 1..hops + 1 { wound.wind(path[hop]) }
+  spec job = wound.job()
+  for hop in 1..hops + 1 {
+    invariant wound.path == path[..hop], wound.job() == job
+
+    wound.wind(path[hop])
+  }
+
   wound
 }
 
@@ -108,12 +114,15 @@ pub fn Board.improvement(self, to: Nail) -> Int {
   line = @chord(@current_nail(), to)
   var total = 0
   for step in 0..line.steps + 1 {
+    invariant total == @job().fall_along(@path, line, step), total.abs() <= step * (1 << 33)
+
     point = line.point(step)
     if ring.encloses(line.side, point.x, point.y) {
       total += 2 * @residual.at(point.x, point.y) - line.ink
     }
   }
 
+  proof @job().error_from_sum(@path, to)
   line.ink * total
 }
 

@@ -7,6 +7,7 @@ must only panic explicitly
 import ./board { Board }
 import ./measure { Spool }
 import ./ring { Nail }
+import ./rules { Job }
 
 pub data Choice {
   board: Board,
@@ -28,10 +29,13 @@ pub fn choose(take searched: Board, spool: Spool?) -> Choice {
   var wound = searched.first_hops(0)
   improvements = wind_and_measure(edit wound, path)
   best = best_count(improvements)
+  proof job.best_count_is_best_plan(path, none, max_hops, best)
   wound = wound.first_hops(best)
 
   limit = spool else return Choice { board: wound }
-  kept = best_count(improvements[..limit.hops_that_fit(wound.nail_count, path) + 1])
+  most = limit.hops_that_fit(wound.nail_count, path)
+  kept = best_count(improvements[..most + 1])
+  proof job.best_count_is_best_plan(path, spool, most, kept)
   if kept == best { return Choice { board: wound } }
 
   length = measure.length(limit.diameter, wound.nail_count, wound.path)
@@ -42,8 +46,20 @@ pub fn choose(take searched: Board, spool: Spool?) -> Choice {
 // Winds a path on a bare board. Returns how much each count of its hops reduces the sum of the
 // squared residuals in the ring. Harm can take more than 64 bits.
 fn wind_and_measure(edit wound: Board, path: [Nail]) -> List<i128> {
+  spec job = old wound.job()
+  proved require wound.path == [0], 1 <= path.size <= board.max_hops + 1, path[0] == 0
+  proved require every nail in path { nail < wound.nail_count }
+  proved require every hop in 1..path.size { path[hop] != path[hop - 1] }
+  claim never panics
+  claim wound.path == path, wound.job() == job
+  claim result.size == path.size, are_improvements(job, path, result)
+
   var improvements: List<i128> = [0]
   for hop in 1..path.size {
+    invariant wound.path == path[..hop], wound.job() == job
+    invariant improvements.size == hop, are_improvements(job, path, improvements)
+    invariant improvements[hop - 1].abs() <= hop * (1 << 63)
+
     improvements.push(improvements[hop - 1] + wound.improvement(path[hop]))
     wound.wind(path[hop])
   }
@@ -51,8 +67,20 @@ fn wind_and_measure(edit wound: Board, path: [Nail]) -> List<i128> {
   improvements
 }
 
+spec fn are_improvements(job: Job, path: [Nail], improvements: [i128]) -> Bool {
+  improvements.size <= path.size and every hops, improvement in improvements {
+    improvement == job.squared_error([0]) - job.squared_error(path[..hops + 1])
+  }
+}
+
 // Returns where the first of the greatest improvements is.
 fn best_count(improvements: [i128]) -> Size {
+  require not improvements.is_empty()
+  claim result < improvements.size
+  claim every hops, rival in improvements {
+    if hops < result { rival < improvements[result] } else { rival <= improvements[result] }
+  }
+
   var best = 0
   for hops in 1..improvements.size {
     if improvements[hops] > improvements[best] { best = hops }

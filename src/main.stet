@@ -177,6 +177,13 @@ fn plan(source: cli.File?, options: PlanOptions) {
     }
   }
 
+  claim before io.save(_, _, _) {
+    after choice.choose returned _ {
+      may_save(:plan, options.plan_path()) returned true
+        and may_save(:preview, options.preview_path()) returned true
+    }
+  }
+
   // The plan that's saved is the one that the rules give for that picture and these options.
   claim before plan_file.encode(wound, diameter) {
     last read_picture returned image

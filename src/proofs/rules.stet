@@ -71,3 +71,102 @@ proof fn Job.hop_lowers_sum(self, path: [Nail], next: Nail, line: Chord, count: 
 
   if count > 0 { @hop_lowers_sum(path, next, line, count - 1) }
 }
+
+// Adds up how much each of a chord's first `count` pixels in the ring would reduce its square, per
+// unit of the chord's ink.
+pub spec fn Job.fall_along(self, path: [Nail], line: Chord, count: Int) -> Int {
+  if count <= 0 or count > line.steps + 1 or line.side != @image.side { return 0 }
+  point = line.point(count - 1)
+  earlier = @fall_along(path, line, count - 1)
+  if not ring.encloses(line.side, point.x, point.y) { return earlier }
+  earlier + 2 * @owed(path, point.x, point.y) - line.ink
+}
+
+// A hop's effect on the error only takes one sum along its chord.
+pub proof fn Job.error_from_sum(self, path: [Nail], next: Nail) {
+  require path.size >= 1
+
+  spec line = @chord(path[path.size - 1], next)
+  claim @squared_error(path) - @squared_error(path + [next])
+    == line.ink * @fall_along(path, line, line.steps + 1)
+
+  @squares_from_sum(path, line, line.steps + 1)
+  sum_same(
+    range_list(0, @image.side * @image.side),
+    at => @square(path + [next], at),
+    at => @square_after(path, line, line.steps + 1, at),
+  )
+}
+
+// A pixel's square after just the first `count` steps of one more chord.
+spec fn Job.square_after(self, path: [Nail], line: Chord, count: Int, at: Int) -> Int {
+  (x, y) = (at % @image.side, at / @image.side)
+  if at < 0 or y >= @image.side or not ring.encloses(@image.side, x, y) { return 0 }
+  owed = @owed(path, x, y) - if line.step_on(x, y) < count { line.ink_on(x, y) } else { 0 }
+  owed * owed
+}
+
+proof fn Job.squares_from_sum(self, path: [Nail], line: Chord, count: Int) {
+  spec pixels = range_list(0, @image.side * @image.side)
+
+  require 0 <= count <= line.steps + 1, line.side == @image.side
+  decreases count
+
+  claim pixels.sum(at => @square_after(path, line, count, at))
+    == @squared_error(path) - line.ink * @fall_along(path, line, count)
+
+  if count == 0 {
+    sum_same(pixels, at => @square_after(path, line, count, at), at => @square(path, at))
+  } else {
+    @squares_from_sum(path, line, count - 1)
+    point = line.point(count - 1)
+    index_splits(point.y, point.x, @image.side)
+    sum_differs_at(
+      pixels,
+      point.y * @image.side + point.x,
+      at => @square_after(path, line, count, at),
+      at => @square_after(path, line, count - 1, at),
+    )
+  }
+}
+
+proof fn Job.plan_begins_with_plan(self, path: [Nail], size: Int) {
+  require @is_plan(path), 1 <= size <= path.size
+  claim @is_plan(path[..size])
+
+  if size < path.size { @plan_begins_with_plan(path[..path.size - 1], size) }
+}
+
+// Every shorter plan is the start of this one, so there are no others to compare.
+pub proof fn Job.best_count_is_best_plan(self, path: [Nail], spool: Spool?, most: Int, count: Int) {
+  require @is_plan(path), 0 <= count <= most < path.size
+  require every hops in 0..path.size {
+    fits(spool, @nail_count, path[..hops + 1]) == (hops <= most)
+  }
+
+  require every hops in 0..most + 1 {
+    (least, rival) = (@squared_error(path[..count + 1]), @squared_error(path[..hops + 1]))
+    if hops < count { rival > least } else { rival >= least }
+  }
+
+  claim @is_best_plan(path[..count + 1], path.size - 1, spool)
+
+  @plan_begins_with_plan(path, count + 1)
+  prove every other: List<Nail> {
+    if @is_plan(other) and other.size <= path.size {
+      other.size >= 1 and other == path[..other.size]
+    }
+  } by {
+    @plan_begins_with_plan(path, other.size)
+    @has_one_plan(other, path[..other.size])
+  }
+}
+
+pub proof fn thread_used_grows(diameter: Diameter, nail_count: NailCount, path: [Nail], size: Int) {
+  require 0 <= size <= path.size
+  claim thread_used(diameter, nail_count, path[..size]) <= thread_used(diameter, nail_count, path)
+
+  if size < path.size {
+    thread_used_grows(diameter, nail_count, path[..path.size - 1], size)
+  }
+}
