@@ -33,7 +33,13 @@ def chord(side, a, b, darkness):
     return pixels, (darkness * math.isqrt(65536**2 + slope**2) + 32768) >> 16
 
 
+def hop_length(diameter, count, a, b):
+    ends = [(math.sin(math.tau * nail / count), math.cos(math.tau * nail / count)) for nail in (a, b)]
+    return round(math.dist(*ends) * diameter / 2) + 5
+
+
 def read_plan(name):
     """Returns a saved plan's header and its nails."""
     lines = open(name).read().splitlines()
-    return dict(line.split() for line in lines[1:6]), [int(nail) for nail in lines[6:]]
+    start = {"string-art plan 1": 6, "string-art plan 2": 8}[lines[0]]
+    return dict(line.split() for line in lines[1:start]), [int(nail) for nail in lines[start:]]

@@ -119,5 +119,17 @@ c18434ed5d23910b --nails 97 --darkness 10000
 f43364989862ba1e --darkness 1
 END
 
+# The longest plan on the largest ring takes more than the largest spool.
+longest='--nails 2 --darkness 10000 --ring 10000'
+expect_exit 1 "$PROGRAM" plan $longest --hops 100000 --spool 1000000
+expect_text err '1,000,500.000 m'
+expect_exit 0 "$PROGRAM" plan $longest --hops 100000
+expect_exit 0 "$PROGRAM" replay nails.txt
+expect_text out 'It takes 1,000,500.000 m of thread on a 10000 mm ring.'
+
+# Even its first hop does harm, and the whole plan's takes more than 64 bits.
+expect_exit 0 "$PROGRAM" plan $longest --max-hops 100000 --spool 1000000
+expect_text out '0 hops among 2 nails at darkness 10000, with an error of 51.88%'
+
 expect_exit 0 "$PROGRAM" --help
 expect_text out usage
