@@ -23,6 +23,7 @@ pub fn choose(take searched: Board, spool: Spool?) -> Choice {
   spec max_hops = old searched.hops()
   proved require searched.job().is_plan(searched.path)
   claim never panics
+  claim terminates
   claim result.board.job() == job, job.is_best_plan(result.board.path, max_hops, spool)
 
   path = copy searched.path
