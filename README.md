@@ -10,6 +10,7 @@ uses integers, so any computer plans the same nails.
     ./string-art sample dog.pgm             # saves the sample, to try as a picture of your own
     ./string-art plan dog.pgm --nails 200 --hops 4000 -o dog.txt --preview wound.png
     ./string-art replay dog.txt dog.pgm     # checks the plan against the picture
+    ./string-art plan dog.pgm --ring 600 --thread 0.15 --spool 500  # plans for what you have
 
 The picture is a greyscale PGM (P5 or P2), which most image editors export. The ring fills the
 largest square in its middle. It isn't scaled, so shrink a photo to about 500 pixels first.
@@ -24,7 +25,11 @@ picture, aren't noticed.
 |-|-|-|
 | `--nails` | 2 to 4,096 | 240 |
 | `--hops` | 0 to 100,000 | 10,000 |
+| `--max-hops`, in place of `--hops`, to have the count chosen | 0 to 100,000 | 10,000 with `--thread` or `--spool` |
 | `--darkness`, how much one thread darkens a pixel | 1 to 10,000, which is black | what suits the picture and the hops |
+| `--ring`, its diameter in millimetres | 10 to 10,000, in whole numbers | |
+| `--thread`, its thickness in millimetres, in place of `--darkness` | 0.001 to 5 | |
+| `--spool`, how many metres of thread you have | 0.001 to 1,000,000 | |
 | `--workers`, the most to use | 1 or more | one for each core |
 
 Darkness is the share of a pixel that the thread hides. If a 500-pixel picture is wound a meter
@@ -33,6 +38,23 @@ wide, a pixel is 2 mm, so a 0.1 mm thread has a darkness of 500.
 The sample takes about 0.1 s, and a 2,000-pixel picture 0.5 s. A hop is so short that four cores save
 a quarter of the time at best, and on a busy machine `--workers 1` is quicker. A 1,000-pixel picture
 needs 7 MB, and 2 MB more for each further worker. slow/load.py times twelve typical plans.
+
+## Your ring, thread and spool
+With `--ring`, the report says how much thread the plan takes. A hop takes the straight distance
+between its nails, to the nearest millimetre, and 5 mm to go round the nail. `--thread` and `--spool`
+need `--ring`, and take digits, with up to three more after a point.
+
+    906 hops among 240 nails at darkness 1250, with an error of 30.34%
+    It takes 499.814 m of thread on a 600 mm ring.
+    With 812.359 m, the error would be 24.79%.
+
+- `--thread` sets the darkness to 10,000 × the thickness × the picture's side ÷ the diameter, to the
+  nearest whole number, with halves up. It's refused outside 1 to 10,000, and above 2,500 the report
+  suggests a smaller picture.
+- `--max-hops N` keeps the plan of 0 to N hops that has the least error, and of equal ones the
+  shortest. Its default darkness is that of `--hops N`, and it takes a little longer.
+- With `--spool`, only the plans that fit are compared. If that changes the count, the report says
+  what the best plan would take, as above. `--hops` stays exact, and is refused if it doesn't fit.
 
 ## What it replaces
 `plan` only replaces its own work, under any name or link. If either output would replace anything
@@ -47,6 +69,9 @@ run `plan` again. A plan or a preview that you've edited still counts as one if 
 ## Winding a plan
 Number the nails clockwise, from 0 at the top. The plan has six lines of header, and then one nail
 on each line. Tie on at the first, and take the thread around each of the rest in turn.
+
+With `--ring`, the plan begins `string-art plan 2`, and its header has two more lines: `ring` and
+`length`, both in millimetres. The length leaves nothing for tying on and off.
 
 ## How it works
 - Each pixel is owed a darkness from 0 to 10,000. What's still owed is the residual, which goes
@@ -63,25 +88,35 @@ on each line. Tie on at the first, and take the thread around each of the rest i
   again if that score could still beat its best so far, which spares about five chords in six.
 - The residual is kept in tiles of 16-bit cells, so that it fits in a core's cache, with a side table
   for the few pixels that need more. Up to 1,500 pixels, each worker has a copy of its own.
+- To choose a count, all of `--max-hops` is planned, and then wound again to follow the sum of the
+  squared residuals in the ring. So a hop that does harm is kept if later ones repay it.
 - The header has SHA-256 digests of the picture's darkness and of the final residual, taken row by
   row over 32-bit little-endian numbers.
 
 ## What's proved
-src/rules.stet defines the residual, a score and the best hop, from just the picture, the options and
-the path. The tuned code is proved against it, for every input, unless memory runs out.
+src/rules.stet defines the residual, a score, the best hop, a length and the best count, from just
+the picture, the options and the path. The tuned code is proved against it, for every input, unless
+memory runs out.
 - The thread starts at nail 0, each hop goes on to another nail of the ring, and a finished plan has
-  exactly as many hops as were asked for.
+  exactly as many hops as were asked for, unless its count is chosen.
+- A chosen count has the least sum of squared residuals in the ring, of all the plans of 0 to N hops
+  that fit the spool, and is the shortest that does. The next rule holds for it too, so it has the
+  nails that `--hops` gives for that count and darkness.
 - Every hop has the best score, and of equal ones the lowest nail. Only one plan does that, so it's
   the same with any number of workers, and the same as a plain search that skips no chord.
+- No saved plan takes more thread than the spool has, counting each hop's distance and 5 mm. The
+  distance between two nails is only tested.
+- With `--thread`, a saved plan's darkness is the one given by the formula above.
 - A score is the fall in the sum of the squared residuals, with repeats counted as above. It's the
   same from either end and never rises.
 - After every hop of a plan or a replay, each pixel's residual is exactly the picture's darkness
   less that of the chords along the path.
 - `plan` saves that plan to `--out`, with the digests described above, and its preview to
   `--preview`. They're for the picture that was decoded from the named file, or else for the dog.
-- A saved plan's text replays on its picture, to the same nails and exactly the same residual. A
-  replay only accepts a file whose digests are those of the picture and of what its nails leave,
-  and `replay` only reports a match for the two files that it was given.
+- A saved plan's text replays on its picture, to the same ring and nails and exactly the same
+  residual. A replay only accepts a file whose digests are those of the picture and of what its
+  nails leave. Any ring has to be in range, and the length what the nails take. `replay` only
+  reports a match for the two files that it was given.
 - Each of the preview's grey levels is that of the thread on its pixel. Writing them into the PNG
   is only tested.
 - A chord runs from one nail's pixel to the other's with no gap, within three quarters of a pixel of
@@ -100,17 +135,19 @@ result. `stet prove` also assumes that the scoring function which a share is giv
 that the planner gives it is proved to.
 
 ## What's only tested
-- The rules share two things with the code that have no exact claim, so a slip there could pass the
-  proofs: where the nails are, and a chord's exact rounding and darkness. Each has tests of its own,
-  and test/model.py has a second version of both.
+- The rules share four things with the code that have no exact claim, so a slip there could pass the
+  proofs: where the nails are, how far apart they really are, which pixels are in the ring, and a
+  chord's exact rounding and darkness. Each has tests of its own, and a second version in test/.
 - test/search.py compares real threads with a Python search that squares every residual, on pictures
   of 611 and 1,603 pixels. It also checks the reported error. A slow model in Stet checks generated
   plans of small pictures.
+- test/choice.py winds a long plan in Python, and checks the count, the length and the report for
+  five spools. A slow model in Stet checks generated choices, and what more thread would do.
 - test/replay.py replays the full-size plan from the saved file, and checks the residual and every
   pixel of the PNG.
 - That every computer plans the same nails rests on the compiler. The full-size plan has a recorded
   digest, which is checked with 1, 2, 3 and 5 workers. It has been run on x86-64, with and without
   AVX-512, and the planner gives the same digest as Wasm and as JavaScript. It hasn't run on ARM.
-- Reading a PGM's pixels, refusing a damaged one, the default darkness, the number of workers, that
-  the two outputs are different files, outputs that are links or devices, the messages and the exit
-  codes are tested.
+- Reading a PGM's pixels, refusing a damaged one, reading the options, which of them have the count
+  chosen, the default darkness, the number of workers, that the two outputs are different files,
+  outputs that are links or devices, the report, the messages and the exit codes are tested.
