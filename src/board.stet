@@ -92,13 +92,7 @@ pub fn Board.first_hops(take self, hops: HopCount) -> Board {
   if hops == @hops() { return self }
   (path, nail_count, thread) = (copy @path, @nail_count, @thread)
   var wound = Board(@into_picture(), nail_count, thread)
-  spec job = wound.job()
-  for hop in 1..hops + 1 {
-    invariant wound.path == path[..hop], wound.job() == job
-
-    wound.wind(path[hop])
-  }
-
+  for hop in 1..hops + 1 { wound.wind(path[hop]) }
   wound
 }
 

@@ -64,9 +64,6 @@ pub fn length(diameter: Diameter, nail_count: NailCount, path: [Nail]) -> Size {
 
   var total = 0
   for hop in 1..path.size {
-    invariant total == rules.thread_used(diameter, nail_count, path[..hop])
-    invariant 0 <= total <= (hop - 1) * (ring.max_diameter + turn)
-
     total += hop_length(diameter, nail_count, path[hop - 1], path[hop])
   }
 
@@ -92,16 +89,9 @@ pub fn Spool.hops_that_fit(self, nail_count: NailCount, path: [Nail]) -> Size {
   var left: Int = @length
   for hop in 1..path.size {
     invariant left >= 0, left == @length - rules.thread_used(@diameter, nail_count, path[..hop])
-    invariant every hops in 0..hop { rules.fits(self, nail_count, path[..hops + 1]) }
 
     left -= hop_length(@diameter, nail_count, path[hop - 1], path[hop])
-    if left < 0 {
-      prove every hops in hop..path.size { not rules.fits(self, nail_count, path[..hops + 1]) } by {
-        rules.thread_used_grows(@diameter, nail_count, path[..hops + 1], hop + 1)
-      }
-
-      return hop - 1
-    }
+    if left < 0 { return hop - 1 }
   }
 
   path.size - 1

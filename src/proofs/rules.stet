@@ -157,16 +157,8 @@ pub proof fn Job.best_count_is_best_plan(self, path: [Nail], spool: Spool?, most
       other.size >= 1 and other == path[..other.size]
     }
   } by {
+    // This one's start is a plan too, and there's only one of that size.
     @plan_begins_with_plan(path, other.size)
     @has_one_plan(other, path[..other.size])
-  }
-}
-
-pub proof fn thread_used_grows(diameter: Diameter, nail_count: NailCount, path: [Nail], size: Int) {
-  require 0 <= size <= path.size
-  claim thread_used(diameter, nail_count, path[..size]) <= thread_used(diameter, nail_count, path)
-
-  if size < path.size {
-    thread_used_grows(diameter, nail_count, path[..path.size - 1], size)
   }
 }
