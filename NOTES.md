@@ -49,6 +49,6 @@ None.
   the thickness ÷ 10, rounded up.
 - Overlapping threads add their darkness, in the search and in the preview. Real ones partly hide
   each other, so the darkest parts will come out somewhat lighter than the preview shows.
-- The exit code is 1 if a file, a thread's darkness or a spool is refused, or a file can't be read or
-  saved. It's 2 for a wrong command line. If only the report can't be printed, it's 101, or 141 for
-  a closed pipe, and the files are saved.
+- The exit code is 1 if a file, a thread's darkness or a spool is refused, or a file can't be read
+  or saved. It's 2 for a wrong command line. If only the report can't be printed, it's 101, or 141
+  for a closed pipe, and the files are saved.

@@ -35,14 +35,14 @@ picture, aren't noticed.
 Darkness is the share of a pixel that the thread hides. If a 500-pixel picture is wound a meter
 wide, a pixel is 2 mm, so a 0.1 mm thread has a darkness of 500.
 
-The sample takes about 0.1 s, and a 2,000-pixel picture 0.5 s. A hop is so short that four cores save
-a quarter of the time at best, and on a busy machine `--workers 1` is quicker. A 1,000-pixel picture
-needs 7 MB, and 2 MB more for each further worker. slow/load.py times twelve typical plans.
+The sample takes about 0.1 s, and a 2,000-pixel picture 0.5 s. A hop is so short that four cores
+save a quarter of the time at best, and on a busy machine `--workers 1` is quicker. A 1,000-pixel
+picture needs 7 MB, and 2 MB more for each further worker. slow/load.py times twelve typical plans.
 
 ## Your ring, thread and spool
 With `--ring`, the report says how much thread the plan takes. A hop takes the straight distance
-between its nails, to the nearest millimetre, and 5 mm to go round the nail. `--thread` and `--spool`
-need `--ring`, and take digits, with up to three more after a point.
+between its nails, to the nearest millimetre, and 5 mm to go round the nail. `--thread` and
+`--spool` need `--ring`, and take digits, with up to three more after a point.
 
     906 hops among 240 nails at darkness 1250, with an error of 30.34%
     It takes 499.814 m of thread on a 600 mm ring.
@@ -86,8 +86,8 @@ With `--ring`, the plan begins `string-art plan 2`, and its header has two more 
   repeats, its pixels count as one thread darker for each time that it's already been wound.
 - A score never rises, so each worker remembers its chords' last scores. It only adds a chord up
   again if that score could still beat its best so far, which spares about five chords in six.
-- The residual is kept in tiles of 16-bit cells, so that it fits in a core's cache, with a side table
-  for the few pixels that need more. Up to 1,500 pixels, each worker has a copy of its own.
+- The residual is kept in tiles of 16-bit cells, so that it fits in a core's cache, with a side
+  table for the few pixels that need more. Up to 1,500 pixels, each worker has a copy of its own.
 - To choose a count, all of `--max-hops` is planned, and then wound again to follow the sum of the
   squared residuals in the ring. So a hop that does harm is kept if later ones repay it.
 - The header has SHA-256 digests of the picture's darkness and of the final residual, taken row by
