@@ -16,9 +16,10 @@ None.
 7. No command replaces a file of mine, unless it's empty or is an earlier output of the same kind.
 8. I can run the same `plan` command again, and it replaces its own plan and preview.
 9. A sound picture gets the same nails as it did before, and my saved plans of it still replay.
-10. A plan never takes more thread than my spool has.
+10. A plan never takes more thread than my spool has, counting any tail.
 11. A chosen count has the least error of all that fit, and is the shortest that does. It has the
     nails and the preview that `--hops` gives for that count and darkness.
+12. With `--knot`, the length that I'm told is exactly the hops, the way home and the spare.
 
 ## Other rules that a user would notice
 - A picture's shorter side may have at most 16,384 pixels. That and the limit on hops keep the
@@ -43,8 +44,13 @@ None.
   there is one, or fewer hops of the same thread.
 - Choosing a count searches all of `--max-hops`, however short the spool, since the report says what
   more thread would do. The chosen count may be 0.
-- A plan may take the spool's last millimetre. Nothing is allowed for tying on and off.
-- `--hops` is only refused for its spool after the search, since the length depends on the nails.
+- A plan may take the spool's last millimetre. Without `--knot`, nothing is allowed for tying on and
+  off.
+- With `--knot`, a count fits if its hops and its own tail do. So a longer plan may fit where a
+  shorter one doesn't, by ending nearer to nail 0. The report's `With … m` includes that plan's tail.
+- If the knot's spare alone is more than the spool has, no plan fits, and that's refused before the
+  search. Otherwise `--hops` is only refused for its spool after the search, since the length
+  depends on the nails.
 - If `--thread` gives a darkness above 2,500, `plan` suggests a side for the picture: the diameter ÷
   the thickness ÷ 10, rounded up.
 - Overlapping threads add their darkness, in the search and in the preview. Real ones partly hide
