@@ -56,6 +56,32 @@ fn hop_length(diameter: Diameter, nail_count: NailCount, from: Nail, to: Nail) -
   ring.distance(diameter, nail_count, from, to) + turn
 }
 
+// What's left over for the knot.
+pub const max_spare = 10_000
+pub type Spare = Int where 0 <= it <= max_spare, "has to be from 0 to 10000"
+
+pub type Direction = clockwise | anticlockwise
+
+// The thread that follows the last hop: round the outside of the nails to nail 0, and the spare.
+pub data Tail {
+  length: Size,
+  direction: Direction?,  // This is none if the thread is already at nail 0.
+}
+
+pub fn tail(diameter: Diameter, spare: Spare, nail_count: NailCount, from: Nail) -> Tail {
+  require from < nail_count
+
+  if from == 0 { return Tail { length: spare, direction: none } }
+
+  // The nails are numbered clockwise.
+  is_clockwise = nail_count - from <= from
+  gaps = if is_clockwise { nail_count - from } else { from }
+  Tail {
+    length: (31_416 * diameter * gaps).ceil_div(10_000 * nail_count) + spare,
+    direction: if is_clockwise { :clockwise } else { :anticlockwise },
+  }
+}
+
 // Returns how much thread a path takes.
 pub fn length(diameter: Diameter, nail_count: NailCount, path: [Nail]) -> Size {
   require 1 <= path.size <= max_hops + 1

@@ -14,6 +14,25 @@ test "the longest plan on the largest ring" {
   expect length(10_000, 2, List.filled_by(max_hops + 1, hop => Nail(hop % 2))) == 1_000_500_000
 }
 
+// A gap is 314.16 mm among six nails, and 376.992 mm among five.
+test "the tail goes the shorter way, or clockwise if both are equal" {
+  expect tail(600, 50, 6, 1) == Tail { length: 315 + 50, direction: :anticlockwise }
+  expect tail(600, 50, 6, 3) == Tail { length: 943 + 50, direction: :clockwise }
+  expect tail(600, 50, 6, 5) == Tail { length: 315 + 50, direction: :clockwise }
+  expect tail(600, 0, 5, 2) == Tail { length: 754, direction: :anticlockwise }
+  expect tail(600, 0, 5, 3) == Tail { length: 754, direction: :clockwise }
+}
+
+test "at nail 0, the tail is just the spare" {
+  spare = each(0, 300, max_spare)
+  expect tail(600, spare, 6, 0) == Tail { length: spare, direction: none }
+}
+
+test "the way home is rounded up, unless it's whole" {
+  expect tail(10, 0, 4096, each(1, 4095)).length == 1
+  expect tail(10_000, 0, 2, 1).length == 15_708 and tail(10_000, 0, 3, 1).length == 10_472
+}
+
 test "hops fit a spool up to its last millimetre" {
   for (length, hops) in [(1, 0), (604, 0), (605, 1), (909, 1), (910, 2), (1435, 3), (9999, 3)] {
     expect Spool { length, diameter: 600 }.hops_that_fit(6, [0, 3, 4, 0]) == hops
