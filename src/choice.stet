@@ -5,7 +5,7 @@
 must only panic explicitly
 
 import ./board { Board }
-import ./measure { Spool }
+import ./measure { Rig, Spool }
 import ./ring { Nail }
 import ./rules { Job }
 
@@ -39,7 +39,7 @@ pub fn choose(take searched: Board, spool: Spool?) -> Choice {
   proof job.best_count_is_best_plan(path, spool, most, kept)
   if kept == best { return Choice { board: wound } }
 
-  length = measure.length(limit.diameter, wound.nail_count, wound.path)
+  length = measure.length(Rig { diameter: limit.diameter }, wound.nail_count, wound.path)
   without_spool = Forgone { length, error: wound.error() }
   Choice { board: wound.first_hops(kept), without_spool }
 }

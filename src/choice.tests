@@ -32,7 +32,7 @@ fn least_error(plans: [Board]) -> Board {
 }
 
 fn length_of(wound: Board, diameter: Diameter) -> Size {
-  measure.length(diameter, wound.nail_count, wound.path)
+  measure.length(Rig { diameter }, wound.nail_count, wound.path)
 }
 
 fn model_choice(plans: [Board], spool: Spool?) -> Choice {

@@ -10,7 +10,7 @@ import ./board { Board, HopCount }
 import ./choice { Choice }
 import ./chord { Thread }
 import ./dog
-import ./measure { Metres, Spool, Thickness }
+import ./measure { Metres, Rig, Spool, Tail, Thickness }
 import ./pgm
 import ./picture { Picture }
 import ./plan_file
@@ -63,6 +63,8 @@ fn PlanOptions.chooses_count(self) -> Bool {
 }
 
 fn PlanOptions.hops_to_search(self) -> HopCount { @hops else @max_hops else default_hops }
+
+fn PlanOptions.rig(self) -> Rig? { Rig { diameter: try @diameter } }
 
 fn PlanOptions.spool(self) -> Spool? {
   Spool { length: (try @metres).count, diameter: try @diameter }
@@ -185,10 +187,10 @@ fn plan(source: cli.File?, options: PlanOptions) {
   }
 
   // The plan that's saved is the one that the rules give for that picture and these options.
-  claim before plan_file.encode(wound, diameter) {
+  claim before plan_file.encode(wound, rig) {
     last read_picture returned image
       and wound.image == image
-      and diameter == options.diameter
+      and rig?.diameter == options.diameter
       and wound.nail_count == options.nails
       and wound.thread == (options.darkness else wound.thread)
       and is_real_darkness(wound, options)
@@ -201,10 +203,9 @@ fn plan(source: cli.File?, options: PlanOptions) {
   }
 
   // It takes no more thread than the spool has.
-  claim before plan_file.encode(wound, diameter) {
+  claim before plan_file.encode(wound, rig) {
     if options.metres is some(metres) {
-      diameter is some(across)
-        and rules.thread_used(across, wound.nail_count, wound.path) <= metres.count
+      rig is some(real) and rules.thread_used(real, wound.nail_count, wound.path) <= metres.count
     }
   }
 
@@ -252,11 +253,11 @@ fn plan(source: cli.File?, options: PlanOptions) {
 
   // Another file may have taken either name meanwhile.
   check_may_save_both(plan_path, preview_path)
-  io.save(plan_path, plan_file.encode(wound, options.diameter))
+  io.save(plan_path, plan_file.encode(wound, options.rig()))
 
   // A link that led nowhere before may lead to the plan now.
   check_outputs_differ(plan_path, preview_path)
-  report = summary(wound, options.diameter)
+  report = summary(wound, options.rig())
   preview = wound.preview()
   io.save(preview_path, png.encode(preview))
   Console.print(report)
@@ -277,7 +278,7 @@ fn check_fits(wound: Board, spool: Spool?) {
   claim succeeds == rules.fits(spool, wound.nail_count, wound.path)
 
   limit = spool else return
-  length = measure.length(limit.diameter, wound.nail_count, wound.path)
+  length = measure.length(Rig { diameter: limit.diameter }, wound.nail_count, wound.path)
   if length > limit.length {
     needed = system.unquoted_line(measure.in_metres(length))
     fail error.other("the plan takes {needed} of thread, which is more than the spool has")
@@ -317,7 +318,7 @@ fn replay(file: cli.File, source: cli.File?) {
     fail error.other("{file}: {problem.message()}")
   }
 
-  Console.print(summary(saved.board, saved.diameter))
+  Console.print(summary(saved.board, saved.rig))
   Console.print("The residual matches the plan's exactly.")
 }
 
@@ -327,13 +328,24 @@ spec fn has_replayed(file: cli.File, source: cli.File?) -> Bool {
     and plan_file.replay(text, image) returned _
 }
 
-fn summary(wound: Board, diameter: Diameter?) -> Text {
+fn summary(wound: Board, rig: Rig?) -> Text {
   hops = wound.hops().with_noun("hop", "hops")
   miss = percent(wound.error())
   line = "{hops} among {wound.nail_count} nails at darkness {wound.thread}, with an error of {miss}"
-  across = diameter else return line
-  length = measure.in_metres(measure.length(across, wound.nail_count, wound.path))
-  "{line}\nIt takes {length} of thread on a {across} mm ring."
+  real = rig else return line
+  "{line}\n{thread_report(wound, real)}"
+}
+
+fn thread_report(wound: Board, rig: Rig) -> Text {
+  length = measure.in_metres(measure.length(rig, wound.nail_count, wound.path))
+  line = "It takes {length} of thread on a {rig.diameter} mm ring."
+  tail = rig.tail(wound.nail_count, wound.current_nail()) else return line
+  "{line}\nThat includes {measure.in_metres(tail.length)} to {purpose(tail)}."
+}
+
+fn purpose(tail: Tail) -> Text {
+  direction = tail.direction else return "tie off at nail 0"
+  "go {direction.name} to nail 0 and tie off"
 }
 
 fn percent(darkness: Int) -> Text { "{darkness / 100}.{(darkness % 100).zero_pad(2)}%" }

@@ -658,3 +658,26 @@ test "a spool may leave no hops, and its line comes before the advice" with scen
     expect run_command("replay nails.txt bar.pgm").exit_code == 0
   })
 }
+
+const tied_plan =
+  edited_plan.replace("plan 2", "plan 3").replace("length 307", "length 886\nknot 50")
+
+test "replay reports a plan's tail, and refuses a length that leaves it out" with scenarios {
+  with_tool(() => {
+    write_file("cross.pgm", cross)
+    write_file("tied.txt", tied_plan)
+    report = """
+      3 hops among 8 nails at darkness 2000, with an error of 43.94%
+      It takes 0.886 m of thread on a 200 mm ring.
+      That includes 0.286 m to go anticlockwise to nail 0 and tie off.
+      The residual matches the plan's exactly.
+
+      """
+
+    expect run_command("replay tied.txt cross.pgm") == CommandResult { stdout: report }
+
+    write_file("short.txt", tied_plan.replace("length 886", "length 600"))
+    expect run_command("replay short.txt cross.pgm")
+      == refusal("short.txt: its nails don't take the length that it records")
+  })
+}

@@ -60,6 +60,9 @@ fn hop_length(diameter: Diameter, nail_count: NailCount, from: Nail, to: Nail) -
 pub const max_spare = 10_000
 pub type Spare = Int where 0 <= it <= max_spare, "has to be from 0 to 10000"
 
+// The real ring, and the spare if the thread is to be knotted at nail 0.
+pub data Rig { diameter: Diameter, knot: Spare? = none }
+
 pub type Direction = clockwise | anticlockwise
 
 // The thread that follows the last hop: round the outside of the nails to nail 0, and the spare.
@@ -68,32 +71,40 @@ pub data Tail {
   direction: Direction?,  // This is none if the thread is already at nail 0.
 }
 
-pub fn tail(diameter: Diameter, spare: Spare, nail_count: NailCount, from: Nail) -> Tail {
+// Returns none if there's no knot.
+pub fn Rig.tail(self, nail_count: NailCount, from: Nail) -> Tail? {
   require from < nail_count
 
+  spare = try @knot
   if from == 0 { return Tail { length: spare, direction: none } }
 
   // The nails are numbered clockwise.
   is_clockwise = nail_count - from <= from
   gaps = if is_clockwise { nail_count - from } else { from }
   Tail {
-    length: (31_416 * diameter * gaps).ceil_div(10_000 * nail_count) + spare,
+    length: (31_416 * @diameter * gaps).ceil_div(10_000 * nail_count) + spare,
     direction: if is_clockwise { :clockwise } else { :anticlockwise },
   }
 }
 
-// Returns how much thread a path takes.
-pub fn length(diameter: Diameter, nail_count: NailCount, path: [Nail]) -> Size {
-  require 1 <= path.size <= max_hops + 1
+fn Rig.tail_length(self, nail_count: NailCount, from: Nail) -> Size {
+  require from < nail_count
+
+  @tail(nail_count, from)?.length else 0
+}
+
+// Returns how much thread a path takes, with any tail.
+pub fn length(rig: Rig, nail_count: NailCount, path: [Nail]) -> Size {
+  require 1 <= path.size <= max_hops + 1, path[path.size - 1] < nail_count
   claim never panics
-  claim result == rules.thread_used(diameter, nail_count, path)
+  claim result == rules.thread_used(rig, nail_count, path)
 
   var total = 0
   for hop in 1..path.size {
-    total += hop_length(diameter, nail_count, path[hop - 1], path[hop])
+    total += hop_length(rig.diameter, nail_count, path[hop - 1], path[hop])
   }
 
-  total
+  total + rig.tail_length(nail_count, path[path.size - 1])
 }
 
 // This is typed in metres, so it counts millimetres.
@@ -114,7 +125,7 @@ pub fn Spool.hops_that_fit(self, nail_count: NailCount, path: [Nail]) -> Size {
 
   var left: Int = @length
   for hop in 1..path.size {
-    invariant left >= 0, left == @length - rules.thread_used(@diameter, nail_count, path[..hop])
+    invariant left >= 0, left == @length - rules.thread_in_hops(@diameter, nail_count, path[..hop])
 
     left -= hop_length(@diameter, nail_count, path[hop - 1], path[hop])
     if left < 0 { return hop - 1 }

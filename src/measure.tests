@@ -1,17 +1,25 @@
 test "each hop takes its distance, and 5 mm to go round the nail" {
-  expect length(600, 6, [0]) == 0
-  expect length(600, 6, [0, 3]) == 605
+  expect length(Rig { diameter: 600 }, 6, [0]) == 0
+  expect length(Rig { diameter: 600 }, 6, [0, 3]) == 605
 
   // The last distance is 519.6 mm.
-  expect length(600, 6, [0, 3, 4, 0]) == 605 + 305 + 525
+  expect length(Rig { diameter: 600 }, 6, [0, 3, 4, 0]) == 605 + 305 + 525
 }
 
 test "a hop between nails that almost touch still takes 5 mm" {
-  expect length(10, 4096, [0, 4095, 0]) == 10
+  expect length(Rig { diameter: 10 }, 4096, [0, 4095, 0]) == 10
 }
 
 test "the longest plan on the largest ring" {
-  expect length(10_000, 2, List.filled_by(max_hops + 1, hop => Nail(hop % 2))) == 1_000_500_000
+  path = List.filled_by(max_hops + 1, hop => Nail(hop % 2))
+  expect length(Rig { diameter: 10_000 }, 2, path) == 1_000_500_000
+
+  // Going home from the far nail takes more than the last hop would.
+  expect length(Rig { diameter: 10_000, knot: max_spare }, 2, path[..max_hops]) == 1_000_515_703
+}
+
+fn tail(diameter: Diameter, knot: Spare, nail_count: NailCount, from: Nail) -> Tail {
+  Rig { diameter, knot }.tail(nail_count, from) else panic("a knot has a tail")
 }
 
 // A gap is 314.16 mm among six nails, and 376.992 mm among five.
@@ -31,6 +39,11 @@ test "at nail 0, the tail is just the spare" {
 test "the way home is rounded up, unless it's whole" {
   expect tail(10, 0, 4096, each(1, 4095)).length == 1
   expect tail(10_000, 0, 2, 1).length == 15_708 and tail(10_000, 0, 3, 1).length == 10_472
+}
+
+test "with a knot, a length includes the tail" {
+  rig = Rig { diameter: 600, knot: 50 }
+  expect length(rig, 6, [0]) == 50 and length(rig, 6, [0, 3]) == 605 + 943 + 50
 }
 
 test "hops fit a spool up to its last millimetre" {

@@ -4,23 +4,25 @@ must only panic explicitly
 import codec
 import sha256
 import ./board { Board }
-import ./measure
+import ./measure { Rig, Spare }
 import ./picture { Darkness, Picture, Side }
-import ./ring { Diameter }
+import ./ring
 import ./rules
 
 // A plan of any version begins with these words.
 pub const signature = "string-art plan"
 
-pub data Plan { board: Board, diameter: Diameter? }
+pub data Plan { board: Board, rig: Rig? }
 
-// A plan for a real ring is of version 2, which has two more lines of header.
-fn first_line(has_ring: Bool) -> Str {
-  if has_ring { "string-art plan 2" } else { "string-art plan 1" }
+table Version | first_line: Str     | header_lines: Size {
+  plain       | "string-art plan 1" | 6
+  with_ring   | "string-art plan 2" | 8
+  with_knot   | "string-art plan 3" | 9
 }
 
-fn header_lines(has_ring: Bool) -> Size {
-  if has_ring { 8 } else { 6 }
+fn version_for(rig: Rig?) -> Version {
+  real = rig else return :plain
+  if real.knot is none { :with_ring } else { :with_knot }
 }
 
 pub type Problem =
@@ -40,19 +42,20 @@ pub fn Problem.message(self) -> LogLine {
   }
 }
 
-// Whether a file's lines are the plan of a board, on a ring of that diameter if there is one.
-pub spec fn records(lines: [List<u8>], wound: Board, diameter: Diameter?) -> Bool {
-  start = header_lines(diameter is not none)
+// Whether a file's lines are the plan of a board, on that rig if there is one.
+pub spec fn records(lines: [List<u8>], wound: Board, rig: Rig?) -> Bool {
+  start = version_for(rig).header_lines
   lines.size == start + wound.path.size
-    and lines[0] == first_line(diameter is not none)
+    and lines[0] == version_for(rig).first_line
     and lines[1] == "picture " + digest_of(wound.image.darknesses())
     and lines[2] == "residual " + digest_of(wound.job().residual(wound.path))
     and has_number(lines[3], "nails ", wound.nail_count)
     and has_number(lines[4], "darkness ", wound.thread)
     and has_number(lines[5], "hops ", wound.hops())
-    and (if diameter is some(across) {
-      has_number(lines[6], "ring ", across)
-        and has_number(lines[7], "length ", rules.thread_used(across, wound.nail_count, wound.path))
+    and (if rig is some(real) {
+      has_number(lines[6], "ring ", real.diameter)
+        and has_number(lines[7], "length ", rules.thread_used(real, wound.nail_count, wound.path))
+        and (if real.knot is some(spare) { has_number(lines[8], "knot ", spare) } else { true })
     } else {
       true
     })
@@ -65,10 +68,10 @@ spec fn has_number(line: [u8], label: [u8], value: Int) -> Bool {
 }
 
 // Any plan that's saved replays, to the same ring and nails, and exactly the same residual.
-pub proof fn saved_plan_replays(planned: Board, diameter: Diameter?) {
-  claim replay(encode(planned, diameter), planned.image) returns replayed
+pub proof fn saved_plan_replays(planned: Board, rig: Rig?) {
+  claim replay(encode(planned, rig), planned.image) returns replayed
     and is_same_winding(replayed.board, planned)
-    and replayed.diameter == diameter
+    and replayed.rig == rig
 }
 
 spec fn is_same_winding(a: Board, b: Board) -> Bool {
@@ -77,21 +80,22 @@ spec fn is_same_winding(a: Board, b: Board) -> Bool {
   }
 }
 
-pub fn encode(wound: Board, diameter: Diameter?) -> Text {
+pub fn encode(wound: Board, rig: Rig?) -> Text {
   claim never panics
-  claim records(result.lines(), wound, diameter)
+  claim records(result.lines(), wound, rig)
   claim result.starts_with(signature)
 
   var text = ""
-  add_line(edit text, first_line(diameter is not none))
+  add_line(edit text, version_for(rig).first_line)
   add_line(edit text, "picture {picture_digest(wound.image)}")
   add_line(edit text, "residual {residual_digest(wound)}")
   add_number(edit text, "nails ", wound.nail_count)
   add_number(edit text, "darkness ", wound.thread)
   add_number(edit text, "hops ", wound.hops())
-  if diameter is some(across) {
-    add_number(edit text, "ring ", across)
-    add_number(edit text, "length ", measure.length(across, wound.nail_count, wound.path))
+  if rig is some(real) {
+    add_number(edit text, "ring ", real.diameter)
+    add_number(edit text, "length ", measure.length(real, wound.nail_count, wound.path))
+    if real.knot is some(spare) { add_number(edit text, "knot ", spare) }
   }
 
   spec header = text.line_list()
@@ -137,31 +141,38 @@ fn add_line(edit text: Text, line: Str) {
 pub fn replay(file: Str, take image: Picture) -> Plan {
   claim never panics
   claim if succeeds {
-    result.board.image == old image and records(file.lines(), result.board, result.diameter)
+    result.board.image == old image and records(file.lines(), result.board, result.rig)
   }
 
   claim every saved: Plan {
-    if saved.board.image == old image and records(file.lines(), saved.board, saved.diameter) {
-      succeeds and is_same_winding(result.board, saved.board) and result.diameter == saved.diameter
+    if saved.board.image == old image and records(file.lines(), saved.board, saved.rig) {
+      succeeds and is_same_winding(result.board, saved.board) and result.rig == saved.rig
     }
   }
 
   lines = file.lines()
-  has_ring = lines.first() == first_line(true)
-  if lines.first() != first_line(has_ring) { fail Problem.bad_line(1, "string-art plan 1 or 2") }
+  version = Version.all.first_where(known => lines.first() == known.first_line)
+    else fail Problem.bad_line(1, "string-art plan 1, 2 or 3")
   recorded_picture = field(lines, 2, "picture ") else fail Problem.bad_line(2, "picture DIGEST")
   recorded_residual = field(lines, 3, "residual ") else fail Problem.bad_line(3, "residual DIGEST")
   nail_count = number(lines, 4, "nails ", 2, ring.max_nails, "nails N, from 2 to 4096")
   thread = number(lines, 5, "darkness ", 1, picture.black, "darkness N, from 1 to 10000")
   hops = number(lines, 6, "hops ", 0, board.max_hops, "hops N, from 0 to 100000")
-  var diameter: Diameter? = none, length = 0
-  if has_ring {
+  var rig: Rig? = none, length = 0
+  if version != :plain {
     expected: Literal = "ring N, from 10 to 10000"
     diameter = number(lines, 7, "ring ", ring.min_diameter, ring.max_diameter, expected)
     length = number(lines, 8, "length ", 0, Int.max_value(), "length N")
+    knot: Spare? = if version == :with_knot {
+      number(lines, 9, "knot ", 0, measure.max_spare, "knot N, from 0 to 10000")
+    } else {
+      none
+    }
+
+    rig = Rig { diameter, knot }
   }
 
-  start = header_lines(has_ring)
+  start = version.header_lines
   if lines.size != start + 1 + hops { fail Problem.wrong_length }
   if lines[start] != "0" { fail Problem.bad_line(start + 1, "nail 0") }
   if picture_digest(image) != recorded_picture { fail Problem.other_picture }
@@ -182,17 +193,17 @@ pub fn replay(file: Str, take image: Picture) -> Plan {
   }
 
   prove every saved: Plan {
-    if saved.board.image == job.image and records(lines, saved.board, saved.diameter) {
-      saved.board.job() == job and saved.board.path == wound.path and saved.diameter == diameter
+    if saved.board.image == job.image and records(lines, saved.board, saved.rig) {
+      saved.board.job() == job and saved.board.path == wound.path and saved.rig == rig
     }
   }
 
   if residual_digest(wound) != recorded_residual { fail Problem.other_residual }
-  if diameter is some(across) and measure.length(across, nail_count, wound.path) != length {
+  if rig is some(real) and measure.length(real, nail_count, wound.path) != length {
     fail Problem.other_length
   }
 
-  Plan { board: wound, diameter }
+  Plan { board: wound, rig }
 }
 
 // Returns what follows the label on a line of the header. Lines are numbered from 1.

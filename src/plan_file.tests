@@ -32,14 +32,22 @@ expect encode(wound_board(), none) == saved
 const saved_for_ring =
   saved.replace("plan 1", "plan 2").replace("hops 3\n", "hops 3\nring 600\nlength 1639\n")
 
-expect encode(wound_board(), 600) == saved_for_ring
+expect encode(wound_board(), Rig { diameter: 600 }) == saved_for_ring
+
+// The way home is 471.24 mm.
+const saved_with_knot =
+  saved_for_ring.replace("plan 2", "plan 3").replace("length 1639\n", "length 2161\nknot 50\n")
+
+expect encode(wound_board(), Rig { diameter: 600, knot: 50 }) == saved_with_knot
 
 test "a plan replays with either kind of line ending" {
   ending = each("\n", "\r\n")
   expect replay(saved.replace("\n", ending), grey_square())
-    == Plan { board: wound_board(), diameter: none }
+    == Plan { board: wound_board(), rig: none }
   expect replay(saved_for_ring.replace("\n", ending), grey_square())
-    == Plan { board: wound_board(), diameter: 600 }
+    == Plan { board: wound_board(), rig: Rig { diameter: 600 } }
+  expect replay(saved_with_knot.replace("\n", ending), grey_square())
+    == Plan { board: wound_board(), rig: Rig { diameter: 600, knot: 50 } }
 }
 
 type Few = Int where 2 <= it <= 30
@@ -49,18 +57,18 @@ test "a replay gives back the planner's board" (
   nails: Few,
   thread: Thread,
   hops: u8,
-  diameter: Diameter?,
+  rig: Rig?,
 ) {
   planned = planner.plan(dog.draw(side), nails, thread, hops, 3).board
-  expect replay(encode(planned, diameter), dog.draw(side)) == Plan { board: planned, diameter }
+  expect replay(encode(planned, rig), dog.draw(side)) == Plan { board: planned, rig }
 }
 
 fn replay_edited(from: Str, to: Str) -> Plan { replay(saved.replace(from, to), grey_square()) }
 
 test "a damaged header is refused" {
   expect replay("", grey_square()) fails :bad_line(1, _)
-  expect replay_edited("plan 1", each("plan 0", "plan 3", "plan 21")) fails :bad_line(1, _)
-  expect replay_edited("plan 1", "plan 2") fails :bad_line(7, _)
+  expect replay_edited("plan 1", each("plan 0", "plan 4", "plan 21")) fails :bad_line(1, _)
+  expect replay_edited("plan 1", each("plan 2", "plan 3")) fails :bad_line(7, _)
   expect replay_edited("picture", "pitcher") fails :bad_line(2, _)
   expect replay_edited("residual", "") fails :bad_line(3, _)
   expect replay_edited("nails 4", each("nails", "nails 1", "nails 4097")) fails :bad_line(4, _)
@@ -94,4 +102,22 @@ test "a damaged ring or length is refused" {
   expect replay_edited_ring("ring 600", "ring 601") fails :other_length
   expect replay_edited_ring("\n0\n", "\n1\n") fails :bad_line(9, _)
   expect replay_edited_ring("\n1\n", "\n2\n") fails :bad_line(11, _)
+}
+
+fn replay_edited_knot(from: Str, to: Str) -> Plan {
+  replay(saved_with_knot.replace(from, to), grey_square())
+}
+
+test "a knot that's missing, out of range or in another version is refused" {
+  expect replay_edited_knot("knot 50\n", "") fails :bad_line(9, _)
+  expect replay_edited_knot("knot 50", each("knot", "knot -1", "knot 10001")) fails :bad_line(9, _)
+  expect replay_edited_knot("plan 3", each("plan 1", "plan 2")) fails :wrong_length
+}
+
+test "a length has to include the way home and the spare" {
+  expect replay_edited_knot(
+    "th 2161",
+    "th {each(1639, 1689, 2111, 2160, 2162)}",
+  ) fails :other_length
+  expect replay_edited_knot("knot 50", "knot 51") fails :other_length
 }

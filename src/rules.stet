@@ -4,7 +4,7 @@
 part proofs/rules
 
 import ./chord { Chord, Thread }
-import ./measure { Spool }
+import ./measure { Rig, Spool }
 import ./picture { Picture, black }
 import ./ring { Diameter, Nail, NailCount }
 
@@ -140,17 +140,29 @@ pub spec fn Job.idle_hops(self, path: [Nail]) -> Int {
   @idle_hops(path[..last]) + Int(@score(path[..last], path[last - 1], path[last]) <= 0)
 }
 
-// How many millimetres of thread a path takes. Each hop has 5 to go round its nail.
-pub spec fn thread_used(diameter: Diameter, nail_count: NailCount, path: [Nail]) -> Int {
+// How many millimetres of thread a path's hops take. Each has 5 to go round its nail.
+pub spec fn thread_in_hops(diameter: Diameter, nail_count: NailCount, path: [Nail]) -> Int {
   if path.size < 2 { return 0 }
   last = path.size - 1
   hop = ring.distance(diameter, nail_count, path[last - 1], path[last]) + 5
-  thread_used(diameter, nail_count, path[..last]) + hop
+  thread_in_hops(diameter, nail_count, path[..last]) + hop
+}
+
+// How far it is from a nail to nail 0, by the shorter way round the outside of the ring.
+pub spec fn way_home(diameter: Diameter, nail_count: NailCount, from: Nail) -> Int {
+  (31_416 * diameter * min(from, nail_count - from)).ceil_div(10_000 * nail_count)
+}
+
+// All the thread that a path takes. With a knot, that's the hops, the way home and the spare.
+pub spec fn thread_used(rig: Rig, nail_count: NailCount, path: [Nail]) -> Int {
+  hops = thread_in_hops(rig.diameter, nail_count, path)
+  (some(spare), some(last)) = (rig.knot, path.last()) else return hops
+  hops + way_home(rig.diameter, nail_count, last) + spare
 }
 
 pub spec fn fits(spool: Spool?, nail_count: NailCount, path: [Nail]) -> Bool {
   limit = spool else return true
-  thread_used(limit.diameter, nail_count, path) <= limit.length
+  thread_in_hops(limit.diameter, nail_count, path) <= limit.length
 }
 
 // The planner may only skip chords because of the next three facts.
