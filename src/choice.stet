@@ -5,7 +5,7 @@
 must only panic explicitly
 
 import ./board { Board }
-import ./measure { Rig, Spool }
+import ./measure { Spool }
 import ./ring { Nail }
 import ./rules { Job }
 
@@ -21,7 +21,7 @@ pub data Forgone { length: Size, error: Int }
 pub fn choose(take searched: Board, spool: Spool?) -> Choice {
   spec job = old searched.job()
   spec max_hops = old searched.hops()
-  proved require searched.job().is_plan(searched.path)
+  proved require searched.job().is_plan(searched.path), rules.fits(spool, searched.nail_count, [0])
   claim never panics
   claim terminates
   claim result.board.job() == job, job.is_best_plan(result.board.path, max_hops, spool)
@@ -29,18 +29,20 @@ pub fn choose(take searched: Board, spool: Spool?) -> Choice {
   path = copy searched.path
   var wound = searched.first_hops(0)
   improvements = wind_and_measure(edit wound, path)
-  best = best_count(improvements)
-  proof job.best_count_is_best_plan(path, none, max_hops, best)
+  best = best_count(improvements, List.filled(path.size, true))
+  proof job.best_count_is_best_plan(path, none, best)
   wound = wound.first_hops(best)
 
   limit = spool else return Choice { board: wound }
-  most = limit.hops_that_fit(wound.nail_count, path)
-  kept = best_count(improvements[..most + 1])
-  proof job.best_count_is_best_plan(path, spool, most, kept)
+  kept = best_count(improvements, limit.counts_that_fit(wound.nail_count, path))
+  proof job.best_count_is_best_plan(path, spool, kept)
   if kept == best { return Choice { board: wound } }
 
-  length = measure.length(Rig { diameter: limit.diameter }, wound.nail_count, wound.path)
+  length = measure.length(limit.rig, wound.nail_count, wound.path)
   without_spool = Forgone { length, error: wound.error() }
+
+  // The plan that fits may be the longer one, if it ends nearer to nail 0.
+  while wound.hops() < kept { wound.wind(path[wound.hops() + 1]) }
   Choice { board: wound.first_hops(kept), without_spool }
 }
 
@@ -74,17 +76,18 @@ spec fn are_improvements(job: Job, path: [Nail], improvements: [i128]) -> Bool {
   }
 }
 
-// Returns where the first of the greatest improvements is.
-fn best_count(improvements: [i128]) -> Size {
-  require not improvements.is_empty()
-  claim result < improvements.size
+// Of the counts that fit, returns the first with the greatest improvement.
+fn best_count(improvements: [i128], fitting: [Bool]) -> Size {
+  require fitting.size == improvements.size, fitting.first() == true
+  claim result < improvements.size, fitting[result]
   claim every hops, rival in improvements {
-    if hops < result { rival < improvements[result] } else { rival <= improvements[result] }
+    not fitting[hops]
+      or if hops < result { rival < improvements[result] } else { rival <= improvements[result] }
   }
 
   var best = 0
   for hops in 1..improvements.size {
-    if improvements[hops] > improvements[best] { best = hops }
+    if fitting[hops] and improvements[hops] > improvements[best] { best = hops }
   }
 
   best

@@ -1,10 +1,11 @@
 import ./board { HopCount }
 import ./chord { Thread }
 import ./dog
+import ./measure { Rig }
 import ./picture { Darkness, Picture, black }
 import ./pictures { flat }
 import ./planner
-import ./ring { Diameter, NailCount }
+import ./ring { NailCount }
 
 fn planned(image: Picture, nails: NailCount, thread: Thread, hops: HopCount) -> Board {
   planner.plan(image, nails, thread, hops, 1).board
@@ -31,16 +32,14 @@ fn least_error(plans: [Board]) -> Board {
   plans.min_by(wound => (model_error(wound), wound.hops())) else panic("no hops always fit")
 }
 
-fn length_of(wound: Board, diameter: Diameter) -> Size {
-  measure.length(Rig { diameter }, wound.nail_count, wound.path)
-}
+fn length_of(wound: Board, rig: Rig) -> Size { measure.length(rig, wound.nail_count, wound.path) }
 
 fn model_choice(plans: [Board], spool: Spool?) -> Choice {
   best = least_error(plans)
   limit = spool else return Choice { board: best }
-  kept = least_error(plans.filter(wound => length_of(wound, limit.diameter) <= limit.length))
+  kept = least_error(plans.filter(wound => length_of(wound, limit.rig) <= limit.length))
   if kept == best { return Choice { board: kept } }
-  without_spool = Forgone { length: length_of(best, limit.diameter), error: best.error() }
+  without_spool = Forgone { length: length_of(best, limit.rig), error: best.error() }
   Choice { board: kept, without_spool }
 }
 
@@ -55,14 +54,16 @@ test "the choice matches the model" (
   other_nails: Few,
   thread: Thread,
   max_hops: Few,
-  spool_length: u8?,
+  beyond_spare: u8?,
+  knot: u8?,
 ) {
   pixels = List.filled_by(side * side, at => {
     if pattern.is_empty() { Darkness(0) } else { pattern[at % pattern.size] }
   })
 
   plans = every_plan(pictures.of(side, pixels), other_nails + 1, thread, max_hops)
-  spool = spool_length.map(length => Spool { length, diameter: 10 })
+  rig = Rig { diameter: 10, knot }
+  spool = beyond_spare.map(length => Spool { length: Int(length) + (knot else 0), rig })
   expect choose(plans[max_hops], spool) == model_choice(plans, spool)
 }
 
@@ -72,12 +73,21 @@ test "the dog's count matches the model, wherever the spool runs out" {
   chosen = choose(plans[60], none)
   expect chosen == model_choice(plans, none) and 0 < chosen.board.hops() < 60
 
-  for wound in plans[1..] {
-    for short in [0, 1] {
-      spool = Spool { length: length_of(wound, 600) - short, diameter: 600 }
-      expect choose(plans[60], spool) == model_choice(plans, spool)
+  for rig in [Rig { diameter: 600 }, Rig { diameter: 600, knot: 300 }] {
+    for wound in plans[1..] {
+      for short in [0, 1] {
+        spool = Spool { length: length_of(wound, rig) - short, rig }
+        expect choose(plans[60], spool) == model_choice(plans, spool)
+      }
     }
   }
+}
+
+// One thread is best, but it's shorter to hop back across the ring than to go round it.
+test "a short spool may call for more hops, if they end nearer to nail 0" {
+  plans = every_plan(flat(1, 140), 2, 100, 5)
+  expect choose(plans[5], Spool { length: 2 * 605, rig: Rig { diameter: 600, knot: 0 } })
+    == Choice { board: plans[2], without_spool: Forgone { length: 605 + 943, error: 40 } }
 }
 
 // The thread has to cross white to reach the bar.

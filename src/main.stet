@@ -66,9 +66,7 @@ fn PlanOptions.hops_to_search(self) -> HopCount { @hops else @max_hops else defa
 
 fn PlanOptions.rig(self) -> Rig? { Rig { diameter: try @diameter } }
 
-fn PlanOptions.spool(self) -> Spool? {
-  Spool { length: (try @metres).count, diameter: try @diameter }
-}
+fn PlanOptions.spool(self) -> Spool? { Spool { length: (try @metres).count, rig: try @rig() } }
 
 fn PlanOptions.thread_for(self, image: Picture) -> Thread {
   (some(thickness), some(diameter)) = (@thickness, @diameter) else {
@@ -278,7 +276,7 @@ fn check_fits(wound: Board, spool: Spool?) {
   claim succeeds == rules.fits(spool, wound.nail_count, wound.path)
 
   limit = spool else return
-  length = measure.length(Rig { diameter: limit.diameter }, wound.nail_count, wound.path)
+  length = measure.length(limit.rig, wound.nail_count, wound.path)
   if length > limit.length {
     needed = system.unquoted_line(measure.in_metres(length))
     fail error.other("the plan takes {needed} of thread, which is more than the spool has")

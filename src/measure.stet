@@ -111,27 +111,32 @@ pub fn length(rig: Rig, nail_count: NailCount, path: [Nail]) -> Size {
 pub type Metres = Thousandths
   where 1 <= it.count <= 1_000_000_000, "has to be from 0.001 to 1000000"
 
-// How much thread there is, and the ring that it's for.
-pub data Spool { length: Size, diameter: Diameter }
+// How much thread there is, and the rig that it's for.
+pub data Spool { length: Size, rig: Rig }
 
-// Returns how many of a path's hops there's enough thread for.
-pub fn Spool.hops_that_fit(self, nail_count: NailCount, path: [Nail]) -> Size {
-  require 1 <= path.size <= max_hops + 1
+// Returns whether there's enough thread for each count of a path's hops. A count may fit though a
+// lower one doesn't, since a hop can take less than it saves of the way home.
+pub fn Spool.counts_that_fit(self, nail_count: NailCount, path: [Nail]) -> List<Bool> {
+  require path.size <= max_hops + 1
+  proved require every nail in path { nail < nail_count }
   claim never panics
-  claim result < path.size
-  claim every hops in 0..path.size {
-    rules.fits(self, nail_count, path[..hops + 1]) == (hops <= result)
+  claim result.size == path.size
+  claim every hops, fits in result { fits == rules.fits(self, nail_count, path[..hops + 1]) }
+
+  var fitting = List.filled(path.size, false), left: Int = @length
+  for hops, nail in path {
+    invariant left >= 0
+    invariant left == @length - rules.thread_in_hops(@rig.diameter, nail_count, path[..hops])
+
+    if hops > 0 {
+      left -= hop_length(@rig.diameter, nail_count, path[hops - 1], nail)
+    }
+
+    if left < 0 { break }
+    fitting[hops] = @rig.tail_length(nail_count, nail) <= left
   }
 
-  var left: Int = @length
-  for hop in 1..path.size {
-    invariant left >= 0, left == @length - rules.thread_in_hops(@diameter, nail_count, path[..hop])
-
-    left -= hop_length(@diameter, nail_count, path[hop - 1], path[hop])
-    if left < 0 { return hop - 1 }
-  }
-
-  path.size - 1
+  fitting
 }
 
 pub fn in_metres(length: Size) -> Text {

@@ -48,8 +48,16 @@ test "with a knot, a length includes the tail" {
 
 test "hops fit a spool up to its last millimetre" {
   for (length, hops) in [(1, 0), (604, 0), (605, 1), (909, 1), (910, 2), (1435, 3), (9999, 3)] {
-    expect Spool { length, diameter: 600 }.hops_that_fit(6, [0, 3, 4, 0]) == hops
+    expect Spool { length, rig: Rig { diameter: 600 } }.counts_that_fit(6, [0, 3, 4, 0])
+      == List.filled_by(4, count => count <= hops)
   }
+}
+
+test "a count fits if its own tail does, even where a lower count doesn't" {
+  needs: List<Size> = [50, 605 + 943 + 50, 910 + 629 + 50, 1435 + 50]
+  length = each(needs) - each(0, 1)
+  expect Spool { length, rig: Rig { diameter: 600, knot: 50 } }.counts_that_fit(6, [0, 3, 4, 0])
+    == needs.map(needed => needed <= length)
 }
 
 test "a length in metres has three decimals" {

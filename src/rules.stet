@@ -162,7 +162,7 @@ pub spec fn thread_used(rig: Rig, nail_count: NailCount, path: [Nail]) -> Int {
 
 pub spec fn fits(spool: Spool?, nail_count: NailCount, path: [Nail]) -> Bool {
   limit = spool else return true
-  thread_in_hops(limit.diameter, nail_count, path) <= limit.length
+  thread_used(limit.rig, nail_count, path) <= limit.length
 }
 
 // The planner may only skip chords because of the next three facts.

@@ -138,15 +138,13 @@ proof fn Job.plan_begins_with_plan(self, path: [Nail], size: Int) {
 }
 
 // Every shorter plan is the start of this one, so there are no others to compare.
-pub proof fn Job.best_count_is_best_plan(self, path: [Nail], spool: Spool?, most: Int, count: Int) {
-  require @is_plan(path), 0 <= count <= most < path.size
+pub proof fn Job.best_count_is_best_plan(self, path: [Nail], spool: Spool?, count: Int) {
+  require @is_plan(path), 0 <= count < path.size
+  require fits(spool, @nail_count, path[..count + 1])
   require every hops in 0..path.size {
-    fits(spool, @nail_count, path[..hops + 1]) == (hops <= most)
-  }
-
-  require every hops in 0..most + 1 {
     (least, rival) = (@squared_error(path[..count + 1]), @squared_error(path[..hops + 1]))
-    if hops < count { rival > least } else { rival >= least }
+    not fits(spool, @nail_count, path[..hops + 1])
+      or if hops < count { rival > least } else { rival >= least }
   }
 
   claim @is_best_plan(path[..count + 1], path.size - 1, spool)
