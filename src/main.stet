@@ -10,7 +10,7 @@ import ./board { Board, HopCount }
 import ./choice { Choice }
 import ./chord { Thread }
 import ./dog
-import ./measure { Metres, Rig, Spool, Tail, Thickness }
+import ./measure { Metres, Rig, Spare, Spool, Tail, Thickness }
 import ./pgm
 import ./picture { Picture }
 import ./plan_file
@@ -41,17 +41,23 @@ data PlanOptions {
   diameter: Diameter?,  // the ring's diameter, to learn how much thread the plan takes
   thickness: Thickness?,  // the thread's thickness, which sets the darkness (needs --ring)
   metres: Metres?,  // how much thread there is (needs --ring)
+  knot: Spare?,  // bring the thread home to nail 0, with this much to spare (needs --ring)
   workers: Workers?,  // the most workers to score the chords with (default one for each core)
 }
   where hops is none or max_hops is none, "--max-hops can't go with --hops",
     thickness is none or diameter is not none, "--thread needs --ring",
     thickness is none or darkness is none, "--thread can't go with --darkness",
-    metres is none or diameter is not none, "--spool needs --ring"
+    metres is none or diameter is not none, "--spool needs --ring",
+    knot is none or diameter is not none, "--knot needs --ring"
 
 Command is cli.Cli
 
 PlanOptions is cli.Cli {
-  out as "-o --out", diameter as "--ring MM", thickness as "--thread MM", metres as "--spool M"
+  out as "-o --out",
+  diameter as "--ring MM",
+  thickness as "--thread MM",
+  metres as "--spool M",
+  knot as "--knot MM"
 }
 
 fn PlanOptions.plan_path(self) -> Path { @out?.path() else "nails.txt" }
@@ -64,7 +70,7 @@ fn PlanOptions.chooses_count(self) -> Bool {
 
 fn PlanOptions.hops_to_search(self) -> HopCount { @hops else @max_hops else default_hops }
 
-fn PlanOptions.rig(self) -> Rig? { Rig { diameter: try @diameter } }
+fn PlanOptions.rig(self) -> Rig? { Rig { diameter: try @diameter, knot: @knot } }
 
 fn PlanOptions.spool(self) -> Spool? { Spool { length: (try @metres).count, rig: try @rig() } }
 
@@ -189,6 +195,7 @@ fn plan(source: cli.File?, options: PlanOptions) {
     last read_picture returned image
       and wound.image == image
       and rig?.diameter == options.diameter
+      and rig?.knot == options.knot
       and wound.nail_count == options.nails
       and wound.thread == (options.darkness else wound.thread)
       and is_real_darkness(wound, options)
@@ -240,6 +247,7 @@ fn plan(source: cli.File?, options: PlanOptions) {
   cores.at_most(workers)
   hops = options.hops_to_search()
   thread = options.thread_for(image)
+  check_spare_fits(options.spool())
   outcome = planner.plan(image, options.nails, thread, hops, workers)
   Outcome { board: searched, idle_hops } = take outcome
   Choice { board: wound, without_spool } = if options.chooses_count() {
@@ -270,6 +278,14 @@ fn plan(source: cli.File?, options: PlanOptions) {
 spec fn is_real_darkness(wound: Board, options: PlanOptions) -> Bool {
   (some(thickness), some(diameter)) = (options.thickness, options.diameter) else return true
   measure.darkness(thickness, wound.image.side, diameter) == wound.thread
+}
+
+// Even a plan of no hops takes the spare.
+fn check_spare_fits(spool: Spool?) {
+  if spool is some(limit) and limit.rig.knot is some(spare) and spare > limit.length {
+    needed = system.unquoted_line(measure.in_metres(spare))
+    fail error.other("the knot takes {needed} of thread, which is more than the spool has")
+  }
 }
 
 fn check_fits(wound: Board, spool: Spool?) {

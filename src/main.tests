@@ -298,8 +298,20 @@ test "plan saves both outputs if it may replace both files, and otherwise neithe
 test "an option that's out of range is refused" with scenarios {
   with_tool(() => {
     for option in [
-      "nails 1", "nails 4097", "hops 100001", "darkness 0", "darkness 10001", "workers 0",
-      "ring 9", "ring 10001", "ring 600.5", "max-hops -1", "max-hops 100001",
+      "nails 1",
+      "nails 4097",
+      "hops 100001",
+      "darkness 0",
+      "darkness 10001",
+      "workers 0",
+      "ring 9",
+      "ring 10001",
+      "ring 600.5",
+      "max-hops -1",
+      "max-hops 100001",
+      "ring 600 --knot -1",
+      "ring 600 --knot 10001",
+      "ring 600 --knot 0.5",
     ] {
       expect run_command("plan in.pgm --{option}").exit_code == 2
     }
@@ -523,6 +535,8 @@ test "options that can't go together, or that need a ring, are refused" with sce
       "--thread 0.15",
       "--ring 600 --thread 0.15 --darkness 1250",
       "--spool 500",
+      "--knot 300",
+      "--knot 0",
     ] {
       refused = run_command("plan in.pgm {options}")
       expect refused.exit_code == 2 and refused.stdout == "" and outputs() == (none, none)
@@ -679,5 +693,104 @@ test "replay reports a plan's tail, and refuses a length that leaves it out" wit
     write_file("short.txt", tied_plan.replace("length 886", "length 600"))
     expect run_command("replay short.txt cross.pgm")
       == refusal("short.txt: its nails don't take the length that it records")
+  })
+}
+
+test "with a knot, plan and replay include the tail" with scenarios {
+  set_time_limit(120s)
+  with_tool(() => {
+    report = """
+      1,529 hops among 240 nails at darkness 1250, with an error of 24.79%
+      It takes 813.013 m of thread on a 600 mm ring.
+      That includes 0.654 m to go clockwise to nail 0 and tie off.
+
+      """
+
+    expect run_command("plan --ring 600 --thread 0.15 --knot 300")
+      == CommandResult { stdout: report }
+    expect run_command("replay nails.txt")
+      == CommandResult { stdout: "{report}The residual matches the plan's exactly.\n" }
+  })
+}
+
+test "a knot of 0 still has a tail, which adds no nail and no darkness" with scenarios {
+  with_tool(() => {
+    write_file("cross.pgm", cross)
+    command = "plan cross.pgm --nails 8 --hops 1 --darkness 2000 --ring 10000"
+    expect run_command(command).exit_code == 0
+    (untied, preview) = (saved_text("nails.txt"), read_file_bytes("preview.png"))
+    report = """
+      1 hop among 8 nails at darkness 2000, with an error of 54.46%
+      It takes 25.713 m of thread on a 10000 mm ring.
+      That includes 15.708 m to go clockwise to nail 0 and tie off.
+
+      """
+
+    expect run_command("{command} --knot 0") == CommandResult { stdout: report }
+    tied = untied.replace("plan 2", "plan 3").replace("length 10005", "length 25713\nknot 0")
+    expect outputs() == (tied, preview)
+  })
+}
+
+test "a thread that's already at nail 0 is just tied off" with scenarios {
+  with_tool(() => {
+    write_file("cross.pgm", cross)
+    command = "plan cross.pgm --nails 8 --darkness 2000 --ring 200 --knot 300"
+    report = """
+      2 hops among 8 nails at darkness 2000, with an error of 47.95%
+      It takes 0.710 m of thread on a 200 mm ring.
+      That includes 0.300 m to tie off at nail 0.
+
+      """
+
+    expect run_command("{command} --hops 2") == CommandResult { stdout: report }
+  })
+}
+
+test "--hops has to fit the spool with its tail, whose line comes before the advice"
+    with scenarios {
+  with_tool(() => {
+    write_file("cross.pgm", cross)
+    expect run_command("{coarse_cross} --knot 10000 --spool 10.785")
+      == refusal("the plan takes 10.786 m of thread, which is more than the spool has")
+    expect outputs() == (none, none)
+
+    report = """
+      12 hops among 8 nails at darkness 3071, with an error of 44.38%
+      It takes 10.786 m of thread on a 70 mm ring.
+      That includes 10.083 m to go anticlockwise to nail 0 and tie off.
+      No chord helped at 5 of the hops. Try --max-hops in place of --hops.
+      Shrink the picture to about 2 pixels for this thread.
+
+      """
+
+    expect run_command("{coarse_cross} --knot 10000{each("", " --spool 10.786")}")
+      == CommandResult { stdout: report }
+  })
+}
+
+test "a knot that's more than the spool has is refused, and nothing is saved" with scenarios {
+  with_tool(() => {
+    expect run_command("plan in.pgm --ring 50 --knot 300 --spool 0.299{each("", " --hops 0")}")
+      == refusal("the knot takes 0.300 m of thread, which is more than the spool has")
+    expect outputs() == (none, none)
+  })
+}
+
+// The best plan has 95 mm of hops, and 40 mm to go home.
+test "a knot may take the whole spool, and what more would do includes a tail" with scenarios {
+  with_tool(() => {
+    write_file("bar.pgm", bar)
+    report = """
+      0 hops among 4 nails at darkness 5000, with an error of 48.79%
+      It takes 0.300 m of thread on a 50 mm ring.
+      That includes 0.300 m to tie off at nail 0.
+      With 0.435 m, the error would be 31.18%.
+
+      """
+
+    command = "plan bar.pgm --nails 4 --ring 50 --darkness 5000 --max-hops 12 --knot 300"
+    expect run_command("{command} --spool {each("0.3", "0.434")}").stdout == report
+    expect run_command("{command} --spool 0.435").stdout.contains("an error of 31.18%")
   })
 }
