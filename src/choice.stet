@@ -42,7 +42,15 @@ pub fn choose(take searched: Board, spool: Spool?) -> Choice {
   without_spool = Forgone { length, error: wound.error() }
 
   // The plan that fits may be the longer one, if it ends nearer to nail 0.
-  while wound.hops() < kept { wound.wind(path[wound.hops() + 1]) }
+  while wound.hops() < kept {
+    invariant wound.path.size <= path.size,
+      wound.path == path[..wound.path.size],
+      wound.job() == job
+
+    wound.wind(path[wound.hops() + 1])
+  }
+
+  prove wound.path[..kept + 1] == path[..kept + 1]
   Choice { board: wound.first_hops(kept), without_spool }
 }
 

@@ -89,6 +89,8 @@ pub fn Rig.tail(self, nail_count: NailCount, from: Nail) -> Tail? {
 
 fn Rig.tail_length(self, nail_count: NailCount, from: Nail) -> Size {
   require from < nail_count
+  claim result
+    == if @knot is some(spare) { rules.way_home(@diameter, nail_count, from) + spare } else { 0 }
 
   @tail(nail_count, from)?.length else 0
 }
@@ -127,12 +129,24 @@ pub fn Spool.counts_that_fit(self, nail_count: NailCount, path: [Nail]) -> List<
   for hops, nail in path {
     invariant left >= 0
     invariant left == @length - rules.thread_in_hops(@rig.diameter, nail_count, path[..hops])
+    invariant every count, fits in fitting {
+      fits == (count < hops and rules.fits(self, nail_count, path[..count + 1]))
+    }
 
     if hops > 0 {
       left -= hop_length(@rig.diameter, nail_count, path[hops - 1], nail)
     }
 
-    if left < 0 { break }
+    if left < 0 {
+      prove every more in hops..path.size {
+        not rules.fits(self, nail_count, path[..more + 1])
+      } by {
+        rules.more_hops_take_more(@rig.diameter, nail_count, path[..more + 1], hops + 1)
+      }
+
+      break
+    }
+
     fitting[hops] = @rig.tail_length(nail_count, nail) <= left
   }
 

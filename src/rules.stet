@@ -150,6 +150,10 @@ pub spec fn thread_in_hops(diameter: Diameter, nail_count: NailCount, path: [Nai
 
 // How far it is from a nail to nail 0, by the shorter way round the outside of the ring.
 pub spec fn way_home(diameter: Diameter, nail_count: NailCount, from: Nail) -> Int {
+  opaque
+
+  claim if from < nail_count { result >= 0 }
+
   (31_416 * diameter * min(from, nail_count - from)).ceil_div(10_000 * nail_count)
 }
 

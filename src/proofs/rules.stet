@@ -130,6 +130,21 @@ proof fn Job.squares_from_sum(self, path: [Nail], line: Chord, count: Int) {
   }
 }
 
+pub proof fn more_hops_take_more(
+  diameter: Diameter,
+  nail_count: NailCount,
+  path: [Nail],
+  size: Int,
+) {
+  require 1 <= size <= path.size
+  claim thread_in_hops(diameter, nail_count, path[..size])
+    <= thread_in_hops(diameter, nail_count, path)
+
+  if size < path.size {
+    more_hops_take_more(diameter, nail_count, path[..path.size - 1], size)
+  }
+}
+
 proof fn Job.plan_begins_with_plan(self, path: [Nail], size: Int) {
   require @is_plan(path), 1 <= size <= path.size
   claim @is_plan(path[..size])
