@@ -214,7 +214,8 @@ fn plan(source: cli.File?, options: PlanOptions) {
     }
   }
 
-  // The preview is of that plan.
+  // The report and the preview are of that plan.
+  claim before summary(wound, rig) { plan_file.encode(wound, rig) returned _ }
   claim before png.encode(shown) {
     last plan_file.encode(wound, _) returned _ and Board.preview(wound) returned shown
   }
@@ -327,6 +328,11 @@ fn replay(file: cli.File, source: cli.File?) {
   claim if succeeds { has_replayed(file, source) }
   claim before Console.print(_) { has_replayed(file, source) }
 
+  // The report is of the plan that replayed.
+  claim before summary(wound, rig) {
+    last plan_file.replay returned saved and saved.board == wound and saved.rig == rig
+  }
+
   text = io.read_text(file.path())
   saved = plan_file.replay(text, read_picture(source)) catch plan_file.Problem(problem) {
     fail error.other("{file}: {problem.message()}")
@@ -351,6 +357,12 @@ fn summary(wound: Board, rig: Rig?) -> Text {
 }
 
 fn thread_report(wound: Board, rig: Rig) -> Text {
+  claim every used: Size {
+    if used == rules.thread_used(rig, wound.nail_count, wound.path) {
+      result.starts_with("It takes " + measure.in_metres(used))
+    }
+  }
+
   length = measure.in_metres(measure.length(rig, wound.nail_count, wound.path))
   line = "It takes {length} of thread on a {rig.diameter} mm ring."
   tail = rig.tail(wound.nail_count, wound.current_nail()) else return line

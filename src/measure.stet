@@ -75,6 +75,13 @@ pub data Tail {
 pub fn Rig.tail(self, nail_count: NailCount, from: Nail) -> Tail? {
   require from < nail_count
 
+  // Going the way that it says leaves all of the spare, and less than a millimetre more.
+  claim if result is some(tail) and @knot is some(wanted) {
+    passed = if tail.direction == :clockwise { nail_count - from } else { from }
+    over = (tail.length - wanted) * 10_000 * nail_count - 31_416 * @diameter * passed
+    0 <= over < 10_000 * nail_count
+  }
+
   spare = try @knot
   if from == 0 { return Tail { length: spare, direction: none } }
 
