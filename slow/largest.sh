@@ -10,10 +10,10 @@ cd "$folder"
 { printf 'P5 16384 16384 255\n'; head -c $((16384 * 16384)) /dev/urandom; } > large.pgm
 "$PROGRAM" plan large.pgm --nails 4096 --hops 100
 "$PROGRAM" replay nails.txt large.pgm
-"$PROGRAM" plan large.pgm --nails 4096 --max-hops 100 --ring 10000 --thread 0.1 --spool 500
+"$PROGRAM" plan large.pgm --nails 4096 --max-hops 100 --ring 10000 --thread 0.1 --spool 500 --knot 10000
 "$PROGRAM" replay nails.txt large.pgm
 
 "$PROGRAM" plan --nails 4096 --hops 100000
 "$PROGRAM" replay nails.txt
-"$PROGRAM" plan --nails 4096 --max-hops 100000 --ring 10000 --spool 500000
+"$PROGRAM" plan --nails 4096 --max-hops 100000 --ring 10000 --spool 500000 --knot 10000
 "$PROGRAM" replay nails.txt

@@ -1,13 +1,13 @@
 #!/usr/bin/env python3
 """Winds the built program's longest plan by README.md's description, and checks the count that it
-chooses for several spools, with the report, the plan and the preview."""
+chooses for several spools, with and without a knot, and the report, the plan and the preview."""
 import math
 import os
 import subprocess
 
 import model
 
-SIDE, NAILS, RING, MAX_HOPS = 500, 240, 1000, 4000
+SIDE, NAILS, RING, MAX_HOPS, KNOT = 500, 240, 1000, 4000, 300
 DARKNESS = 1000  # That of a 0.2 mm thread.
 
 
@@ -31,7 +31,7 @@ offsets = [(2 * at + 1 - SIDE) ** 2 for at in range(SIDE)]
 is_inside = [across + down <= SIDE * SIDE for down in offsets for across in offsets]
 
 # These have an entry for each count.
-squares, lengths = [sum(r * r for r, counts in zip(residual, is_inside) if counts)], [0]
+squares, in_hops = [sum(r * r for r, counts in zip(residual, is_inside) if counts)], [0]
 for ends in zip(path, path[1:]):
     points = [model.nail_point(SIDE, nail, NAILS) for nail in ends]
     pixels, ink = model.chord(SIDE, *points, DARKNESS)
@@ -41,10 +41,10 @@ for ends in zip(path, path[1:]):
             total += (residual[at] - ink) ** 2 - residual[at] ** 2
         residual[at] -= ink
     squares.append(total)
-    lengths.append(lengths[-1] + model.hop_length(RING, NAILS, *ends))
+    in_hops.append(in_hops[-1] + model.hop_length(RING, NAILS, *ends))
 
 
-def best_count(spool):
+def best_count(lengths, spool):
     # Of equal errors, min keeps the first.
     return min((hops for hops in range(MAX_HOPS + 1) if lengths[hops] <= spool), key=squares.__getitem__)
 
@@ -53,17 +53,21 @@ def error(hops):
     return "%d.%02d%%" % divmod(math.isqrt(squares[hops] // sum(is_inside)), 100)
 
 
-best = best_count(math.inf)
-assert 0 < best < MAX_HOPS
-for spool in (1, lengths[500], lengths[best] - 1, lengths[best], 10**9):
-    hops = best_count(spool)
+def check(knot, lengths, spool):
+    hops = best_count(lengths, spool)
+    rig = f"--ring {RING}"
     summary = (
         f"{hops:,} hops among {NAILS} nails at darkness {DARKNESS}, with an error of {error(hops)}\n"
         f"It takes {metres(lengths[hops])} m of thread on a {RING} mm ring.\n"
     )
+    if knot is not None:
+        rig += f" --knot {knot}"
+        way, direction = model.way_home(RING, NAILS, path[hops])
+        purpose = f"go {direction} to nail 0 and tie off" if way else "tie off at nail 0"
+        summary += f"That includes {metres(way + knot)} m to {purpose}.\n"
     forgone = f"With {metres(lengths[best])} m, the error would be {error(best)}.\n"
     limits = f"--max-hops {MAX_HOPS} --spool {metres(spool).replace(',', '')}"
-    report = run(f"plan --ring {RING} --thread 0.2 {limits}")
+    report = run(f"plan {rig} --thread 0.2 {limits}")
     assert report == summary + (forgone if hops != best else ""), report
 
     header, nails = model.read_plan("nails.txt")
@@ -72,5 +76,18 @@ for spool in (1, lengths[500], lengths[best] - 1, lengths[best], 10**9):
     assert run("replay nails.txt") == summary + "The residual matches the plan's exactly.\n"
 
     chosen = outputs()
-    run(f"plan --ring {RING} --darkness {DARKNESS} --hops {hops} --workers 1")
+    run(f"plan {rig} --darkness {DARKNESS} --hops {hops} --workers 1")
     assert outputs() == chosen, spool
+
+
+best = best_count(in_hops, math.inf)
+assert 0 < best < MAX_HOPS
+with_tail = [length + model.way_home(RING, NAILS, nail)[0] + KNOT for length, nail in zip(in_hops, path)]
+for knot, lengths in ((None, in_hops), (KNOT, with_tail)):
+    for spool in (lengths[0] + 1, lengths[500], lengths[best] - 1, lengths[best], 10**9):
+        check(knot, lengths, spool)
+
+# This count takes less thread than the one before it.
+dip = next(hops for hops in range(500, best) if with_tail[hops] < with_tail[hops - 1])
+assert best_count(with_tail, with_tail[dip]) >= dip
+check(KNOT, with_tail, with_tail[dip])

@@ -2,6 +2,7 @@
 import hashlib
 import math
 import struct
+from fractions import Fraction
 
 
 def digest(numbers):
@@ -38,8 +39,16 @@ def hop_length(diameter, count, a, b):
     return round(math.dist(*ends) * diameter / 2) + 5
 
 
+def way_home(diameter, count, nail):
+    """Walks both ways round from a nail. Returns the length and the direction of the first to reach 0."""
+    for gaps in range(count):
+        for direction, step in (("clockwise", 1), ("anticlockwise", -1)):
+            if (nail + step * gaps) % count == 0:
+                return math.ceil(Fraction("3.1416") * diameter * gaps / count), direction
+
+
 def read_plan(name):
     """Returns a saved plan's header and its nails."""
     lines = open(name).read().splitlines()
-    start = {"string-art plan 1": 6, "string-art plan 2": 8}[lines[0]]
+    start = {"string-art plan 1": 6, "string-art plan 2": 8, "string-art plan 3": 9}[lines[0]]
     return dict(line.split() for line in lines[1:start]), [int(nail) for nail in lines[start:]]
