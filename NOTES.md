@@ -47,7 +47,7 @@ None.
 - A plan may take the spool's last millimetre. Without `--knot`, nothing is allowed for tying on and
   off.
 - With `--knot`, a count fits if its hops and its own tail do. So a longer plan may fit where a
-  shorter one doesn't, by ending nearer to nail 0. The report's `With … m` includes that plan's tail.
+  shorter one doesn't, by ending nearer to nail 0. `With … m` includes that plan's tail.
 - If the knot's spare alone is more than the spool has, no plan fits, and that's refused before the
   search. Otherwise `--hops` is only refused for its spool after the search, since the length
   depends on the nails.

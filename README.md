@@ -30,6 +30,7 @@ picture, aren't noticed.
 | `--ring`, its diameter in millimetres | 10 to 10,000, in whole numbers | |
 | `--thread`, its thickness in millimetres, in place of `--darkness` | 0.001 to 5 | |
 | `--spool`, how many metres of thread you have | 0.001 to 1,000,000 | |
+| `--knot`, the spare millimetres for a knot at nail 0 | 0 to 10,000, in whole numbers | |
 | `--workers`, the most to use | 1 or more | one for each core |
 
 Darkness is the share of a pixel that the thread hides. If a 500-pixel picture is wound a meter
@@ -56,6 +57,19 @@ between its nails, to the nearest millimetre, and 5 mm to go round the nail. `--
 - With `--spool`, only the plans that fit are compared. If that changes the count, the report says
   what the best plan would take, as above. `--hops` stays exact, and is refused if it doesn't fit.
 
+## Tying off
+With `--knot`, which needs `--ring`, the thread ends in a tail. That goes from the last nail round
+the outside of the ring to nail 0, by the shorter way, or clockwise if both are equal. It takes
+3.1416 × the diameter × the gaps that it passes ÷ the nails, rounded up to a millimetre, and then
+the spare. It adds no nail to the plan, and no darkness to the preview.
+
+    It takes 813.013 m of thread on a 600 mm ring.
+    That includes 0.654 m to go clockwise to nail 0 and tie off.
+
+The tail comes off the spool too, so each count has to fit with its own tail, and `With … m`
+includes one. A short spool may even get more hops than a long one, if they end nearer to nail 0. A
+spool that's shorter than the spare is refused.
+
 ## What it replaces
 `plan` only replaces its own work, under any name or link. If either output would replace anything
 else, it says so and saves neither.
@@ -71,7 +85,8 @@ Number the nails clockwise, from 0 at the top. The plan has six lines of header,
 on each line. Tie on at the first, and take the thread around each of the rest in turn.
 
 With `--ring`, the plan begins `string-art plan 2`, and its header has two more lines: `ring` and
-`length`, both in millimetres. The length leaves nothing for tying on and off.
+`length`, both in millimetres. The length leaves nothing for tying on and off. With `--knot`, the
+plan begins `string-art plan 3`, its `length` includes the tail, and a `knot` line gives the spare.
 
 ## How it works
 - Each pixel is owed a darkness from 0 to 10,000. What's still owed is the residual, which goes
@@ -104,8 +119,12 @@ memory runs out.
   nails that `--hops` gives for that count and darkness.
 - Every hop has the best score, and of equal ones the lowest nail. Only one plan does that, so it's
   the same with any number of workers, and the same as a plain search that skips no chord.
-- No saved plan takes more thread than the spool has, counting each hop's distance and 5 mm. The
-  distance between two nails is only tested.
+- The length in a saved plan, and in the `It takes` line that's made for it, is exactly each hop's
+  distance and 5 mm, and with `--knot` the way home and the spare. The distance between two nails,
+  writing a length in metres and printing the line are only tested.
+- No saved plan takes more thread than the spool has, counting all of that.
+- Going round in the tail's direction leaves all of the spare at nail 0, and less than a millimetre
+  more, with pi as 3.1416. That a tie goes clockwise, and the `That includes` line, are only tested.
 - With `--thread`, a saved plan's darkness is the one given by the formula above.
 - A score is the fall in the sum of the squared residuals, with repeats counted as above. It's the
   same from either end and never rises.
@@ -113,10 +132,10 @@ memory runs out.
   less that of the chords along the path.
 - `plan` saves that plan to `--out`, with the digests described above, and its preview to
   `--preview`. They're for the picture that was decoded from the named file, or else for the dog.
-- A saved plan's text replays on its picture, to the same ring and nails and exactly the same
+- A saved plan's text replays on its picture, to the same ring, knot and nails and exactly the same
   residual. A replay only accepts a file whose digests are those of the picture and of what its
-  nails leave. Any ring has to be in range, and the length what the nails take. `replay` only
-  reports a match for the two files that it was given.
+  nails leave. Any ring or knot has to be in range, and the length what the nails and any tail take.
+  `replay` only reports a match for the two files that it was given.
 - Each of the preview's grey levels is that of the thread on its pixel. Writing them into the PNG
   is only tested.
 - A chord runs from one nail's pixel to the other's with no gap, within three quarters of a pixel of
@@ -142,7 +161,8 @@ that the planner gives it is proved to.
   of 611 and 1,603 pixels. It also checks the reported error. A slow model in Stet checks generated
   plans of small pictures.
 - test/choice.py winds a long plan in Python, and checks the count, the length and the report for
-  five spools. A slow model in Stet checks generated choices, and what more thread would do.
+  several spools, with and without a knot. A slow model in Stet checks generated choices, and what
+  more thread would do.
 - test/replay.py replays the full-size plan from the saved file, and checks the residual and every
   pixel of the PNG.
 - That every computer plans the same nails rests on the compiler. The full-size plan has a recorded

@@ -67,7 +67,7 @@ spec fn has_number(line: [u8], label: [u8], value: Int) -> Bool {
   line.starts_with(label) and line[label.size..].parse_digits(10) == value
 }
 
-// Any plan that's saved replays, to the same ring and nails, and exactly the same residual.
+// Any plan that's saved replays, to the same rig and nails, and exactly the same residual.
 pub proof fn saved_plan_replays(planned: Board, rig: Rig?) {
   claim replay(encode(planned, rig), planned.image) returns replayed
     and is_same_winding(replayed.board, planned)
