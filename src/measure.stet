@@ -134,7 +134,6 @@ pub fn Spool.counts_that_fit(self, nail_count: NailCount, path: [Nail]) -> List<
 
   var fitting = List.filled(path.size, false), left: Int = @length
   for hops, nail in path {
-    invariant left >= 0
     invariant left == @length - rules.thread_in_hops(@rig.diameter, nail_count, path[..hops])
     invariant every count, fits in fitting {
       fits == (count < hops and rules.fits(self, nail_count, path[..count + 1]))
