@@ -112,30 +112,36 @@ plan begins `string-art plan 3`, its `length` includes the tail, and a `knot` li
 src/rules.stet defines the residual, a score, the best hop, a length and the best count, from just
 the picture, the options and the path. The tuned code is proved against it, for every input, unless
 memory runs out.
+
+The rules below rest on four things that are only tested: where the nails are, how far apart they
+really are, which pixels are in the ring, and a chord's exact rounding and darkness. They also take
+the options and the picture's pixels as they were read. Reading those, printing the report, and that
+a sound command isn't refused are only tested.
 - The thread starts at nail 0, each hop goes on to another nail of the ring, and a finished plan has
   exactly as many hops as were asked for, unless its count is chosen.
-- A chosen count has the least sum of squared residuals in the ring, of all the plans of 0 to N hops
-  that fit the spool, and is the shortest that does. The next rule holds for it too, so it has the
-  nails that `--hops` gives for that count and darkness.
 - Every hop has the best score, and of equal ones the lowest nail. Only one plan does that, so it's
   the same with any number of workers, and the same as a plain search that skips no chord.
-- The length in a saved plan, and in the `It takes` line that's made for it, is exactly each hop's
-  distance and 5 mm, and with `--knot` the way home and the spare. The distance between two nails,
-  writing a length in metres and printing the line are only tested.
-- No saved plan takes more thread than the spool has, counting all of that.
-- Going round in the tail's direction leaves all of the spare at nail 0, and less than a millimetre
-  more, with pi as 3.1416. That a tie goes clockwise, and the `That includes` line, are only tested.
+- A chosen count has the least sum of squared residuals in the ring, of all the plans of 0 to N hops
+  that fit the spool, and is the shortest that does. It has the nails that `--hops` gives for that
+  count and darkness. The `With … m` line and every reported error are only tested.
+- The length in a saved plan, and in the `It takes` line, is exactly each hop's distance and 5 mm,
+  and with `--knot` the way home and the spare. Writing it in metres is only tested.
+- No saved plan takes more thread than the spool has, counting any tail.
+- The tail is long enough to reach nail 0 and leave all of the spare, with less than a millimetre
+  over, taking pi as 3.1416. That it goes clockwise when both ways are equal, and the
+  `That includes` line, are only tested.
 - With `--thread`, a saved plan's darkness is the one given by the formula above.
 - A score is the fall in the sum of the squared residuals, with repeats counted as above. It's the
   same from either end and never rises.
 - After every hop of a plan or a replay, each pixel's residual is exactly the picture's darkness
   less that of the chords along the path.
-- `plan` saves that plan to `--out`, with the digests described above, and its preview to
+- `plan` saves its plan to `--out`, with the digests described above, and its preview to
   `--preview`. They're for the picture that was decoded from the named file, or else for the dog.
 - A saved plan's text replays on its picture, to the same ring, knot and nails and exactly the same
   residual. A replay only accepts a file whose digests are those of the picture and of what its
   nails leave. Any ring or knot has to be in range, and the length what the nails and any tail take.
-  `replay` only reports a match for the two files that it was given.
+  `replay` only reports a match for the two files that it was given. A plan that's sent to
+  /dev/stdout has the report after it, and doesn't replay until that's removed.
 - Each of the preview's grey levels is that of the thread on its pixel. Writing them into the PNG
   is only tested.
 - A chord runs from one nail's pixel to the other's with no gap, within three quarters of a pixel of
@@ -154,9 +160,8 @@ result. `stet prove` also assumes that the scoring function which a share is giv
 that the planner gives it is proved to.
 
 ## What's only tested
-- The rules share four things with the code that have no exact claim, so a slip there could pass the
-  proofs: where the nails are, how far apart they really are, which pixels are in the ring, and a
-  chord's exact rounding and darkness. Each has tests of its own, and a second version in test/.
+- Each of the four things that the proved rules rest on has tests of its own, and a second version
+  in test/.
 - test/search.py compares real threads with a Python search that squares every residual, on pictures
   of 611 and 1,603 pixels. It also checks the reported error. A slow model in Stet checks generated
   plans of small pictures.
