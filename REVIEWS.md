@@ -38,3 +38,45 @@ Each of these was seen, and follows from README.md or NOTES.md, but could hurt. 
 6. **Should `--hops` always give the length needed when it doesn't fit?**
    `plan --hops 100 --ring 600 --knot 300 --spool 0.299` only says that the knot takes 0.300 m. The
    plan takes 20.766 m.
+
+## 2027-01-06, at 59cc62f
+No bug was found. This is the same code again, so the review looked where the one above didn't.
+
+### What was tried
+- 260 random plans of up to 2,093 pixels, 4,096 nails and 100,000 hops, against a fresh plain search
+  in C. They had checks, stripes, ramps, noise and nails that share a pixel. Each ran with and
+  without AVX-512, with STET_CORES from 1 to 16. The nails, the residual, the error, the count of
+  idle hops and the PNG's pixels and checksums all matched, and every plan replayed.
+- The planner built as JavaScript and as Wasm. Both give the sample's recorded digest. ARM is still
+  untried, since this machine can't build for it.
+- 3,000 odd PGMs against a fresh reader, with comments between the numbers, bare CRs, leading zeros,
+  whites of 254 to 256, and numbers around 2^32 and 2^64. Each was read or refused alike.
+- File names with line breaks, Latin-1, a leading dash or 255 bytes. A picture named as an output by
+  way of `dog.pgm/.`, `nope/../dog.pgm` or /dev/shm. A named pipe, closed standard streams, a limit
+  on file size, and a plan with a byte-order mark.
+- 200 runs that were sent a signal at about the time that they saved. Each output was whole, old or
+  new, and the next run removed the hidden file that was left.
+- Speed. Beside eight busy loops on four cores, the sample takes 0.5 s, or 3.5 s under `nice`. A
+  picture of 4,032 by 3,024 pixels takes under 1 s, or 15 s with 4,096 nails.
+- Every distance on every ring, by a copy of the program's arithmetic in C, against the true sine.
+  None is further off than 0.50002 mm. See the last question below.
+
+### For the owner to decide
+Each of these was seen on the built program. The worst is first.
+1. **Should `--spool` need `--thread` or `--darkness`, or else pick a darkness to suit the spool?**
+   `plan --ring 600 --spool 500` uses the darkness for 10,000 hops, though only 851 fit. It reports
+   47.43%, and `With 5,309.668 m, the error would be 16.21%`. That reads as advice to buy 5 km, but
+   only holds for a thread of 0.024 mm, and a 0.15 mm one is best at 812 m. With `--darkness 2000`
+   the same spool gives 29.97%, and with `--max-hops 100000` it gets worse, at 51.41%.
+2. **Should an option that's given twice be refused?** The last one wins without a word.
+   `plan --hops 9 --ring 600 --spool 1 --spool 500` saves a plan of 4.756 m.
+3. **Should `plan` warn of far more nails than the rim has pixels?** The thread then wanders among
+   the nails beside nail 0, since those hops do least harm. Take a white 100-pixel picture whose
+   rows 48 to 51 are black, with `--darkness 1250 --max-hops 10000`. 1,000 nails give 4.06%, 2,000
+   give 14.65%, and 3,000 give an empty plan with 22.55%. There's no hint of why.
+4. **Should `replay` allow a blank line after the last nail?** After `echo >> nails.txt`, it says
+   `it should list one more nail than it has hops`, though the plan does.
+5. **Should README.md say that a distance near a half may round either way?** The ticket in 66b4b04
+   allows that within 0.001 mm, so it isn't a bug. But README.md and NOTES.md leave it out, and it
+   shows if you check a length yourself. `plan --nails 200 --ring 1416` takes 12,355.797 m, where
+   the nearest millimetres make 12,355.541 m, since 256 hops of 1,158.4999999 mm are rounded up.
