@@ -114,6 +114,17 @@ test "a default name is no more free to replace than another" with scenarios {
   })
 }
 
+test "notes that begin with a plan's words are kept" with scenarios {
+  with_tool(() => {
+    notes = "string-art planning notes: buy nails\n"
+    write_file("cross.pgm", cross)
+    write_file("notes.txt", notes)
+    expect run_command("plan cross.pgm --nails 8 --hops 2 --darkness 3000 -o notes.txt")
+      == not_replaced("notes.txt", "plan")
+    expect read_file("notes.txt") == notes and read_file_bytes("preview.png") is none
+  })
+}
+
 test "plan replaces its own work, but only with the same kind" with scenarios {
   with_tool(() => {
     write_file("dog.pgm", "{cross}\n# the end\n")
