@@ -117,7 +117,7 @@ fn may_save(output: Output, path: Path) -> Bool {
     if succeeds and is_replaced(path) and io.holds(path.display(), contents) {
       result
         == (contents.is_empty() or match output {
-          :plan => contents.starts_with("string-art plan")
+          :plan => is_headed_as_plan(contents)
           :preview => png.has_mark(contents)
         })
     }
@@ -137,6 +137,16 @@ fn may_save(output: Output, path: Path) -> Bool {
     :plan => start.starts_with(plan_file.signature)
     :preview => png.has_mark(start)
   }
+}
+
+spec fn is_headed_as_plan(contents: [u8]) -> Bool {
+  is_first_line("string-art plan 1", contents)
+    or is_first_line("string-art plan 2", contents)
+    or is_first_line("string-art plan 3", contents)
+}
+
+spec fn is_first_line(line: [u8], contents: [u8]) -> Bool {
+  contents == line or contents.starts_with(line + "\n") or contents.starts_with(line + "\r\n")
 }
 
 spec fn is_replaced(path: Path) -> Bool {

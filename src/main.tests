@@ -185,7 +185,7 @@ table Name | file: Str {
 type Contents =
   | empty
   | plan
-  | plan_words  // just the words that a plan begins with
+  | plan_words  // just the words that a plan begins with, and no version
   | preview
   | text_pgm
   | one_byte_pgm
@@ -229,7 +229,7 @@ fn Contents.bytes(self) -> List<u8> {
   }
 }
 
-fn Contents.gives_way_to_plan(self) -> Bool { self is :empty | :plan | :plan_words }
+fn Contents.gives_way_to_plan(self) -> Bool { self is :empty | :plan }
 
 fn Contents.gives_way_to_preview(self) -> Bool { self is :empty | :preview }
 
@@ -302,6 +302,23 @@ test "plan saves both outputs if it may replace both files, and otherwise neithe
 
       expect ended == not_replaced(name, noun)
       expect left == (at_plan.bytes(), at_preview.bytes())
+    }
+  })
+}
+
+test "a plan replaces a file just when its whole first line is a plan's" with scenarios {
+  set_time_limit(120s)
+  with_tool(() => {
+    line =
+      "string-art plan{each(" 1", " 2", " 3", "", " 0", " 4", " 12", " 1 ", "  1", " dog.pgm")}"
+    ending = each("", "\n", "\r\n", "\nbuy nails", "\r\nbuy nails", "\r", "\rbuy nails\n", "\r\r\n")
+    write_file("nails.txt", line + ending)
+    ended = run_command("plan in.pgm --nails 4 --hops 1")
+
+    if [1, 2, 3].any(version => (line + ending).lines()[0] == "string-art plan {version}") {
+      expect ended.exit_code == 0 and run_command("replay nails.txt in.pgm").exit_code == 0
+    } else {
+      expect ended == not_replaced("nails.txt", "plan") and saved_text("nails.txt") == line + ending
     }
   })
 }
