@@ -73,12 +73,14 @@ spool that's shorter than the spare is refused.
 ## What it replaces
 `plan` only replaces its own work, under any name or link. If either output would replace anything
 else, it says so and saves neither.
-- The plan may replace an empty file, or one that begins `string-art plan`.
+- The plan may replace an empty file, or one whose whole first line is `string-art plan 1`,
+  `string-art plan 2` or `string-art plan 3`. That line may end with LF, CR LF or the file's end.
 - The preview may replace an empty file, or a PNG that has this program's mark. That's a text entry
   with the keyword `Software` and the text `string-art`, straight after the image header.
 
 A preview from an earlier version has no mark, so it's refused like any other PNG. Remove it, and
 run `plan` again. A plan or a preview that you've edited still counts as one if it begins the same.
+So a plan that you've added notes to, below its first line, is still replaced, notes and all.
 
 ## Winding a plan
 Number the nails clockwise, from 0 at the top. The plan has six lines of header, and then one nail
@@ -150,8 +152,8 @@ a sound command isn't refused are only tested.
 - No number overflows and no index is out of range in the program's own code. Decoding a picture,
   planning and replaying never panic, whatever the files, and decoding and planning always end.
 - Only `plan` can replace a file, and it saves nothing until it has planned and then checked both
-  outputs' names. A regular file there passes just when it's empty or begins as that output does,
-  unless the name is that of standard output or error.
+  outputs' names. A regular file there passes just when it's empty, or has a plan's whole first line
+  or a preview's mark, as the case may be, unless the name is that of standard output or error.
 - Every plan and preview that's saved begins that way, so it passes the check of a later run. That
   the mark's bytes are the text entry described above is only tested.
 

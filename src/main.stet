@@ -104,7 +104,7 @@ table Output | noun: LogLine {
 }
 
 // This much of a file is enough to tell whose it is.
-const start_size = max(plan_file.signature.size, png.mark_end)
+const start_size = max(plan_file.max_first_line_size, png.mark_end)
 
 // A save to one of these names is printed. If that's redirected to a file, it doesn't replace it.
 const printed_to: List<Text> = ["/dev/stdout", "/dev/fd/1", "/dev/stderr", "/dev/fd/2"]
@@ -134,7 +134,7 @@ fn may_save(output: Output, path: Path) -> Bool {
   if printed_to.has(path.display()) { return not pgm.has_signature(start) }
 
   start.is_empty() or match output {
-    :plan => start.starts_with(plan_file.signature)
+    :plan => plan_file.has_first_line(start)
     :preview => png.has_mark(start)
   }
 }

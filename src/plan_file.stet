@@ -9,15 +9,22 @@ import ./picture { Darkness, Picture, Side }
 import ./ring
 import ./rules
 
-// A plan of any version begins with these words.
-pub const signature = "string-art plan"
-
 pub data Plan { board: Board, rig: Rig? }
 
 table Version | first_line: Str     | header_lines: Size {
   plain       | "string-art plan 1" | 6
   with_ring   | "string-art plan 2" | 8
   with_knot   | "string-art plan 3" | 9
+}
+
+pub const max_first_line_size = "string-art plan 1\r\n".size
+
+// Whether a file's whole first line is a plan's. That takes its first `max_first_line_size` bytes.
+pub fn has_first_line(file: [u8]) -> Bool {
+  Version.all.any(known => {
+    rest = file.strip_prefix(known.first_line) else return false
+    rest.is_empty() or rest.starts_with("\n") or rest.starts_with("\r\n")
+  })
 }
 
 fn version_for(rig: Rig?) -> Version {
@@ -83,7 +90,7 @@ spec fn is_same_winding(a: Board, b: Board) -> Bool {
 pub fn encode(wound: Board, rig: Rig?) -> Text {
   claim never panics
   claim records(result.lines(), wound, rig)
-  claim result.starts_with(signature)
+  claim has_first_line(result)
 
   var text = ""
   add_line(edit text, version_for(rig).first_line)
