@@ -452,10 +452,30 @@ test "a full disk leaves the earlier plan and preview as they were" with scenari
   })
 }
 
-test "the plan is kept if its preview can't be saved" with scenarios {
+test "a typo in the preview's folder leaves the earlier plan" with scenarios {
   with_tool(() => {
-    expect run_command("plan in.pgm --hops 2 --preview nowhere/new").exit_code == 1
-    expect run_command("replay nails.txt in.pgm").exit_code == 0
+    write_file("cross.pgm", cross)
+    expect run_command("plan cross.pgm --nails 8 --hops 3 --darkness 2000").exit_code == 0
+    expect run_command("plan cross.pgm --nails 8 --hops 2 --darkness 3000 --preview no/p.png")
+      == refusal("\"no/p.png\": no such file or folder")
+
+    report = """
+      3 hops among 8 nails at darkness 2000, with an error of 43.94%
+      The residual matches the plan's exactly.
+
+      """
+
+    expect run_command("replay nails.txt cross.pgm") == CommandResult { stdout: report }
+  })
+}
+
+test "the plan is kept if there's no room for its preview, and the message says so" with scenarios {
+  with_tool(() => {
+    write_file("dog.pgm", pgm.encode(dog.draw(200)))
+    scenarios.main_host().edit_disk(disk => { disk.free_bytes = 20_000 })
+    expect run_command("plan dog.pgm --hops 2")
+      == refusal("\"preview.png\": the disk is full, but the plan was saved")
+    expect run_command("replay nails.txt dog.pgm").exit_code == 0
   })
 }
 
