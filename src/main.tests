@@ -434,10 +434,54 @@ test "a tenth of the hops may be wasted without a word" with scenarios {
   })
 }
 
-test "an output that can't be saved is reported" with scenarios {
+test "an output that's a folder, or in none, is refused before the search" with scenarios {
+  set_time_limit(120s)
   with_tool(() => {
-    expect run_command("plan in.pgm --nails 4 --hops 1 {each("--out", "--preview")} nowhere/new")
-      == refusal("\"nowhere/new\": no such file or folder")
+    write_file("art/notes.txt", "buy nails\n")
+    expect run_command("plan in.pgm --nails 4 --hops 1").exit_code == 0
+    earlier = outputs()
+
+    (name, reason) = each(
+      ("nowhere/new", "no such file or folder"),
+      ("art/nowhere/new", "no such file or folder"),
+      ("nowhere/../new", "no such file or folder"),
+      ("nowhere/", "no such file or folder"),
+      ("in.pgm/new", "it isn't a folder"),
+      ("art", "it's a folder"),
+      ("art/", "it's a folder"),
+      (".", "it's a folder"),
+    )
+
+    named = each("--out {name}", "--preview {name}", "--out {name} --preview {name}")
+
+    // After a search, this spool would be refused.
+    spool = each("", " --ring 600 --spool 0.001")
+    expect run_command("plan in.pgm --nails 4 --hops 2 {named}{spool}")
+      == refusal("\"{name}\": {reason}")
+    expect outputs() == earlier
+  })
+}
+
+test "whichever call to the disk fails, the message says if the plan was saved" with scenarios {
+  set_time_limit(120s)
+  with_tool(() => {
+    command = "plan in.pgm --nails 4 --hops"
+    if each(true, false) { expect run_command("{command} 1").exit_code == 0 }
+    earlier = read_file("nails.txt")
+
+    last_call = 99
+    call = each(0..=last_call)
+    scenarios.main_host().edit_disk(disk => { disk.failing_calls = [call] })
+    ended = run_command("{command} 2")
+    scenarios.main_host().edit_disk(disk => {
+      expect call < last_call or not disk.failing_calls.is_empty()  // Every call has had its turn.
+      disk.failing_calls = []
+    })
+
+    if ended.exit_code != 0 {
+      expect ended.exit_code == 1 and ended.stdout == ""
+      expect ended.stderr.contains("the plan was saved") == (read_file("nails.txt") != earlier)
+    }
   })
 }
 
