@@ -25,8 +25,11 @@ None.
 - A picture's shorter side may have at most 16,384 pixels. That and the limit on hops keep the
   arithmetic within 32 bits. The limit on nails bounds the table of used chords.
 - `plan` refuses an output's file if it can't read it. `sample` only saves to a name that's free.
-- `plan` looks at its outputs' files before it plans, and again before it saves. It takes no lock,
-  so a file that another program puts there just as they're being saved can still be replaced.
+- `plan` looks at its outputs' files and folders before it plans, and again before it saves. It
+  takes no lock, so a file that another program puts there just as they're being saved can still be
+  replaced.
+- An output that's a link into a folder that doesn't exist is refused before the search too, though
+  the reason given is `access is denied`.
 - An output may be a device. One named /dev/stdout, /dev/stderr, /dev/fd/1 or /dev/fd/2 is printed,
   so it goes wherever the shell has redirected that stream, unless that's a PGM picture.
   So `-o /dev/stdout >> log` adds the plan to the log, and `1<> file` writes over the file.

@@ -82,6 +82,9 @@ A preview from an earlier version has no mark, so it's refused like any other PN
 run `plan` again. A plan or a preview that you've edited still counts as one if it begins the same.
 So a plan that you've added notes to, below its first line, is still replaced, notes and all.
 
+If either output is a folder, or is in a folder that doesn't exist, `plan` says so before it
+searches, and saves neither.
+
 ## Winding a plan
 Number the nails clockwise, from 0 at the top. The plan has six lines of header, and then one nail
 on each line. Tie on at the first, and take the thread around each of the rest in turn.

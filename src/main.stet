@@ -4,8 +4,10 @@ must only panic explicitly
 import cli
 import cores
 import error
+import file_details
 import io
 import system
+import unix { FileInfo }
 import ./board { Board, HopCount }
 import ./choice { Choice }
 import ./chord { Thread }
@@ -164,6 +166,29 @@ fn check_may_save_both(plan_path: Path, preview_path: Path) {
   check_may_save(:preview, preview_path)
 }
 
+// Refuses an output that's a folder, or is in a folder that doesn't exist.
+fn check_folder(path: Path) {
+  if io.stat(path) is some(found) {
+    if found.kind == :folder { fail io.error(path, :is_folder) }
+    return
+  }
+
+  if path.display().ends_with("/") { fail io.error(path, :missing) }
+
+  // If anything has the name, it's a link to a file that doesn't exist yet.
+  file = if io.exists(path) { file_details.resolve_link(path) } else { path }
+
+  // The limits in package.stet allow this, but not a `stat` of the folder.
+  if FileInfo.open_parent(file, :read) is :failed(reason) and reason is :missing | :not_folder {
+    fail io.error(path, reason)
+  }
+}
+
+fn check_folders(plan_path: Path, preview_path: Path) {
+  check_folder(plan_path)
+  check_folder(preview_path)
+}
+
 // `is_same_file` sees hard links, and `is_within` sees two names for a file that doesn't exist yet.
 fn clash(a: Path, b: Path) -> Bool {
   io.is_same_file(a, b) or (io.is_within(a, b) and io.is_within(b, a))
@@ -245,6 +270,7 @@ fn plan(source: cli.File?, options: PlanOptions) {
   }
 
   (plan_path, preview_path) = (options.plan_path(), options.preview_path())
+  check_folders(plan_path, preview_path)
   check_outputs_differ(plan_path, preview_path)
 
   // A chord crosses a small page every few pixels. This costs a large picture a megabyte or two.
@@ -268,7 +294,8 @@ fn plan(source: cli.File?, options: PlanOptions) {
     Choice { board: searched }
   }
 
-  // Another file may have taken either name meanwhile.
+  // A folder may have gone meanwhile, or another file may have taken either name.
+  check_folders(plan_path, preview_path)
   check_may_save_both(plan_path, preview_path)
   io.save(plan_path, plan_file.encode(wound, options.rig()))
 

@@ -99,6 +99,25 @@ for outputs in '-o to-both --preview both.txt' '-o both.txt --preview to-both'; 
   expect_exit 0 "$PROGRAM" replay both.txt
 done
 
+# An output that's a folder, or in none, costs neither earlier output.
+mkdir art
+ln -s art to-art
+ln -s nowhere/new to-nowhere
+cat nails.txt preview.png > earlier
+for name in nowhere/new nowhere/ dog.pgm/new art art/ to-art to-nowhere /dev/nowhere/new; do
+  for option in -o --preview; do
+    expect_exit 1 "$PROGRAM" plan --hops 5 $option $name
+    expect_text err "\"$name\": "
+    test ! -s out
+    cat nails.txt preview.png | cmp - earlier
+  done
+done
+
+ln -s art/new.png to-new
+expect_exit 0 "$PROGRAM" plan --hops 5 -o art/./new.txt --preview to-new
+expect_exit 0 "$PROGRAM" replay art/new.txt
+test -s art/new.png
+
 # Workers share one residual for a picture this large.
 python3 -c 'import random, sys
 sys.stdout.buffer.write(b"P5 1601 1601 255 " + random.Random(1).randbytes(1601 * 1601))' > large.pgm
