@@ -20,6 +20,8 @@ None.
 11. A chosen count has the least error of all that fit, and is the shortest that does. It has the
     nails and the preview that `--hops` gives for that count and darkness.
 12. With `--knot`, the length that I'm told is exactly the hops, the way home and the spare.
+13. When `plan` exits with 1, my earlier plan is untouched, or the message says that the plan was
+    saved.
 
 ## Other rules that a user would notice
 - A picture's shorter side may have at most 16,384 pixels. That and the limit on hops keep the
@@ -37,6 +39,9 @@ None.
   exist yet, the plan is saved and then the preview is refused.
 - Each output is saved whole or not at all, and the plan comes first. So if the preview can't be
   saved, or `plan` is killed between the two, the new plan may be beside an earlier preview.
+- A failing disk can report an error for a plan that's already in place. The message then ends
+  `but the plan was saved`, though a power cut might undo that, and no preview is saved. If the disk
+  won't say what's there either, it ends `and perhaps the plan was saved`.
 - `--workers` is a limit. There are never more workers than cores, and a small picture with few
   nails gets fewer, or just one.
 - `--hops N` gives exactly N hops. When every chord would do harm, the one that does least is taken.

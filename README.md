@@ -83,7 +83,8 @@ run `plan` again. A plan or a preview that you've edited still counts as one if 
 So a plan that you've added notes to, below its first line, is still replaced, notes and all.
 
 If either output is a folder, or is in a folder that doesn't exist, `plan` says so before it
-searches, and saves neither.
+searches, and saves neither. If the preview can't be saved for another reason, such as a full disk,
+the plan has already been replaced, and the message ends `but the plan was saved`.
 
 ## Winding a plan
 Number the nails clockwise, from 0 at the top. The plan has six lines of header, and then one nail

@@ -200,6 +200,29 @@ fn check_outputs_differ(plan_path: Path, preview_path: Path) {
   }
 }
 
+// A failure that came once the new plan had taken any earlier one's place.
+type AfterSaving { reason: LogLine }
+
+AfterSaving is Shown {
+  fn text(self) -> LogLine { "{@reason}, but the plan was saved" }
+}
+
+// A save can fail after it has replaced the file, if the disk can't sync the folder.
+fn save_plan(path: Path, text: Str) {
+  earlier = io.stat(path)
+  io.save(path, text) catch e {
+    now = io.stat(path) catch _ { fail error.other("{e}, and perhaps the plan was saved") }
+    if now?.inode != earlier?.inode { fail AfterSaving { reason: "{e}" } }
+    fail e
+  }
+}
+
+fn save_preview(plan_path: Path, preview_path: Path, preview: Picture) {
+  // A link that led nowhere before may lead to the plan now.
+  check_outputs_differ(plan_path, preview_path)
+  io.save(preview_path, png.encode(preview))
+}
+
 fn plan(source: cli.File?, options: PlanOptions) {
   // Nothing is saved until the picture has been read, and both outputs' files have passed.
   claim never uses files except [files.read, io.save]
@@ -269,6 +292,9 @@ fn plan(source: cli.File?, options: PlanOptions) {
     }
   }
 
+  // Once the plan has been saved, any failure says so.
+  claim if fails and io.save returned _ { fails AfterSaving }
+
   (plan_path, preview_path) = (options.plan_path(), options.preview_path())
   check_folders(plan_path, preview_path)
   check_outputs_differ(plan_path, preview_path)
@@ -297,13 +323,11 @@ fn plan(source: cli.File?, options: PlanOptions) {
   // A folder may have gone meanwhile, or another file may have taken either name.
   check_folders(plan_path, preview_path)
   check_may_save_both(plan_path, preview_path)
-  io.save(plan_path, plan_file.encode(wound, options.rig()))
-
-  // A link that led nowhere before may lead to the plan now.
-  check_outputs_differ(plan_path, preview_path)
+  save_plan(plan_path, plan_file.encode(wound, options.rig()))
   report = summary(wound, options.rig())
   preview = wound.preview()
-  io.save(preview_path, png.encode(preview))
+  save_preview(plan_path, preview_path, preview) catch e { fail AfterSaving { reason: "{e}" } }
+
   Console.print(report)
   if without_spool is some(better) {
     length = measure.in_metres(better.length)

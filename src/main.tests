@@ -485,6 +485,25 @@ test "whichever call to the disk fails, the message says if the plan was saved" 
   })
 }
 
+test "if a failing disk hides whether the plan was saved, the message says that" with scenarios {
+  with_tool(() => {
+    expect run_command("plan in.pgm --nails 4 --hops 1").exit_code == 0
+    earlier = read_file("nails.txt")
+
+    // The disk fails for good at some call.
+    failing_calls = [each(0..=99)] + List.filled(99, 0)
+    scenarios.main_host().edit_disk(disk => { disk.failing_calls = failing_calls })
+    ended = run_command("plan in.pgm --nails 4 --hops 2")
+    scenarios.main_host().edit_disk(disk => { disk.failing_calls = [] })
+
+    if read_file("nails.txt") == earlier {
+      expect ended.exit_code == 1 and not ended.stderr.contains("but the plan was saved")
+    } else {
+      expect ended.exit_code == 0 or ended.stderr.contains("the plan was saved")
+    }
+  })
+}
+
 test "a full disk leaves the earlier plan and preview as they were" with scenarios {
   with_tool(() => {
     expect run_command("plan in.pgm --hops 1").exit_code == 0

@@ -95,9 +95,14 @@ ln -s both.txt to-both
 for outputs in '-o to-both --preview both.txt' '-o both.txt --preview to-both'; do
   rm -f both.txt
   expect_exit 1 "$PROGRAM" plan --hops 5 $outputs
-  expect_text err 'need different files'
+  expect_text err 'need different files, but the plan was saved'
   expect_exit 0 "$PROGRAM" replay both.txt
 done
+
+expect_exit 1 "$PROGRAM" plan --hops 5 --preview /dev/full
+expect_text err '"/dev/full": the disk is full, but the plan was saved'
+expect_exit 1 "$PROGRAM" plan --hops 5 -o /dev/full
+echo 'string-art: "/dev/full": the disk is full' | cmp - err
 
 # An output that's a folder, or in none, costs neither earlier output.
 mkdir art
