@@ -756,14 +756,21 @@ test "--hops is refused if it doesn't fit the spool, and nothing is saved" with 
   })
 }
 
-test "a spool by itself has the count chosen, at the darkness for 10,000 hops" with scenarios {
+test "a spool by itself is refused" with scenarios {
+  set_time_limit(120s)
+  with_tool(() => {
+    refused = run_command("plan --ring 600 --spool 500")
+    expect refused.exit_code == 2 and refused.stdout == "" and outputs() == (none, none)
+    expect refused.stderr.contains("--spool needs --thread, --darkness or --hops")
+  })
+}
+
+test "a spool with a darkness has the count chosen" with scenarios {
   with_tool(() => {
     write_file("dog.pgm", pgm.encode(dog.draw(30)))
-    command = "plan dog.pgm --nails 8 --ring 600"
+    command = "plan dog.pgm --nails 8 --ring 600 --darkness 100"
     chosen = run_command("{command} --spool 1000000")
-    expect chosen == run_command("{command} --max-hops 10000")
-    expect number_after(chosen.stdout, "at darkness ")
-      == number_after(run_command(command).stdout, "at darkness ")
+    expect chosen.exit_code == 0 and chosen == run_command("{command} --max-hops 10000")
   })
 }
 
