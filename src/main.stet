@@ -272,6 +272,10 @@ fn plan(source: cli.File?, options: PlanOptions) {
     }
   }
 
+  // A darkness that's picked to suit some count of hops is never for a plan that a spool cuts
+  // short.
+  claim before planner.thread_for(_, hops) { options.metres is none or options.hops == hops }
+
   // The report and the preview are of that plan.
   claim before summary(wound, rig) { plan_file.encode(wound, rig) returned _ }
   claim before png.encode(shown) {
