@@ -43,7 +43,9 @@ picture needs 7 MB, and 2 MB more for each further worker. slow/load.py times tw
 ## Your ring, thread and spool
 With `--ring`, the report says how much thread the plan takes. A hop takes the straight distance
 between its nails, to the nearest millimetre, and 5 mm to go round the nail. `--thread` and
-`--spool` need `--ring`, and take digits, with up to three more after a point.
+`--spool` need `--ring`, and take digits, with up to three more after a point. `--spool` also needs
+one of `--thread`, `--darkness` and `--hops`, since the default darkness suits a count that may not
+fit.
 
     906 hops among 240 nails at darkness 1250, with an error of 30.34%
     It takes 499.814 m of thread on a 600 mm ring.

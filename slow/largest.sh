@@ -15,5 +15,5 @@ cd "$folder"
 
 "$PROGRAM" plan --nails 4096 --hops 100000
 "$PROGRAM" replay nails.txt
-"$PROGRAM" plan --nails 4096 --max-hops 100000 --ring 10000 --spool 500000 --knot 10000
+"$PROGRAM" plan --nails 4096 --max-hops 100000 --darkness 50 --ring 10000 --spool 500000 --knot 10000
 "$PROGRAM" replay nails.txt

@@ -42,7 +42,7 @@ data PlanOptions {
   darkness: Thread?,  // how much a thread darkens a pixel, of 10000 (default to suit the picture)
   diameter: Diameter?,  // the ring's diameter, to learn how much thread the plan takes
   thickness: Thickness?,  // the thread's thickness, which sets the darkness (needs --ring)
-  metres: Metres?,  // how much thread there is (needs --ring)
+  metres: Metres?,  // how much thread there is (needs --ring, and --thread, --darkness or --hops)
   knot: Spare?,  // bring the thread home to nail 0, with this much to spare (needs --ring)
   workers: Workers?,  // the most workers to score the chords with (default one for each core)
 }
@@ -50,6 +50,8 @@ data PlanOptions {
     thickness is none or diameter is not none, "--thread needs --ring",
     thickness is none or darkness is none, "--thread can't go with --darkness",
     metres is none or diameter is not none, "--spool needs --ring",
+    metres is none or thickness is not none or darkness is not none or hops is not none,
+    "--spool needs --thread, --darkness or --hops",
     knot is none or diameter is not none, "--knot needs --ring"
 
 Command is cli.Cli

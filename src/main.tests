@@ -646,6 +646,7 @@ test "options that can't go together, or that need a ring, are refused" with sce
       "--thread 0.15",
       "--ring 600 --thread 0.15 --darkness 1250",
       "--spool 500",
+      "--spool 500 --hops 5",
       "--knot 300",
       "--knot 0",
     ] {
@@ -720,11 +721,12 @@ test "only a real thread that's darker than 2,500 calls for a smaller picture" w
 test "a spool that's out of range or badly written is refused" with scenarios {
   with_tool(() => {
     for metres in ["0", "1000000.001", ".5", "5.", "0.7030", "1,000"] {
-      expect run_command("plan in.pgm --ring 20 --spool {metres}").exit_code == 2
+      expect run_command("plan in.pgm --ring 20 --darkness 500 --spool {metres}").exit_code == 2
     }
 
     for metres in ["0.001", "1000000"] {
-      expect run_command("plan in.pgm --ring 20 --spool {metres} --max-hops 1").exit_code == 0
+      command = "plan in.pgm --ring 20 --darkness 500 --spool {metres} --max-hops 1"
+      expect run_command(command).exit_code == 0
     }
   })
 }
@@ -756,10 +758,9 @@ test "--hops is refused if it doesn't fit the spool, and nothing is saved" with 
   })
 }
 
-test "a spool by itself is refused" with scenarios {
-  set_time_limit(120s)
+test "a spool is refused without a thread, a darkness or a count" with scenarios {
   with_tool(() => {
-    refused = run_command("plan --ring 600 --spool 500")
+    refused = run_command("plan --ring 600 --spool 500{each("", " --max-hops 5", " --knot 300")}")
     expect refused.exit_code == 2 and refused.stdout == "" and outputs() == (none, none)
     expect refused.stderr.contains("--spool needs --thread, --darkness or --hops")
   })
@@ -889,7 +890,8 @@ test "--hops has to fit the spool with its tail, whose line comes before the adv
 
 test "a knot that's more than the spool has is refused, and nothing is saved" with scenarios {
   with_tool(() => {
-    expect run_command("plan in.pgm --ring 50 --knot 300 --spool 0.299{each("", " --hops 0")}")
+    given = each("--darkness 500", "--hops 0")
+    expect run_command("plan in.pgm --ring 50 --knot 300 --spool 0.299 {given}")
       == refusal("the knot takes 0.300 m of thread, which is more than the spool has")
     expect outputs() == (none, none)
   })
