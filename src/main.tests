@@ -914,3 +914,21 @@ test "a knot may take the whole spool, and what more would do includes a tail" w
     expect run_command("{command} --spool 0.435").stdout.contains("an error of 31.18%")
   })
 }
+
+const stopped = "The search stopped at 10,000 hops. Try a higher --max-hops.\n"
+
+test "plan says when the count stopped at the default limit, and replay doesn't" with scenarios {
+  set_time_limit(120s)
+  with_tool(() => {
+    report = """
+      10,000 hops among 240 nails at darkness 100, with an error of 28.90%
+      It takes 13,777.140 m of thread on a 1500 mm ring.
+
+      """
+
+    expect run_command("plan --ring 1500 --thread 0.03 --spool 100000")
+      == CommandResult { stdout: report + stopped }
+    expect run_command("replay nails.txt").stdout
+      == "{report}The residual matches the plan's exactly.\n"
+  })
+}
