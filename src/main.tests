@@ -932,3 +932,34 @@ test "plan says when the count stopped at the default limit, and replay doesn't"
       == "{report}The residual matches the plan's exactly.\n"
   })
 }
+
+// Each hop takes 1 from the one pixel's darkness, and 15 mm of thread.
+test "the default limit is mentioned just when all of its hops are kept" with scenarios {
+  set_time_limit(120s)
+  with_tool(() => {
+    darkness = each(9999, 10_000)
+    write_file("dot.pgm", "P2 1 1 10000 {10_000 - darkness}")
+    (options, most_kept, is_default) = each(
+      ("--thread 0.001", 10_000, true),
+      ("--thread 0.001 --knot 300", 10_000, true),
+      ("--darkness 1 --spool 150", 10_000, true),
+      ("--darkness 1 --spool 149.999", 9999, true),
+      ("--thread 0.001 --max-hops 10000", 10_000, false),
+      ("--thread 0.001 --max-hops 10001", 10_000, false),
+    )
+
+    report = run_command("plan dot.pgm --nails 2 --ring 10 {options}").stdout
+    kept = min(darkness, most_kept)
+    expect report.starts_with("{kept.with_commas()} hops")
+    expect report.ends_with(stopped) == (is_default and kept == 10_000)
+  })
+}
+
+test "an exact count of 10,000 isn't called a limit" with scenarios {
+  with_tool(() => {
+    write_file("dot.pgm", "P2 1 1 9 0")
+    options = each("--darkness 1", "--thread 0.001 --hops 10000", "--spool 150 --hops 10000")
+    report = run_command("plan dot.pgm --nails 2 --ring 10 {options}").stdout
+    expect report.starts_with("10,000 hops") and not report.contains(stopped)
+  })
+}
