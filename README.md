@@ -58,6 +58,8 @@ fit.
   shortest. Its default darkness is that of `--hops N`, and it takes a little longer.
 - With `--spool`, only the plans that fit are compared. If that changes the count, the report says
   what the best plan would take, as above. `--hops` stays exact, and is refused if it doesn't fit.
+- If the count is chosen with no `--max-hops`, and all 10,000 hops are kept, the report of `plan`
+  ends `The search stopped at 10,000 hops. Try a higher --max-hops.`
 
 ## Tying off
 With `--knot`, which needs `--ring`, the thread ends in a tail. That goes from the last nail round

@@ -331,6 +331,7 @@ fn plan(source: cli.File?, options: PlanOptions) {
   check_may_save_both(plan_path, preview_path)
   save_plan(plan_path, plan_file.encode(wound, options.rig()))
   report = summary(wound, options.rig())
+  kept_hops = wound.hops()
   preview = wound.preview()
   save_preview(plan_path, preview_path, preview) catch e { fail AfterSaving { reason: "{e}" } }
 
@@ -340,7 +341,7 @@ fn plan(source: cli.File?, options: PlanOptions) {
     Console.print("With {length}, the error would be {percent(better.error)}.")
   }
 
-  advise(options, thread, idle_hops)
+  advise(options, thread, kept_hops, idle_hops)
 }
 
 spec fn is_real_darkness(wound: Board, options: PlanOptions) -> Bool {
@@ -367,7 +368,7 @@ fn check_fits(wound: Board, spool: Spool?) {
   }
 }
 
-fn advise(options: PlanOptions, thread: Thread, idle_hops: Size) {
+fn advise(options: PlanOptions, thread: Thread, kept_hops: Size, idle_hops: Size) {
   // A few idle hops are normal, as the thread moves to where it's needed.
   if not options.chooses_count() and idle_hops > options.hops_to_search() / 10 {
     idle = idle_hops.with_commas()
@@ -379,6 +380,10 @@ fn advise(options: PlanOptions, thread: Thread, idle_hops: Size) {
       and thread > measure.coarse_darkness {
     side = measure.suitable_side(thickness, diameter)
     Console.print("Shrink the picture to about {side} pixels for this thread.")
+  }
+
+  if options.chooses_count() and options.max_hops is none and kept_hops == default_hops {
+    Console.print("The search stopped at {kept_hops.with_commas()} hops. Try a higher --max-hops.")
   }
 }
 
