@@ -815,6 +815,27 @@ test "replay reports a plan's tail, and refuses a length that leaves it out" wit
   })
 }
 
+test "replay ignores blank lines after the last nail, but not in its place" with scenarios {
+  with_tool(() => {
+    write_file("cross.pgm", cross)
+    write_file("tied.txt", "{tied_plan}\n \t\n".replace("\n", "\r\n"))
+    report = """
+      3 hops among 8 nails at darkness 2000, with an error of 43.94%
+      It takes 0.886 m of thread on a 200 mm ring.
+      That includes 0.286 m to go anticlockwise to nail 0 and tie off.
+      The residual matches the plan's exactly.
+
+      """
+
+    expect run_command("replay tied.txt cross.pgm") == CommandResult { stdout: report }
+
+    plain = edited_plan.replace("plan 2", "plan 1").replace("ring 200\nlength 307\n", "")
+    write_file("short.txt", plain.replace("\n3\n", "\n\n"))
+    expect run_command("replay short.txt cross.pgm")
+      == refusal("short.txt: line 10 should be another nail on the ring")
+  })
+}
+
 test "with a knot, plan and replay include the tail" with scenarios {
   set_time_limit(120s)
   with_tool(() => {
