@@ -49,10 +49,12 @@ pub fn Problem.message(self) -> LogLine {
   }
 }
 
-// Whether a file's lines are the plan of a board, on that rig if there is one.
+// Whether a file's lines are the plan of a board, on that rig if there is one. Any lines after the
+// last nail have only spaces and tabs.
 pub spec fn records(lines: [List<u8>], wound: Board, rig: Rig?) -> Bool {
   start = version_for(rig).header_lines
-  lines.size == start + wound.path.size
+  end = start + wound.path.size
+  lines.size >= end
     and lines[0] == version_for(rig).first_line
     and lines[1] == "picture " + digest_of(wound.image.darknesses())
     and lines[2] == "residual " + digest_of(wound.job().residual(wound.path))
@@ -67,7 +69,10 @@ pub spec fn records(lines: [List<u8>], wound: Board, rig: Rig?) -> Bool {
       true
     })
     and lines[start] == "0"
-    and every hop, nail in wound.path { lines[start + hop].parse_digits(10) == nail }
+    and (every hop, nail in wound.path { lines[start + hop].parse_digits(10) == nail })
+    and every at in end..lines.size {
+      every byte in lines[at] { byte == ' ' or byte == '\t' }
+    }
 }
 
 spec fn has_number(line: [u8], label: [u8], value: Int) -> Bool {
@@ -90,6 +95,7 @@ spec fn is_same_winding(a: Board, b: Board) -> Bool {
 pub fn encode(wound: Board, rig: Rig?) -> Text {
   claim never panics
   claim records(result.lines(), wound, rig)
+  claim result.lines().size == version_for(rig).header_lines + wound.path.size
   claim has_first_line(result)
 
   var text = ""

@@ -50,6 +50,27 @@ test "a plan replays with either kind of line ending" {
     == Plan { board: wound_board(), rig: Rig { diameter: 600, knot: 50 } }
 }
 
+fn each_version() -> Text { each(saved, saved_for_ring, saved_with_knot) }
+
+test "blank lines after the last nail change nothing" {
+  text = each_version()
+  blanks = each("\n", " ", "\t\n", "\n\n \t \n\n", "\n".repeat(1000))
+  expect replay((text + blanks).replace("\n", each("\n", "\r\n")), grey_square())
+    == replay(text, grey_square())
+}
+
+test "a blank line anywhere else is refused" {
+  var lines = each_version().lines().map(line => "{line}\n")
+  lines.insert(each(0..lines.size), each("\n", " \t\n"))
+  expect replay(lines.join("") + each("", "\n"), grey_square()) fails _
+}
+
+test "nothing else may follow the last nail, even after a blank line" {
+  more = each("0", " 0", "the end", "\u{c}", "\u{a0}", "\r ")
+  text = each_version() + each("", "\n") + more + each("", "\n\n")
+  expect replay(text, grey_square()) fails :wrong_length
+}
+
 type Few = Int where 2 <= it <= 30
 
 test "a replay gives back the planner's board" (
