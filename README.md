@@ -92,7 +92,8 @@ the plan has already been replaced, and the message ends `but the plan was saved
 
 ## Winding a plan
 Number the nails clockwise, from 0 at the top. The plan has six lines of header, and then one nail
-on each line. Tie on at the first, and take the thread around each of the rest in turn.
+on each line. Tie on at the first, and take the thread around each of the rest in turn. After the
+last nail, `replay` ignores any lines that are empty or have only spaces and tabs.
 
 With `--ring`, the plan begins `string-art plan 2`, and its header has two more lines: `ring` and
 `length`, both in millimetres. The length leaves nothing for tying on and off. With `--knot`, the
@@ -150,8 +151,10 @@ a sound command isn't refused are only tested.
 - A saved plan's text replays on its picture, to the same ring, knot and nails and exactly the same
   residual. A replay only accepts a file whose digests are those of the picture and of what its
   nails leave. Any ring or knot has to be in range, and the length what the nails and any tail take.
-  `replay` only reports a match for the two files that it was given. A plan that's sent to
-  /dev/stdout has the report after it, and doesn't replay until that's removed.
+  `replay` only reports a match for the two files that it was given.
+- A plan still replays with any number of lines after its last nail that have only spaces and tabs,
+  or nothing, and is refused with any other line there. So a plan that's sent to /dev/stdout, which
+  has the report after it, doesn't replay until that's removed.
 - Each of the preview's grey levels is that of the thread on its pixel. Writing them into the PNG
   is only tested.
 - A chord runs from one nail's pixel to the other's with no gap, within three quarters of a pixel of

@@ -186,13 +186,14 @@ pub fn replay(file: Str, take image: Picture) -> Plan {
   }
 
   start = version.header_lines
-  if lines.size != start + 1 + hops { fail Problem.wrong_length }
+  end = start + 1 + hops
+  if lines.size < end or not lines[end..].all(line => is_blank(line)) { fail Problem.wrong_length }
   if lines[start] != "0" { fail Problem.bad_line(start + 1, "nail 0") }
   if picture_digest(image) != recorded_picture { fail Problem.other_picture }
 
   var wound = Board(image, nail_count, thread)
   spec job = wound.job()
-  for at in start + 1..lines.size {
+  for at in start + 1..end {
     invariant wound.path.size == at - start, wound.job() == job
     invariant every hop, nail in wound.path { lines[start + hop].parse_digits(10) == nail }
 
@@ -218,6 +219,8 @@ pub fn replay(file: Str, take image: Picture) -> Plan {
 
   Plan { board: wound, rig }
 }
+
+fn is_blank(line: [u8]) -> Bool { line.all(byte => byte == ' ' or byte == '\t') }
 
 // Returns what follows the label on a line of the header. Lines are numbered from 1.
 fn field(lines: [Str], line: Size, label: Str) -> Str? {
