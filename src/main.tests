@@ -783,7 +783,7 @@ test "a spool may leave no hops, and its line comes before the advice" with scen
       0 hops among 4 nails at darkness 5000, with an error of 48.79%
       It takes 0.000 m of thread on a 50 mm ring.
       With 0.095 m, the error would be 31.18%.
-      Shrink the picture to about 1 pixels for this thread.
+      Shrink the picture to about 1 pixel for this thread.
 
       """
 
@@ -794,6 +794,22 @@ test "a spool may leave no hops, and its line comes before the advice" with scen
 
 const tied_plan =
   edited_plan.replace("plan 2", "plan 3").replace("length 307", "length 886\nknot 50")
+
+test "a side of one is \"1 pixel\"" with scenarios {
+  with_tool(() => {
+    write_file("cross.pgm", cross)
+    write_file("nails.txt", tied_plan.replace("\n", "\r\n"))
+    report = """
+      1 hop among 8 nails at darkness 5000, with an error of 45.14%
+      It takes 0.015 m of thread on a 10 mm ring.
+      Shrink the picture to about 1 pixel for this thread.
+
+      """
+
+    expect run_command("plan cross.pgm --nails 8 --hops 1 --ring 10 --thread 1")
+      == CommandResult { stdout: report }
+  })
+}
 
 test "replay reports a plan's tail, and refuses a length that leaves it out" with scenarios {
   with_tool(() => {
