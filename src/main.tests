@@ -811,6 +811,24 @@ test "a side of one is \"1 pixel\"" with scenarios {
   })
 }
 
+test "in any report, a noun is singular just when its count is 1" with scenarios {
+  with_tool(() => {
+    write_file("cross.pgm", cross)
+    options = "--nails {each(2, 11)} --hops {each(0, 1, 21)} --ring {each(10, 11)} --thread 1"
+    words = run_command("plan cross.pgm {options}").stdout.words().list()
+    var counted = 0
+    for at in 1..words.size {
+      if words[at - 1].parse_digits(10) is some(count)
+          and ["hop", "nail", "pixel"].any(noun => words[at].starts_with(noun)) {
+        expect words[at].ends_with("s") == (count != 1)
+        counted += 1
+      }
+    }
+
+    expect counted == 3
+  })
+}
+
 test "replay reports a plan's tail, and refuses a length that leaves it out" with scenarios {
   with_tool(() => {
     write_file("cross.pgm", cross)
