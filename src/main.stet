@@ -379,7 +379,8 @@ fn advise(options: PlanOptions, thread: Thread, kept_hops: Size, idle_hops: Size
       and options.diameter is some(diameter)
       and thread > measure.coarse_darkness {
     side = measure.suitable_side(thickness, diameter)
-    Console.print("Shrink the picture to about {side} pixels for this thread.")
+    unit = if side == 1 { "pixel" } else { "pixels" }
+    Console.print("Shrink the picture to about {side} {unit} for this thread.")
   }
 
   if options.chooses_count() and options.max_hops is none and kept_hops == default_hops {
