@@ -33,6 +33,9 @@ picture, aren't noticed.
 | `--knot`, the spare millimetres for a knot at nail 0 | 0 to 10,000, in whole numbers | |
 | `--workers`, the most to use | 1 or more | one for each core |
 
+An option that's given twice takes its last value. Far more nails than the picture's rim has pixels
+can give a poor plan. The rim has about three times as many as the side.
+
 Darkness is the share of a pixel that the thread hides. If a 500-pixel picture is wound a meter
 wide, a pixel is 2 mm, so a 0.1 mm thread has a darkness of 500.
 
@@ -42,10 +45,12 @@ picture needs 7 MB, and 2 MB more for each further worker. slow/load.py times tw
 
 ## Your ring, thread and spool
 With `--ring`, the report says how much thread the plan takes. A hop takes the straight distance
-between its nails, to the nearest millimetre, and 5 mm to go round the nail. `--thread` and
-`--spool` need `--ring`, and take digits, with up to three more after a point. `--spool` also needs
-one of `--thread`, `--darkness` and `--hops`, since the default darkness suits a count that may not
-fit.
+between its nails, to the nearest millimetre, and 5 mm to go round the nail. A distance within
+0.001 mm of a half may round either way.
+
+`--thread` and `--spool` need `--ring`, and take digits, with up to three more after a point.
+`--spool` also needs one of `--thread`, `--darkness` and `--hops`, since the default darkness suits
+a count that may not fit.
 
     906 hops among 240 nails at darkness 1250, with an error of 30.34%
     It takes 499.814 m of thread on a 600 mm ring.

@@ -746,6 +746,16 @@ test "a short spool changes the count, and the report says what more would do" w
   })
 }
 
+test "an option that's given twice takes its last value" with scenarios {
+  with_tool(() => {
+    write_file("cross.pgm", cross)
+    expect run_command("{coarse_cross} --spool 0.702 --spool 0.703")
+      == CommandResult { stdout: coarse_cross_report }
+    expect run_command("{coarse_cross} --spool 0.703 --spool 0.702")
+      == refusal("the plan takes 0.703 m of thread, which is more than the spool has")
+  })
+}
+
 test "--hops is refused if it doesn't fit the spool, and nothing is saved" with scenarios {
   with_tool(() => {
     write_file("cross.pgm", cross)
