@@ -147,6 +147,7 @@ a sound command isn't refused are only tested.
   over, taking pi as 3.1416. That it goes clockwise when both ways are equal, and the
   `That includes` line, are only tested.
 - With `--thread`, a saved plan's darkness is the one given by the formula above.
+- With `--spool`, the default darkness is only used for the count that `--hops` asks for.
 - A score is the fall in the sum of the squared residuals, with repeats counted as above. It's the
   same from either end and never rises.
 - After every hop of a plan or a replay, each pixel's residual is exactly the picture's darkness
@@ -172,6 +173,9 @@ a sound command isn't refused are only tested.
   or a preview's mark, as the case may be, unless the name is that of standard output or error.
 - Every plan and preview that's saved begins that way, so it passes the check of a later run. That
   the mark's bytes are the text entry described above is only tested.
+- Once the plan's save has succeeded, `plan` can only fail with the error that's kept for that case.
+  That it's worded `the plan was saved` is only tested. So are the early refusal of a folder or a
+  missing one, and what's said if the plan's own save fails after replacing the file.
 
 The proofs trust Stet's compiler and library, including that a parallel loop has a plain loop's
 result. `stet prove` also assumes that the scoring function which a share is given returns. The one
@@ -193,4 +197,5 @@ that the planner gives it is proved to.
   AVX-512, and the planner gives the same digest as Wasm and as JavaScript. It hasn't run on ARM.
 - Reading a PGM's pixels, refusing a damaged one, reading the options, which of them have the count
   chosen, the default darkness, the number of workers, that the two outputs are different files,
-  outputs that are links or devices, the report, the messages and the exit codes are tested.
+  outputs that are links or devices, the report and its advice, the messages and the exit codes are
+  tested.
