@@ -31,7 +31,7 @@ test "sample saves the dog" with scenarios {
 
 test "sample doesn't overwrite a picture" with scenarios {
   with_tool(() => {
-    expect run_command("sample in.pgm").exit_code == 1
+    expect run_command("sample in.pgm") == refusal("\"in.pgm\": it already exists")
     expect read_file("in.pgm") == stroke
   })
 }
@@ -59,7 +59,7 @@ test "no output overwrites the picture or the other output" with scenarios {
     expect run_command("plan in.pgm {option} ./in.pgm") == not_replaced("./in.pgm", noun)
     expect run_command("plan in.pgm --out new --preview ./new")
       == refusal("the plan and the preview need different files")
-    expect read_file("in.pgm") == stroke
+    expect read_file("in.pgm") == stroke and read_file("new") is none
   })
 }
 
@@ -359,6 +359,65 @@ test "replay accepts a plan only for its own picture, and as it was saved" with 
     write_file("plan", saved_text("plan").replace("nails 4", "nails 2"))
     expect run_command("replay plan in.pgm")
       == refusal("plan: line 8 should be another nail on the ring")
+  })
+}
+
+// The square in its middle leaves out one column on the left, and two on the right.
+const wide = """
+  P2
+  8 5
+  1000
+  0 900 900 300 900 900 0 0
+  0 900 700 200 900 900 0 0
+  0 100 400 500 800 900 0 0
+  0 900 900 900 250 900 0 0
+  0 900 900 900 600 900 0 0
+
+  """
+
+const wide_plan = """
+  string-art plan 1
+  picture f6fd2b6405ad9296ad9d4c22da46a74fd1d38dd9df9f3d613bae4d0cbd0c581e
+  residual 4420d09f865781572c5d148a3e49fc223c59b4ff581f9f877cb07f4b9513b4e9
+  nails 7
+  darkness 3527
+  hops 4
+  0
+  3
+  5
+  1
+  2
+
+  """
+
+test "a wide picture's plan is of its middle square, and of no other picture" with scenarios {
+  with_tool(() => {
+    write_file("wide.pgm", wide)
+    write_file("cross.pgm", cross)
+    report = """
+      4 hops among 7 nails at darkness 3527, with an error of 27.60%
+      No chord helped at 1 of the hops. Try a lower darkness, or fewer hops with --darkness 3527.
+
+      """
+
+    expect run_command("plan wide.pgm --nails 7 --hops 4 --workers 3 -o wide.txt")
+      == CommandResult { stdout: report }
+    expect run_command("replay wide.txt cross.pgm")
+      == refusal("wide.txt: it was planned for another picture")
+    expect read_file("wide.txt") == wide_plan
+  })
+}
+
+test "a white picture gets the palest thread, and no advice to lower it" with scenarios {
+  with_tool(() => {
+    write_file("white.pgm", "P2\n3 3\n9\n9 9 9\n9 9 9\n9 9 9\n")
+    report = """
+      3 hops among 4 nails at darkness 1, with an error of 0.01%
+      No chord helped at 3 of the hops. Try fewer hops with --darkness 1.
+
+      """
+
+    expect run_command("plan white.pgm --nails 4 --hops 3") == CommandResult { stdout: report }
   })
 }
 
@@ -955,8 +1014,14 @@ test "--hops has to fit the spool with its tail, whose line comes before the adv
 
 test "a knot that's more than the spool has is refused, and nothing is saved" with scenarios {
   with_tool(() => {
-    given = each("--darkness 500", "--hops 0")
-    expect run_command("plan in.pgm --ring 50 --knot 300 --spool 0.299 {given}")
+    write_file("cross.pgm", cross)
+    given = each(
+      "in.pgm --ring 50 --darkness 500",
+      "in.pgm --ring 50 --hops 0",
+      "cross.pgm --nails 8 --ring 200 --darkness 2000",
+    )
+
+    expect run_command("plan {given} --knot 300 --spool 0.299")
       == refusal("the knot takes 0.300 m of thread, which is more than the spool has")
     expect outputs() == (none, none)
   })
@@ -977,6 +1042,39 @@ test "a knot may take the whole spool, and what more would do includes a tail" w
     command = "plan bar.pgm --nails 4 --ring 50 --darkness 5000 --max-hops 12 --knot 300"
     expect run_command("{command} --spool {each("0.3", "0.434")}").stdout == report
     expect run_command("{command} --spool 0.435").stdout.contains("an error of 31.18%")
+  })
+}
+
+test "a count whose hops fit the spool is passed over if its tail doesn't" with scenarios {
+  with_tool(() => {
+    write_file("cross.pgm", cross)
+    report = """
+      2 hops among 8 nails at darkness 2000, with an error of 47.95%
+      It takes 0.460 m of thread on a 200 mm ring.
+      That includes 0.050 m to tie off at nail 0.
+      With 2.255 m, the error would be 16.01%.
+
+      """
+
+    command = "plan cross.pgm --nails 8 --max-hops 12 --darkness 2000 --ring 200 --knot 50"
+    expect run_command("{command} --spool 100 --spool 0.885") == CommandResult { stdout: report }
+  })
+}
+
+// One hop is best, but it's shorter to hop back across the ring than to go round it.
+test "a short spool may get more hops than the best plan has" with scenarios {
+  with_tool(() => {
+    write_file("dot.pgm", "P2\n1 1\n10000\n9860\n")
+    report = """
+      2 hops among 2 nails at darkness 100, with an error of 0.60%
+      It takes 1.210 m of thread on a 600 mm ring.
+      That includes 0.000 m to tie off at nail 0.
+      With 1.548 m, the error would be 0.40%.
+
+      """
+
+    command = "plan dot.pgm --nails 2 --max-hops 5 --darkness 100 --ring 600 --knot 0"
+    expect run_command("{command} --spool 1.21") == CommandResult { stdout: report }
   })
 }
 
