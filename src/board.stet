@@ -1,7 +1,7 @@
 // A ring of nails over a picture, the thread that's been wound on it, and the darkness still owed.
 must only panic explicitly
 
-import ./chord { Chord, Thread }
+import ./chord { Chord, ThreadDarkness }
 import ./picture { Darkness, Picture, Side, black }
 import ./residual { Residual }
 import ./ring { Nail, NailCount, Point }
@@ -13,7 +13,7 @@ pub type HopCount = Int where 0 <= it <= max_hops, "has to be from 0 to 100000"
 
 pub type Board {
   pub readonly image: Frozen<Picture>,  // Copies of a board share it.
-  pub readonly thread: Thread,
+  pub readonly darkness: ThreadDarkness,
   pub readonly nail_count: NailCount,
   points: List<Point>,
 
@@ -39,17 +39,17 @@ pub type Board {
   }
 
 pub spec fn Board.job(self) -> Job {
-  Job { image: @image, nail_count: @nail_count, thread: @thread }
+  Job { image: @image, nail_count: @nail_count, darkness: @darkness }
 }
 
 // Ties the thread to nail 0.
-pub fn Board.new(take image: Picture, nail_count: NailCount, thread: Thread) -> Board {
+pub fn Board.new(take image: Picture, nail_count: NailCount, darkness: ThreadDarkness) -> Board {
   claim never panics
-  claim result.path == [0], result.job() == Job { image: old image, nail_count, thread }
+  claim result.path == [0], result.job() == Job { image: old image, nail_count, darkness }
 
   points = ring.nail_points(image.side, nail_count)
   owed = Residual(image)
-  Board { image: Frozen.of(image), thread, nail_count, points, path: [0], residual: owed }
+  Board { image: Frozen.of(image), darkness, nail_count, points, path: [0], residual: owed }
 }
 
 pub fn Board.make_room(edit self, hops: HopCount) {
@@ -66,7 +66,7 @@ pub inline fn Board.chord(self, from: Nail, to: Nail) -> Chord {
   require from < @nail_count, to < @nail_count
   claim result == @job().chord(from, to)
 
-  Chord(@image.side, @points[from], @points[to], @thread)
+  Chord(@image.side, @points[from], @points[to], @darkness)
 }
 
 pub proof fn Board.sum_is_owed(self, line: Chord, count: Int) {
@@ -90,8 +90,8 @@ pub fn Board.first_hops(take self, hops: HopCount) -> Board {
   claim result.path == (old @path)[..hops + 1], result.job() == old @job()
 
   if hops == @hops() { return self }
-  (path, nail_count, thread) = (copy @path, @nail_count, @thread)
-  var wound = Board(@into_picture(), nail_count, thread)
+  (path, nail_count, darkness) = (copy @path, @nail_count, @darkness)
+  var wound = Board(@into_picture(), nail_count, darkness)
   for hop in 1..hops + 1 { wound.wind(path[hop]) }
   wound
 }

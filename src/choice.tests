@@ -1,5 +1,5 @@
 import ./board { HopCount }
-import ./chord { Thread }
+import ./chord { ThreadDarkness }
 import ./dog
 import ./measure { Rig }
 import ./picture { Darkness, Picture, black }
@@ -7,8 +7,8 @@ import ./pictures { flat }
 import ./planner
 import ./ring { NailCount }
 
-fn planned(image: Picture, nails: NailCount, thread: Thread, hops: HopCount) -> Board {
-  planner.plan(image, nails, thread, hops, 1).board
+fn planned(image: Picture, nails: NailCount, darkness: ThreadDarkness, hops: HopCount) -> Board {
+  planner.plan(image, nails, darkness, hops, 1).board
 }
 
 // A model of the choice. It plans each count afresh, and squares every residual in the ring.
@@ -24,8 +24,13 @@ fn model_error(wound: Board) -> Int {
   squares
 }
 
-fn every_plan(image: Picture, nails: NailCount, thread: Thread, max_hops: HopCount) -> List<Board> {
-  List.filled_by(max_hops + 1, hops => planned(image, nails, thread, hops))
+fn every_plan(
+  image: Picture,
+  nails: NailCount,
+  darkness: ThreadDarkness,
+  max_hops: HopCount,
+) -> List<Board> {
+  List.filled_by(max_hops + 1, hops => planned(image, nails, darkness, hops))
 }
 
 fn least_error(plans: [Board]) -> Board {
@@ -52,7 +57,7 @@ test "the choice matches the model" (
   side: Few,
   pattern: List<Darkness>,
   other_nails: Few,
-  thread: Thread,
+  darkness: ThreadDarkness,
   max_hops: Few,
   beyond_spare: u8?,
   knot: u8?,
@@ -61,7 +66,7 @@ test "the choice matches the model" (
     if pattern.is_empty() { Darkness(0) } else { pattern[at % pattern.size] }
   })
 
-  plans = every_plan(pictures.of(side, pixels), other_nails + 1, thread, max_hops)
+  plans = every_plan(pictures.of(side, pixels), other_nails + 1, darkness, max_hops)
   rig = Rig { diameter: 10, knot }
   spool = beyond_spare.map(length => Spool { length: Int(length) + (knot else 0), rig })
   expect choose(plans[max_hops], spool) == model_choice(plans, spool)

@@ -8,7 +8,7 @@ import ./picture { Side, black }
 import ./ring { Coordinate, Point }
 
 // How much a level thread darkens a pixel.
-pub type Thread = Int where 1 <= it <= black, "has to be from 1 to 10000"
+pub type ThreadDarkness = Int where 1 <= it <= black, "has to be from 1 to 10000"
 
 // A black thread on the diagonal, which is black times the square root of 2.
 pub const max_ink = 14_143
@@ -33,7 +33,7 @@ pub type Chord {
   claim @along + @steps < @side, @across < @side
   claim 0 <= @across * one + one / 2 + @steps * @slope < @side * one
 
-pub inline fn Chord.new(side: Side, a: Point, b: Point, thread: Thread) -> Chord {
+pub inline fn Chord.new(side: Side, a: Point, b: Point, darkness: ThreadDarkness) -> Chord {
   require a.x < side, a.y < side, b.x < side, b.y < side
   claim never panics
   claim result.side == side
@@ -45,15 +45,15 @@ pub inline fn Chord.new(side: Side, a: Point, b: Point, thread: Thread) -> Chord
   (low, high) = if from.x <= to.x { (from, to) } else { (to, from) }
   (steps, rise) = (high.x - low.x, high.y - low.y)
   slope = rise.sign() * (rise.abs() * one / max(steps, 1))
-  Chord { side, is_steep, along: low.x, across: low.y, slope, steps, ink: ink_of(thread, slope) }
+  Chord { side, is_steep, along: low.x, across: low.y, slope, steps, ink: ink_of(darkness, slope) }
 }
 
 fn transposed(point: Point) -> Point { Point { x: point.y, y: point.x } }
 
 // A slanted thread is longer in each pixel than a level one, and so darkens it more.
-fn ink_of(thread: Thread, slope: Slope) -> Ink {
+fn ink_of(darkness: ThreadDarkness, slope: Slope) -> Ink {
   length_of_step = (one * one + slope * slope).isqrt()
-  (thread * length_of_step + one / 2) / one
+  (darkness * length_of_step + one / 2) / one
 }
 
 // Returns the first pixel's position across, with a half added so that later ones round to nearest.
@@ -85,10 +85,10 @@ pub spec fn Chord.ink_on(self, x: Int, y: Int) -> Int {
 // The rules take their chords from this module, so these say what one looks like. It runs from nail
 // to nail with no gap, within three quarters of a pixel of the true line, and is never paler than
 // its thread.
-pub proof fn runs_from_nail_to_nail(side: Side, a: Point, b: Point, thread: Thread) {
+pub proof fn runs_from_nail_to_nail(side: Side, a: Point, b: Point, darkness: ThreadDarkness) {
   require a.x < side, a.y < side, b.x < side, b.y < side
 
-  spec line = Chord(side, a, b, thread)
+  spec line = Chord(side, a, b, darkness)
   spec ends = (line.point(0), line.point(line.steps))
   claim ends == (a, b) or ends == (b, a)
   claim every step in 0..line.steps {
@@ -108,7 +108,7 @@ pub proof fn runs_from_nail_to_nail(side: Side, a: Point, b: Point, thread: Thre
     }
   }
 
-  claim line.ink >= thread
+  claim line.ink >= darkness
 }
 
 // How far across a point is from the line through two others, times the steps between those.

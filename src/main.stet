@@ -10,7 +10,7 @@ import system
 import unix { FileInfo }
 import ./board { Board, HopCount }
 import ./choice { Choice }
-import ./chord { Thread }
+import ./chord { ThreadDarkness }
 import ./dog
 import ./measure { Metres, Rig, Spare, Spool, Tail, Thickness }
 import ./pgm
@@ -34,12 +34,13 @@ type Command =
   | sample(file: cli.File)                      // save the sample dog as a new PGM file
 
 data PlanOptions {
-  out: cli.File?,  // where to save the plan (default nails.txt)
-  preview: cli.File?,  // where to save the preview, as a PNG (default preview.png)
+  out: cli.File?,          // where to save the plan (default nails.txt)
+  preview: cli.File?,      // where to save the preview, as a PNG (default preview.png)
   nails: NailCount = 240,  // how many nails the ring has
-  hops: HopCount?,  // how many chords to wind (default 10000)
-  max_hops: HopCount?,  // wind the count of chords, up to this, that has the least error
-  darkness: Thread?,  // how much a thread darkens a pixel, of 10000 (default to suit the picture)
+  hops: HopCount?,         // how many chords to wind (default 10000)
+  max_hops: HopCount?,     // wind the count of chords, up to this, that has the least error
+  // how much a thread darkens a pixel, of 10000 (default to suit the picture)
+  darkness: ThreadDarkness?,
   diameter: Diameter?,  // the ring's diameter, to learn how much thread the plan takes
   thickness: Thickness?,  // the thread's thickness, which sets the darkness (needs --ring)
   metres: Metres?,  // how much thread there is (needs --ring, and --thread, --darkness or --hops)
@@ -78,9 +79,9 @@ fn PlanOptions.rig(self) -> Rig? { Rig { diameter: try @diameter, knot: @knot } 
 
 fn PlanOptions.spool(self) -> Spool? { Spool { length: (try @metres).count, rig: try @rig() } }
 
-fn PlanOptions.thread_for(self, image: Picture) -> Thread {
+fn PlanOptions.darkness_for(self, image: Picture) -> ThreadDarkness {
   (some(thickness), some(diameter)) = (@thickness, @diameter) else {
-    return @darkness else planner.thread_for(image, @hops_to_search())
+    return @darkness else planner.suitable_darkness(image, @hops_to_search())
   }
 
   measure.darkness(thickness, image.side, diameter)
@@ -257,7 +258,7 @@ fn plan(source: cli.File?, options: PlanOptions) {
       and rig?.diameter == options.diameter
       and rig?.knot == options.knot
       and wound.nail_count == options.nails
-      and wound.thread == (options.darkness else wound.thread)
+      and wound.darkness == (options.darkness else wound.darkness)
       and is_real_darkness(wound, options)
       and wound.job().is_plan(wound.path)
       and if options.chooses_count() {
@@ -276,7 +277,7 @@ fn plan(source: cli.File?, options: PlanOptions) {
 
   // A darkness that's picked to suit some count of hops is never for a plan that a spool cuts
   // short.
-  claim before planner.thread_for(_, hops) { options.metres is none or options.hops == hops }
+  claim before planner.suitable_darkness(_, hops) { options.metres is none or options.hops == hops }
 
   // The report and the preview are of that plan.
   claim before summary(wound, rig) { plan_file.encode(wound, rig) returned _ }
@@ -315,9 +316,9 @@ fn plan(source: cli.File?, options: PlanOptions) {
   workers = min(cores.count(), planner.most_useful_workers(image.side, options.nails))
   cores.at_most(workers)
   hops = options.hops_to_search()
-  thread = options.thread_for(image)
+  darkness = options.darkness_for(image)
   check_spare_fits(options.spool())
-  outcome = planner.plan(image, options.nails, thread, hops, workers)
+  outcome = planner.plan(image, options.nails, darkness, hops, workers)
   Outcome { board: searched, idle_hops } = take outcome
   Choice { board: wound, without_spool } = if options.chooses_count() {
     choice.choose(searched, options.spool())
@@ -341,12 +342,12 @@ fn plan(source: cli.File?, options: PlanOptions) {
     Console.print("With {length}, the error would be {percent(better.error)}.")
   }
 
-  advise(options, thread, kept_hops, idle_hops)
+  advise(options, darkness, kept_hops, idle_hops)
 }
 
 spec fn is_real_darkness(wound: Board, options: PlanOptions) -> Bool {
   (some(thickness), some(diameter)) = (options.thickness, options.diameter) else return true
-  measure.darkness(thickness, wound.image.side, diameter) == wound.thread
+  measure.darkness(thickness, wound.image.side, diameter) == wound.darkness
 }
 
 // Even a plan of no hops takes the spare.
@@ -368,16 +369,16 @@ fn check_fits(wound: Board, spool: Spool?) {
   }
 }
 
-fn advise(options: PlanOptions, thread: Thread, kept_hops: Size, idle_hops: Size) {
+fn advise(options: PlanOptions, darkness: ThreadDarkness, kept_hops: Size, idle_hops: Size) {
   // A few idle hops are normal, as the thread moves to where it's needed.
   if not options.chooses_count() and idle_hops > options.hops_to_search() / 10 {
     idle = idle_hops.with_commas()
-    Console.print("No chord helped at {idle} of the hops. Try {remedy(options, thread)}.")
+    Console.print("No chord helped at {idle} of the hops. Try {remedy(options, darkness)}.")
   }
 
   if options.thickness is some(thickness)
       and options.diameter is some(diameter)
-      and thread > measure.coarse_darkness {
+      and darkness > measure.coarse_darkness {
     side = measure.suitable_side(thickness, diameter)
     unit = if side == 1 { "pixel" } else { "pixels" }
     Console.print("Shrink the picture to about {side} {unit} for this thread.")
@@ -388,12 +389,12 @@ fn advise(options: PlanOptions, thread: Thread, kept_hops: Size, idle_hops: Size
   }
 }
 
-fn remedy(options: PlanOptions, thread: Thread) -> Text {
+fn remedy(options: PlanOptions, darkness: ThreadDarkness) -> Text {
   if options.thickness is not none { return "--max-hops in place of --hops" }
 
   // Without --darkness, fewer hops would get a darker thread, and might waste more.
-  fewer = "fewer hops with --darkness {thread}"
-  if thread > 1 { "a lower darkness, or {fewer}" } else { fewer }
+  fewer = "fewer hops with --darkness {darkness}"
+  if darkness > 1 { "a lower darkness, or {fewer}" } else { fewer }
 }
 
 fn replay(file: cli.File, source: cli.File?) {
@@ -424,7 +425,8 @@ spec fn has_replayed(file: cli.File, source: cli.File?) -> Bool {
 fn summary(wound: Board, rig: Rig?) -> Text {
   hops = wound.hops().with_noun("hop", "hops")
   miss = percent(wound.error())
-  line = "{hops} among {wound.nail_count} nails at darkness {wound.thread}, with an error of {miss}"
+  line =
+    "{hops} among {wound.nail_count} nails at darkness {wound.darkness}, with an error of {miss}"
   real = rig else return line
   "{line}\n{thread_report(wound, real)}"
 }

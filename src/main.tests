@@ -461,7 +461,7 @@ test "all advice can be followed, and fewer hops never waste more" (
   side: Few,
   nails: Few,
   hops: Few,
-  darkness: Thread?,
+  darkness: ThreadDarkness?,
 ) with scenarios {
   with_tool(() => {
     write_file("dog.pgm", pgm.encode(dog.draw(side)))
@@ -681,7 +681,7 @@ test "a chosen count has the plan and the preview that --hops gives for it" (
   side: Few,
   nails: Few,
   max_hops: Few,
-  darkness: Thread?,
+  darkness: ThreadDarkness?,
 ) with scenarios {
   with_tool(() => {
     write_file("dog.pgm", pgm.encode(dog.draw(side)))

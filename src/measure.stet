@@ -2,7 +2,7 @@
 must only panic explicitly
 
 import ./board { max_hops }
-import ./chord { Thread }
+import ./chord { ThreadDarkness }
 import ./picture { Side, black }
 import ./ring { Diameter, Nail, NailCount }
 import ./rules
@@ -30,15 +30,15 @@ pub Thousandths is FromText {
 pub type Thickness = Thousandths where 1 <= it.count <= 5000, "has to be from 0.001 to 5"
 
 // Returns the share of a pixel that a thread hides, or none if that's no darkness or over black.
-pub fn darkness(thickness: Thickness, side: Side, diameter: Diameter) -> Thread? {
+pub fn darkness(thickness: Thickness, side: Side, diameter: Diameter) -> ThreadDarkness? {
   // It's the nearest whole number to this over the diameter, and halves go up.
   spec exact = 10 * thickness.count * side
-  claim every thread: Thread {
-    (result == thread) == ((2 * thread - 1) * diameter <= 2 * exact < (2 * thread + 1) * diameter)
+  claim every whole: ThreadDarkness {
+    (result == whole) == ((2 * whole - 1) * diameter <= 2 * exact < (2 * whole + 1) * diameter)
   }
 
   width = 1000 * diameter
-  Thread.of((black * thickness.count * side + width / 2) / width)
+  ThreadDarkness.of((black * thickness.count * side + width / 2) / width)
 }
 
 // A thread that's darker than this is too coarse for its picture's pixels.

@@ -59,7 +59,7 @@ pub spec fn records(lines: [List<u8>], wound: Board, rig: Rig?) -> Bool {
     and lines[1] == "picture " + digest_of(wound.image.darknesses())
     and lines[2] == "residual " + digest_of(wound.job().residual(wound.path))
     and has_number(lines[3], "nails ", wound.nail_count)
-    and has_number(lines[4], "darkness ", wound.thread)
+    and has_number(lines[4], "darkness ", wound.darkness)
     and has_number(lines[5], "hops ", wound.hops())
     and (if rig is some(real) {
       has_number(lines[6], "ring ", real.diameter)
@@ -103,7 +103,7 @@ pub fn encode(wound: Board, rig: Rig?) -> Text {
   add_line(edit text, "picture {picture_digest(wound.image)}")
   add_line(edit text, "residual {residual_digest(wound)}")
   add_number(edit text, "nails ", wound.nail_count)
-  add_number(edit text, "darkness ", wound.thread)
+  add_number(edit text, "darkness ", wound.darkness)
   add_number(edit text, "hops ", wound.hops())
   if rig is some(real) {
     add_number(edit text, "ring ", real.diameter)
@@ -169,7 +169,7 @@ pub fn replay(file: Str, take image: Picture) -> Plan {
   recorded_picture = field(lines, 2, "picture ") else fail Problem.bad_line(2, "picture DIGEST")
   recorded_residual = field(lines, 3, "residual ") else fail Problem.bad_line(3, "residual DIGEST")
   nail_count = number(lines, 4, "nails ", 2, ring.max_nails, "nails N, from 2 to 4096")
-  thread = number(lines, 5, "darkness ", 1, picture.black, "darkness N, from 1 to 10000")
+  darkness = number(lines, 5, "darkness ", 1, picture.black, "darkness N, from 1 to 10000")
   hops = number(lines, 6, "hops ", 0, board.max_hops, "hops N, from 0 to 100000")
   var rig: Rig? = none, length = 0
   if version != :plain {
@@ -191,7 +191,7 @@ pub fn replay(file: Str, take image: Picture) -> Plan {
   if lines[start] != "0" { fail Problem.bad_line(start + 1, "nail 0") }
   if picture_digest(image) != recorded_picture { fail Problem.other_picture }
 
-  var wound = Board(image, nail_count, thread)
+  var wound = Board(image, nail_count, darkness)
   spec job = wound.job()
   for at in start + 1..end {
     invariant wound.path.size == at - start, wound.job() == job

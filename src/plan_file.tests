@@ -1,4 +1,4 @@
-import ./chord { Thread }
+import ./chord { ThreadDarkness }
 import ./dog
 import ./pictures
 import ./planner
@@ -76,11 +76,11 @@ type Few = Int where 2 <= it <= 30
 test "a replay gives back the planner's board" (
   side: Few,
   nails: Few,
-  thread: Thread,
+  darkness: ThreadDarkness,
   hops: u8,
   rig: Rig?,
 ) {
-  planned = planner.plan(dog.draw(side), nails, thread, hops, 3).board
+  planned = planner.plan(dog.draw(side), nails, darkness, hops, 3).board
   expect replay(encode(planned, rig), dog.draw(side)) == Plan { board: planned, rig }
 }
 

@@ -8,7 +8,7 @@ import parallel
 import cpu/simd
 import cpu/simd512
 import ./board { Board, HopCount }
-import ./chord { Thread }
+import ./chord { ThreadDarkness }
 import ./picture { Darkness, Picture, Side }
 import ./ring { Nail, NailCount }
 import ./rules { Job }
@@ -70,14 +70,14 @@ fn Uses.add(edit self, from: Nail, to: Nail) {
   @path = proof_only(@path + [to])
 }
 
-// Returns a thread that, over this many hops, lays about as much darkness as the ring is owed. A
+// Returns the darkness of a thread that, over this many hops, lays about what the ring is owed. A
 // darker one would finish the picture early, and a lighter one would leave it pale.
-pub fn thread_for(image: Picture, hops: HopCount) -> Thread {
+pub fn suitable_darkness(image: Picture, hops: HopCount) -> ThreadDarkness {
   var owed = 0, row = List.filled(image.side, Darkness(0))
   for y in 0..image.side {
     image.read_row(y, edit row)
     margin = ring.margin(image.side, y)
-    for darkness in row[margin..image.side - margin] { owed += darkness }
+    for pixel in row[margin..image.side - margin] { owed += pixel }
   }
 
   // The search favors long chords, which average about nine tenths of the ring's width.
@@ -99,7 +99,7 @@ pub data Outcome {
 pub fn plan(
   take image: Picture,
   nail_count: NailCount,
-  thread: Thread,
+  darkness: ThreadDarkness,
   hops: HopCount,
   workers: Workers,
   max_copied_side: Int = default_max_copied_side,
@@ -109,12 +109,12 @@ pub fn plan(
   claim terminates
   claim result.board.hops() == hops
   claim result.board.image == old image
-  claim result.board.nail_count == nail_count, result.board.thread == thread
+  claim result.board.nail_count == nail_count, result.board.darkness == darkness
   claim result.board.job().is_plan(result.board.path)
   claim result.idle_hops == result.board.job().idle_hops(result.board.path)
 
   has_copies = image.side <= max_copied_side
-  var crew = Crew(Board(image, nail_count, thread), hops, min(workers, nail_count), has_copies)
+  var crew = Crew(Board(image, nail_count, darkness), hops, min(workers, nail_count), has_copies)
   var idle_hops: Size = 0
   spec job = crew.boards[0].job()
   for hop in 0..hops {
@@ -125,7 +125,7 @@ pub fn plan(
 
   proof job.has_one_plan(
     crew.board().path,
-    plain_plan(job.image, nail_count, thread, hops).board.path,
+    plain_plan(job.image, nail_count, darkness, hops).board.path,
   )
   Outcome { board: crew.into_board(), idle_hops }
 }
@@ -161,7 +161,7 @@ fn Crew.new(take unwound: Board, hops: HopCount, count: ShareCount, has_copies: 
   claim result.boards[0] == old unwound, result.last_winner is none
 
   nail_count = unwound.nail_count
-  scale = likely_scores(unwound.image.side, unwound.thread, hops)
+  scale = likely_scores(unwound.image.side, unwound.darkness, hops)
   var boards: List<Board> = [unwound]
   while has_copies and boards.size < count { boards.push(copy boards[0]) }
 
@@ -181,8 +181,8 @@ spec fn Crew.board(self) -> Board { with_hop(@boards[0], @last_winner) }
 
 // The best chord would be a diameter over black. The worst that's likely is over white, and has a
 // few times its share of the thread.
-fn likely_scores(side: Side, thread: Thread, hops: HopCount) -> Scale {
-  Scale(-8 * thread * thread * (hops + side), 2 * thread * picture.black * side)
+fn likely_scores(side: Side, darkness: ThreadDarkness, hops: HopCount) -> Scale {
+  Scale(-8 * darkness * darkness * (hops + side), 2 * darkness * picture.black * side)
 }
 
 // Has each worker nominate the best of its share, and reduces the nominees in the workers' order.
@@ -364,14 +364,14 @@ fn Crew.into_board(take self) -> Board {
 fn plain_plan(
   take image: Picture,
   nail_count: NailCount,
-  thread: Thread,
+  darkness: ThreadDarkness,
   hops: HopCount,
 ) -> Outcome {
-  spec job = Job { image: old image, nail_count, thread }
+  spec job = Job { image: old image, nail_count, darkness }
   claim never panics
   claim result.board.hops() == hops, is_progress(job, result.board, result.idle_hops)
 
-  var wound = Board(image, nail_count, thread), uses = Uses(nail_count), idle_hops: Size = 0
+  var wound = Board(image, nail_count, darkness), uses = Uses(nail_count), idle_hops: Size = 0
   for hop in 0..hops {
     invariant uses.is_for(wound), wound.hops() == hop, is_progress(job, wound, idle_hops)
 

@@ -20,16 +20,16 @@ fn model_pixels(side: Int, a: Point, b: Point) -> List<Int> {
   )
 }
 
-fn model_ink(thread: Int, a: Point, b: Point) -> Int {
+fn model_ink(darkness: Int, a: Point, b: Point) -> Int {
   (wide, tall) = ((a.x - b.x).abs(), (a.y - b.y).abs())
   slope = min(wide, tall) * 65_536 / max(max(wide, tall), 1)
-  (thread * (65_536 * 65_536 + slope * slope).isqrt() + 32_768) / 65_536
+  (darkness * (65_536 * 65_536 + slope * slope).isqrt() + 32_768) / 65_536
 }
 
 fn model_plan(
   image: Picture,
   nail_count: NailCount,
-  thread: Int,
+  darkness: Int,
   hops: Int,
 ) -> (List<Int>, List<Int>) {
   points = ring.nail_points(image.side, nail_count)
@@ -39,7 +39,7 @@ fn model_plan(
     var best: (Int, Int)? = none
     for to in 0..nail_count {
       if to == from { continue }
-      ink = model_ink(thread, points[from], points[to])
+      ink = model_ink(darkness, points[from], points[to])
       var repeats = 0, gain = 0
       for i in 0..hop {
         if (path[i], path[i + 1]) == (from, to) or (path[i], path[i + 1]) == (to, from) {
@@ -58,7 +58,7 @@ fn model_plan(
 
     (next, _) = best else panic("no other nail")
     for at in model_pixels(image.side, points[from], points[next]) {
-      residual[at] -= model_ink(thread, points[from], points[next])
+      residual[at] -= model_ink(darkness, points[from], points[next])
     }
 
     path.push(next)
@@ -79,7 +79,7 @@ test "any number of workers matches the model" (
   side: Few,
   pattern: List<Darkness>,
   other_nails: Few,
-  thread: Thread,
+  darkness: ThreadDarkness,
   hops: Few,
   workers: Workers,
   max_copied_side: Few,
@@ -89,8 +89,8 @@ test "any number of workers matches the model" (
   })
 
   image = pictures.of(side, pixels)
-  expect outcome(plan(image, other_nails + 1, thread, hops, workers, max_copied_side))
-    == model_plan(image, other_nails + 1, thread, hops)
+  expect outcome(plan(image, other_nails + 1, darkness, hops, workers, max_copied_side))
+    == model_plan(image, other_nails + 1, darkness, hops)
 }
 
 test "the dog's plan matches the model, past the point where chords help" {
@@ -127,19 +127,19 @@ test "a white picture gets only the shortest chords" {
 
 test "a plan may have no hops" { expect plan(flat(3, black), 2, 1, 0, 1).board.path == [0] }
 
-test "the chosen thread lays about as much darkness as the picture has" {
+test "a thread of the suitable darkness lays about as much as the picture has" {
   set_time_limit(120s)
   image = flat(60, each(2000, 8000))
   hops = each(200, 800)
-  wound = plan(image, 40, thread_for(image, hops), hops, 1).board
+  wound = plan(image, 40, suitable_darkness(image, hops), hops, 1).board
   laid = pictures.darknesses(wound.preview()).sum()
   owed = 2827 * Int(image.darkness(0))  // That many pixels are inside the ring.
   expect 8 * owed < 10 * laid < 12 * owed
 }
 
-test "a thread can be chosen for any picture" {
-  expect thread_for(flat(9, 0), 10_000) == 1
-  expect thread_for(flat(9, black), each(0, 1)) == black
+test "any picture has a suitable darkness" {
+  expect suitable_darkness(flat(9, 0), 10_000) == 1
+  expect suitable_darkness(flat(9, black), each(0, 1)) == black
 }
 
 test "hops are idle once the picture is dark enough" {

@@ -1,4 +1,4 @@
-import ./chord { Thread }
+import ./chord { ThreadDarkness }
 import ./pictures
 import ./ring { Point }
 
@@ -19,9 +19,9 @@ fn grainy(side: Side) -> Picture {
   pictures.of(side, List.filled_by(side * side, at => u16(at * at * 7919 % (black + 1))))
 }
 
-fn between(side: Side, ends: (u8, u8, u8, u8), thread: Thread) -> Chord {
+fn between(side: Side, ends: (u8, u8, u8, u8), darkness: ThreadDarkness) -> Chord {
   from = Point { x: ends.0 % side, y: ends.1 % side }
-  Chord(side, from, Point { x: ends.2 % side, y: ends.3 % side }, thread)
+  Chord(side, from, Point { x: ends.2 % side, y: ends.3 % side }, darkness)
 }
 
 test "a sum takes each of the chord's pixels once" {
@@ -35,19 +35,19 @@ type Repeats = Int where 0 <= it <= 20
 // A dark thread spills after a few repeats.
 test "sums and subtractions match the plain ones" (
   side: Small,
-  thread: Thread,
+  darkness: ThreadDarkness,
   turns: List<((u8, u8, u8, u8), Repeats)>,
 ) {
   var owed = Residual(grainy(side)), plain = pictures.darknesses(grainy(side))
   for (ends, repeats) in turns {
-    line = between(side, ends, thread)
+    line = between(side, ends, darkness)
     for _ in 0..repeats {
       owed.subtract(line)
       plain_subtract(edit plain, line)
     }
 
     for (other, _) in turns.first_items(8) {
-      crossing = between(side, other, thread)
+      crossing = between(side, other, darkness)
       expect owed.sum(crossing) == plain_total(plain, crossing)
     }
   }

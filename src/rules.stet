@@ -3,13 +3,13 @@
 // everything out afresh from the picture and the path.
 part proofs/rules
 
-import ./chord { Chord, Thread }
+import ./chord { Chord, ThreadDarkness }
 import ./measure { Rig, Spool }
 import ./picture { Picture, black }
 import ./ring { Diameter, Nail, NailCount }
 
 // All that a plan depends on, but for its length.
-pub spec data Job { image: Picture, nail_count: NailCount, thread: Thread }
+pub spec data Job { image: Picture, nail_count: NailCount, darkness: ThreadDarkness }
 
 pub spec fn Job.chord(self, from: Nail, to: Nail) -> Chord {
   opaque
@@ -21,7 +21,7 @@ pub spec fn Job.chord(self, from: Nail, to: Nail) -> Chord {
     side,
     ring.nail_point(side, @nail_count, from),
     ring.nail_point(side, @nail_count, to),
-    @thread,
+    @darkness,
   )
 }
 

@@ -21,7 +21,7 @@ spec fn is_progress(job: Job, wound: Board, idle_hops: Int) -> Bool {
 
 // The board that winding a path gives, down to where its pixels have spilled.
 spec fn wound_along(job: Job, path: [Nail]) -> Board? {
-  if path.size < 2 { return Board(job.image, job.nail_count, job.thread) }
+  if path.size < 2 { return Board(job.image, job.nail_count, job.darkness) }
   before = try wound_along(job, path[..path.size - 1])
   to = path[path.size - 1]
   if to >= before.nail_count or to == before.current_nail() or before.hops() == board.max_hops {
