@@ -18,13 +18,14 @@ pub data Choice {
 pub data Forgone { length: Size, error: Int }
 
 // Of the counts of a board's hops that fit the spool, keeps the one that leaves the least error.
-pub fn choose(take searched: Board, spool: Spool?) -> Choice {
+pub fn choose(take searched: Board, maybe_spool: Spool?) -> Choice {
   spec job = old searched.job()
   spec max_hops = old searched.hops()
-  proved require searched.job().is_plan(searched.path), rules.fits(spool, searched.nail_count, [0])
+  proved require searched.job().is_plan(searched.path),
+    rules.fits(maybe_spool, searched.nail_count, [0])
   claim never panics
   claim terminates
-  claim result.board.job() == job, job.is_best_plan(result.board.path, max_hops, spool)
+  claim result.board.job() == job, job.is_best_plan(result.board.path, max_hops, maybe_spool)
 
   path = copy searched.path
   var wound = searched.first_hops(0)
@@ -33,12 +34,12 @@ pub fn choose(take searched: Board, spool: Spool?) -> Choice {
   proof job.best_count_is_best_plan(path, none, best)
   wound = wound.first_hops(best)
 
-  limit = spool else return Choice { board: wound }
-  kept = best_count(improvements, limit.counts_that_fit(wound.nail_count, path))
-  proof job.best_count_is_best_plan(path, spool, kept)
+  spool = maybe_spool else return Choice { board: wound }
+  kept = best_count(improvements, spool.counts_that_fit(wound.nail_count, path))
+  proof job.best_count_is_best_plan(path, maybe_spool, kept)
   if kept == best { return Choice { board: wound } }
 
-  length = measure.length(limit.rig, wound.nail_count, wound.path)
+  length = measure.length(spool.rig, wound.nail_count, wound.path)
   without_spool = Forgone { length, error: wound.error() }
 
   // The plan that fits may be the longer one, if it ends nearer to nail 0.

@@ -39,12 +39,12 @@ fn least_error(plans: [Board]) -> Board {
 
 fn length_of(wound: Board, rig: Rig) -> Size { measure.length(rig, wound.nail_count, wound.path) }
 
-fn model_choice(plans: [Board], spool: Spool?) -> Choice {
+fn model_choice(plans: [Board], maybe_spool: Spool?) -> Choice {
   best = least_error(plans)
-  limit = spool else return Choice { board: best }
-  kept = least_error(plans.filter(wound => length_of(wound, limit.rig) <= limit.length))
+  spool = maybe_spool else return Choice { board: best }
+  kept = least_error(plans.filter(wound => length_of(wound, spool.rig) <= spool.length))
   if kept == best { return Choice { board: kept } }
-  without_spool = Forgone { length: length_of(best, limit.rig), error: best.error() }
+  without_spool = Forgone { length: length_of(best, spool.rig), error: best.error() }
   Choice { board: kept, without_spool }
 }
 

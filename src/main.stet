@@ -12,7 +12,7 @@ import ./board { Board, HopCount }
 import ./choice { Choice }
 import ./chord { ThreadDarkness }
 import ./dog
-import ./measure { Metres, Rig, Spare, Spool, Tail, Thickness }
+import ./measure { Rig, Spare, Spool, SpoolLength, Tail, Thickness }
 import ./pgm
 import ./picture { Picture }
 import ./plan_file
@@ -41,17 +41,18 @@ data PlanOptions {
   max_hops: HopCount?,     // wind the count of chords, up to this, that has the least error
   // how much a thread darkens a pixel, of 10000 (default to suit the picture)
   darkness: ThreadDarkness?,
-  diameter: Diameter?,  // the ring's diameter, to learn how much thread the plan takes
+  diameter: Diameter?,    // the ring's diameter, to learn how much thread the plan takes
   thickness: Thickness?,  // the thread's thickness, which sets the darkness (needs --ring)
-  metres: Metres?,  // how much thread there is (needs --ring, and --thread, --darkness or --hops)
-  knot: Spare?,  // bring the thread home to nail 0, with this much to spare (needs --ring)
+  // how much thread there is (needs --ring, and --thread, --darkness or --hops)
+  spool_length: SpoolLength?,
+  knot: Spare?,       // bring the thread home to nail 0, with this much to spare (needs --ring)
   workers: Workers?,  // the most workers to score the chords with (default one for each core)
 }
   where hops is none or max_hops is none, "--max-hops can't go with --hops",
     thickness is none or diameter is not none, "--thread needs --ring",
     thickness is none or darkness is none, "--thread can't go with --darkness",
-    metres is none or diameter is not none, "--spool needs --ring",
-    metres is none or thickness is not none or darkness is not none or hops is not none,
+    spool_length is none or diameter is not none, "--spool needs --ring",
+    spool_length is none or thickness is not none or darkness is not none or hops is not none,
     "--spool needs --thread, --darkness or --hops",
     knot is none or diameter is not none, "--knot needs --ring"
 
@@ -61,7 +62,7 @@ PlanOptions is cli.Cli {
   out as "-o --out",
   diameter as "--ring MM",
   thickness as "--thread MM",
-  metres as "--spool M",
+  spool_length as "--spool M",
   knot as "--knot MM"
 }
 
@@ -70,14 +71,16 @@ fn PlanOptions.plan_path(self) -> Path { @out?.path() else "nails.txt" }
 fn PlanOptions.preview_path(self) -> Path { @preview?.path() else "preview.png" }
 
 fn PlanOptions.chooses_count(self) -> Bool {
-  @hops is none and (@max_hops is not none or @thickness is not none or @metres is not none)
+  @hops is none and (@max_hops is not none or @thickness is not none or @spool_length is not none)
 }
 
 fn PlanOptions.hops_to_search(self) -> HopCount { @hops else @max_hops else default_hops }
 
 fn PlanOptions.rig(self) -> Rig? { Rig { diameter: try @diameter, knot: @knot } }
 
-fn PlanOptions.spool(self) -> Spool? { Spool { length: (try @metres).count, rig: try @rig() } }
+fn PlanOptions.spool(self) -> Spool? {
+  Spool { length: (try @spool_length).count, rig: try @rig() }
+}
 
 fn PlanOptions.darkness_for(self, image: Picture) -> ThreadDarkness {
   (some(thickness), some(diameter)) = (@thickness, @diameter) else {
@@ -269,15 +272,18 @@ fn plan(source: cli.File?, options: PlanOptions) {
   }
 
   // It takes no more thread than the spool has.
-  claim before plan_file.encode(wound, rig) {
-    if options.metres is some(metres) {
-      rig is some(real) and rules.thread_used(real, wound.nail_count, wound.path) <= metres.count
+  claim before plan_file.encode(wound, maybe_rig) {
+    if options.spool_length is some(length) {
+      maybe_rig is some(rig)
+        and rules.thread_used(rig, wound.nail_count, wound.path) <= length.count
     }
   }
 
   // A darkness that's picked to suit some count of hops is never for a plan that a spool cuts
   // short.
-  claim before planner.suitable_darkness(_, hops) { options.metres is none or options.hops == hops }
+  claim before planner.suitable_darkness(_, hops) {
+    options.spool_length is none or options.hops == hops
+  }
 
   // The report and the preview are of that plan.
   claim before summary(wound, rig) { plan_file.encode(wound, rig) returned _ }
@@ -312,7 +318,7 @@ fn plan(source: cli.File?, options: PlanOptions) {
   image = read_picture(source)
   check_may_save_both(plan_path, preview_path)
 
-  if options.workers is some(limit) { cores.at_most(limit) }
+  if options.workers is some(most_workers) { cores.at_most(most_workers) }
   workers = min(cores.count(), planner.most_useful_workers(image.side, options.nails))
   cores.at_most(workers)
   hops = options.hops_to_search()
@@ -351,19 +357,19 @@ spec fn is_real_darkness(wound: Board, options: PlanOptions) -> Bool {
 }
 
 // Even a plan of no hops takes the spare.
-fn check_spare_fits(spool: Spool?) {
-  if spool is some(limit) and limit.rig.knot is some(spare) and spare > limit.length {
+fn check_spare_fits(maybe_spool: Spool?) {
+  if maybe_spool is some(spool) and spool.rig.knot is some(spare) and spare > spool.length {
     needed = system.unquoted_line(measure.in_metres(spare))
     fail error.other("the knot takes {needed} of thread, which is more than the spool has")
   }
 }
 
-fn check_fits(wound: Board, spool: Spool?) {
-  claim succeeds == rules.fits(spool, wound.nail_count, wound.path)
+fn check_fits(wound: Board, maybe_spool: Spool?) {
+  claim succeeds == rules.fits(maybe_spool, wound.nail_count, wound.path)
 
-  limit = spool else return
-  length = measure.length(limit.rig, wound.nail_count, wound.path)
-  if length > limit.length {
+  spool = maybe_spool else return
+  length = measure.length(spool.rig, wound.nail_count, wound.path)
+  if length > spool.length {
     needed = system.unquoted_line(measure.in_metres(length))
     fail error.other("the plan takes {needed} of thread, which is more than the spool has")
   }
@@ -422,13 +428,13 @@ spec fn has_replayed(file: cli.File, source: cli.File?) -> Bool {
     and plan_file.replay(text, image) returned _
 }
 
-fn summary(wound: Board, rig: Rig?) -> Text {
+fn summary(wound: Board, maybe_rig: Rig?) -> Text {
   hops = wound.hops().with_noun("hop", "hops")
   miss = percent(wound.error())
   line =
     "{hops} among {wound.nail_count} nails at darkness {wound.darkness}, with an error of {miss}"
-  real = rig else return line
-  "{line}\n{thread_report(wound, real)}"
+  rig = maybe_rig else return line
+  "{line}\n{thread_report(wound, rig)}"
 }
 
 fn thread_report(wound: Board, rig: Rig) -> Text {

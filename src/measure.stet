@@ -117,7 +117,7 @@ pub fn length(rig: Rig, nail_count: NailCount, path: [Nail]) -> Size {
 }
 
 // This is typed in metres, so it counts millimetres.
-pub type Metres = Thousandths
+pub type SpoolLength = Thousandths
   where 1 <= it.count <= 1_000_000_000, "has to be from 0.001 to 1000000"
 
 // How much thread there is, and the rig that it's for.

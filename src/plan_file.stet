@@ -27,14 +27,14 @@ pub fn has_first_line(file: [u8]) -> Bool {
   })
 }
 
-fn version_for(rig: Rig?) -> Version {
-  real = rig else return :plain
-  if real.knot is none { :with_ring } else { :with_knot }
+fn version_for(maybe_rig: Rig?) -> Version {
+  rig = maybe_rig else return :plain
+  if rig.knot is none { :with_ring } else { :with_knot }
 }
 
 pub type Problem =
   | bad_line(number: Int, expected: Literal)
-  | wrong_length
+  | wrong_line_count
   | other_picture
   | other_residual
   | other_length
@@ -42,7 +42,7 @@ pub type Problem =
 pub fn Problem.message(self) -> LogLine {
   match self {
     :bad_line(number, expected) => "line {number} should be {expected}"
-    :wrong_length => "it should list one more nail than it has hops"
+    :wrong_line_count => "it should list one more nail than it has hops"
     :other_picture => "it was planned for another picture"
     :other_residual => "its nails don't leave the residual that it records"
     :other_length => "its nails don't take the length that it records"
@@ -51,20 +51,20 @@ pub fn Problem.message(self) -> LogLine {
 
 // Whether a file's lines are the plan of a board, on that rig if there is one. Any lines after the
 // last nail have only spaces and tabs.
-pub spec fn records(lines: [List<u8>], wound: Board, rig: Rig?) -> Bool {
-  start = version_for(rig).header_lines
+pub spec fn records(lines: [List<u8>], wound: Board, maybe_rig: Rig?) -> Bool {
+  start = version_for(maybe_rig).header_lines
   end = start + wound.path.size
   lines.size >= end
-    and lines[0] == version_for(rig).first_line
+    and lines[0] == version_for(maybe_rig).first_line
     and lines[1] == "picture " + digest_of(wound.image.darknesses())
     and lines[2] == "residual " + digest_of(wound.job().residual(wound.path))
     and has_number(lines[3], "nails ", wound.nail_count)
     and has_number(lines[4], "darkness ", wound.darkness)
     and has_number(lines[5], "hops ", wound.hops())
-    and (if rig is some(real) {
-      has_number(lines[6], "ring ", real.diameter)
-        and has_number(lines[7], "length ", rules.thread_used(real, wound.nail_count, wound.path))
-        and (if real.knot is some(spare) { has_number(lines[8], "knot ", spare) } else { true })
+    and (if maybe_rig is some(rig) {
+      has_number(lines[6], "ring ", rig.diameter)
+        and has_number(lines[7], "length ", rules.thread_used(rig, wound.nail_count, wound.path))
+        and (if rig.knot is some(spare) { has_number(lines[8], "knot ", spare) } else { true })
     } else {
       true
     })
@@ -92,23 +92,23 @@ spec fn is_same_winding(a: Board, b: Board) -> Bool {
   }
 }
 
-pub fn encode(wound: Board, rig: Rig?) -> Text {
+pub fn encode(wound: Board, maybe_rig: Rig?) -> Text {
   claim never panics
-  claim records(result.lines(), wound, rig)
-  claim result.lines().size == version_for(rig).header_lines + wound.path.size
+  claim records(result.lines(), wound, maybe_rig)
+  claim result.lines().size == version_for(maybe_rig).header_lines + wound.path.size
   claim has_first_line(result)
 
   var text = ""
-  add_line(edit text, version_for(rig).first_line)
+  add_line(edit text, version_for(maybe_rig).first_line)
   add_line(edit text, "picture {picture_digest(wound.image)}")
   add_line(edit text, "residual {residual_digest(wound)}")
   add_number(edit text, "nails ", wound.nail_count)
   add_number(edit text, "darkness ", wound.darkness)
   add_number(edit text, "hops ", wound.hops())
-  if rig is some(real) {
-    add_number(edit text, "ring ", real.diameter)
-    add_number(edit text, "length ", measure.length(real, wound.nail_count, wound.path))
-    if real.knot is some(spare) { add_number(edit text, "knot ", spare) }
+  if maybe_rig is some(rig) {
+    add_number(edit text, "ring ", rig.diameter)
+    add_number(edit text, "length ", measure.length(rig, wound.nail_count, wound.path))
+    if rig.knot is some(spare) { add_number(edit text, "knot ", spare) }
   }
 
   spec header = text.line_list()
@@ -171,7 +171,7 @@ pub fn replay(file: Str, take image: Picture) -> Plan {
   nail_count = number(lines, 4, "nails ", 2, ring.max_nails, "nails N, from 2 to 4096")
   darkness = number(lines, 5, "darkness ", 1, picture.black, "darkness N, from 1 to 10000")
   hops = number(lines, 6, "hops ", 0, board.max_hops, "hops N, from 0 to 100000")
-  var rig: Rig? = none, length = 0
+  var maybe_rig: Rig? = none, length = 0
   if version != :plain {
     expected: Literal = "ring N, from 10 to 10000"
     diameter = number(lines, 7, "ring ", ring.min_diameter, ring.max_diameter, expected)
@@ -182,12 +182,15 @@ pub fn replay(file: Str, take image: Picture) -> Plan {
       none
     }
 
-    rig = Rig { diameter, knot }
+    maybe_rig = Rig { diameter, knot }
   }
 
   start = version.header_lines
   end = start + 1 + hops
-  if lines.size < end or not lines[end..].all(line => is_blank(line)) { fail Problem.wrong_length }
+  if lines.size < end or not lines[end..].all(line => is_blank(line)) {
+    fail Problem.wrong_line_count
+  }
+
   if lines[start] != "0" { fail Problem.bad_line(start + 1, "nail 0") }
   if picture_digest(image) != recorded_picture { fail Problem.other_picture }
 
@@ -208,16 +211,16 @@ pub fn replay(file: Str, take image: Picture) -> Plan {
 
   prove every saved: Plan {
     if saved.board.image == job.image and records(lines, saved.board, saved.rig) {
-      saved.board.job() == job and saved.board.path == wound.path and saved.rig == rig
+      saved.board.job() == job and saved.board.path == wound.path and saved.rig == maybe_rig
     }
   }
 
   if residual_digest(wound) != recorded_residual { fail Problem.other_residual }
-  if rig is some(real) and measure.length(real, nail_count, wound.path) != length {
+  if maybe_rig is some(rig) and measure.length(rig, nail_count, wound.path) != length {
     fail Problem.other_length
   }
 
-  Plan { board: wound, rig }
+  Plan { board: wound, rig: maybe_rig }
 }
 
 fn is_blank(line: [u8]) -> Bool { line.all(byte => byte == ' ' or byte == '\t') }

@@ -68,7 +68,7 @@ test "a blank line anywhere else is refused" {
 test "nothing else may follow the last nail, even after a blank line" {
   more = each("0", " 0", "the end", "\u{c}", "\u{a0}", "\r ")
   text = each_version() + each("", "\n") + more + each("", "\n\n")
-  expect replay(text, grey_square()) fails :wrong_length
+  expect replay(text, grey_square()) fails :wrong_line_count
 }
 
 type Few = Int where 2 <= it <= 30
@@ -95,7 +95,7 @@ test "a damaged header is refused" {
   expect replay_edited("nails 4", each("nails", "nails 1", "nails 4097")) fails :bad_line(4, _)
   expect replay_edited("ness 600", each("ness x", "ness 0", "ness 10001")) fails :bad_line(5, _)
   expect replay_edited("hops 3", each("hops -1", "hops 100001")) fails :bad_line(6, _)
-  expect replay_edited("hops 3", each("hops 2", "hops 4")) fails :wrong_length
+  expect replay_edited("hops 3", each("hops 2", "hops 4")) fails :wrong_line_count
 }
 
 test "a hop that can't be wound is refused" {
@@ -116,7 +116,7 @@ fn replay_edited_ring(from: Str, to: Str) -> Plan {
 }
 
 test "a damaged ring or length is refused" {
-  expect replay_edited_ring("plan 2", "plan 1") fails :wrong_length
+  expect replay_edited_ring("plan 2", "plan 1") fails :wrong_line_count
   expect replay_edited_ring("ring 600", each("ring", "ring 9", "ring 10001")) fails :bad_line(7, _)
   expect replay_edited_ring("length 1639", each("length", "length 1.639")) fails :bad_line(8, _)
   expect replay_edited_ring("length 1639", each("length 1638", "length 1640")) fails :other_length
@@ -132,7 +132,7 @@ fn replay_edited_knot(from: Str, to: Str) -> Plan {
 test "a knot that's missing, out of range or in another version is refused" {
   expect replay_edited_knot("knot 50\n", "") fails :bad_line(9, _)
   expect replay_edited_knot("knot 50", each("knot", "knot -1", "knot 10001")) fails :bad_line(9, _)
-  expect replay_edited_knot("plan 3", each("plan 1", "plan 2")) fails :wrong_length
+  expect replay_edited_knot("plan 3", each("plan 1", "plan 2")) fails :wrong_line_count
 }
 
 test "a length has to include the way home and the spare" {

@@ -8,7 +8,7 @@ import ./measure { Rig, Spool }
 import ./picture { Picture, black }
 import ./ring { Diameter, Nail, NailCount }
 
-// All that a plan depends on, but for its length.
+// All that a plan depends on, but for its count of hops.
 pub spec data Job { image: Picture, nail_count: NailCount, darkness: ThreadDarkness }
 
 pub spec fn Job.chord(self, from: Nail, to: Nail) -> Chord {
@@ -164,9 +164,9 @@ pub spec fn thread_used(rig: Rig, nail_count: NailCount, path: [Nail]) -> Int {
   hops + way_home(rig.diameter, nail_count, last) + spare
 }
 
-pub spec fn fits(spool: Spool?, nail_count: NailCount, path: [Nail]) -> Bool {
-  limit = spool else return true
-  thread_used(limit.rig, nail_count, path) <= limit.length
+pub spec fn fits(maybe_spool: Spool?, nail_count: NailCount, path: [Nail]) -> Bool {
+  spool = maybe_spool else return true
+  thread_used(spool.rig, nail_count, path) <= spool.length
 }
 
 // The planner may only skip chords because of the next three facts.
