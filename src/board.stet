@@ -83,17 +83,14 @@ pub fn Board.wind(edit self, to: Nail) {
   @path.push(to)
 }
 
-// Returns the board as it was after some of its hops.
-pub fn Board.first_hops(take self, hops: HopCount) -> Board {
-  require hops <= @hops()
+// Takes all of the thread off, which leaves it tied to nail 0.
+pub fn Board.unwound(take self) -> Board {
   claim never panics
-  claim result.path == (old @path)[..hops + 1], result.job() == old @job()
+  claim result.path == [0], result.job() == old @job()
 
-  if hops == @hops() { return self }
-  (path, nail_count, darkness) = (copy @path, @nail_count, @darkness)
-  var wound = Board(@into_picture(), nail_count, darkness)
-  for hop in 1..hops + 1 { wound.wind(path[hop]) }
-  wound
+  if @hops() == 0 { return self }
+  (nail_count, darkness) = (@nail_count, @darkness)
+  Board(@into_picture(), nail_count, darkness)
 }
 
 // This frees the residual, so that a large picture doesn't need room for two.

@@ -6,7 +6,7 @@ must only panic explicitly
 
 import ./board { Board }
 import ./measure { Spool }
-import ./ring { Nail }
+import ./ring { Nail, NailCount }
 import ./rules { Job }
 
 pub data Choice {
@@ -27,46 +27,59 @@ pub fn choose(take searched: Board, maybe_spool: Spool?) -> Choice {
   claim terminates
   claim result.board.job() == job, job.is_best_plan(result.board.path, max_hops, maybe_spool)
 
-  path = copy searched.path
-  var wound = searched.first_hops(0)
-  improvements = wind_and_measure(edit wound, path)
+  (path, nail_count) = (copy searched.path, searched.nail_count)
+  (at_end, improvements) = wind_and_measure(searched.unwound(), path)
   best = best_count(improvements, List.filled(path.size, true))
   proof job.best_count_is_best_plan(path, none, best)
-  wound = wound.first_hops(best)
+  at_best = at_count(at_end, path, best)
 
-  spool = maybe_spool else return Choice { board: wound }
-  kept = best_count(improvements, spool.counts_that_fit(wound.nail_count, path))
+  spool = maybe_spool else return Choice { board: at_best }
+  kept = best_count(improvements, spool.counts_that_fit(nail_count, path))
   proof job.best_count_is_best_plan(path, maybe_spool, kept)
-  if kept == best { return Choice { board: wound } }
-
-  length = measure.length(spool.rig, wound.nail_count, wound.path)
-  without_spool = Forgone { length, error: wound.error() }
+  if kept == best { return Choice { board: at_best } }
 
   // The plan that fits may be the longer one, if it ends nearer to nail 0.
-  while wound.hops() < kept {
-    invariant wound.path.size <= path.size,
-      wound.path == path[..wound.path.size],
-      wound.job() == job
-
-    wound.wind(path[wound.hops() + 1])
-  }
-
-  prove wound.path[..kept + 1] == path[..kept + 1]
-  Choice { board: wound.first_hops(kept), without_spool }
+  length = measure.length(spool.rig, nail_count, at_best.path)
+  without_spool = Forgone { length, error: at_best.error() }
+  Choice { board: at_count(at_best, path, kept), without_spool }
 }
 
-// Winds a path on a bare board. Returns how much each count of its hops reduces the sum of the
-// squared residuals in the ring. Harm can take more than 64 bits.
-fn wind_and_measure(edit wound: Board, path: [Nail]) -> List<i128> {
-  spec job = old wound.job()
-  proved require wound.path == [0], 1 <= path.size <= board.max_hops + 1, path[0] == 0
-  proved require every nail in path { nail < wound.nail_count }
-  proved require every hop in 1..path.size { path[hop] != path[hop - 1] }
-  claim never panics
-  claim wound.path == path, wound.job() == job
-  claim result.size == path.size, are_improvements(job, path, result)
+spec fn can_be_wound(path: [Nail], nail_count: NailCount) -> Bool {
+  1 <= path.size <= board.max_hops + 1
+    and path[0] == 0
+    and (every nail in path { nail < nail_count })
+    and every hop in 1..path.size { path[hop] != path[hop - 1] }
+}
 
-  var improvements: List<i128> = [0]
+// Takes a board that has some count of a path's hops on it to another count. A single hop can't be
+// taken off, so a lower count means starting again.
+fn at_count(take start: Board, path: [Nail], count: Size) -> Board {
+  spec job = old start.job()
+  proved require can_be_wound(path, start.nail_count), count < path.size
+  proved require start.path.size <= path.size, start.path == path[..start.path.size]
+  claim never panics
+  claim result.path == path[..count + 1], result.job() == job
+
+  var wound = if count < start.hops() { start.unwound() } else { start }
+  for hop in wound.hops() + 1..count + 1 {
+    invariant wound.path == path[..hop], wound.job() == job
+
+    wound.wind(path[hop])
+  }
+
+  wound
+}
+
+// Winds all of a path on a bare board. Returns that board, and how much each count of the hops
+// reduces the sum of the squared residuals in the ring. Harm can take more than 64 bits.
+fn wind_and_measure(take bare: Board, path: [Nail]) -> (Board, List<i128>) {
+  spec job = old bare.job()
+  proved require bare.path == [0], can_be_wound(path, bare.nail_count)
+  claim never panics
+  claim result.0.path == path, result.0.job() == job
+  claim result.1.size == path.size, are_improvements(job, path, result.1)
+
+  var wound = bare, improvements: List<i128> = [0]
   for hop in 1..path.size {
     invariant wound.path == path[..hop], wound.job() == job
     invariant improvements.size == hop, are_improvements(job, path, improvements)
@@ -76,7 +89,7 @@ fn wind_and_measure(edit wound: Board, path: [Nail]) -> List<i128> {
     wound.wind(path[hop])
   }
 
-  improvements
+  (wound, improvements)
 }
 
 spec fn are_improvements(job: Job, path: [Nail], improvements: [i128]) -> Bool {

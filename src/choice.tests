@@ -110,7 +110,7 @@ test "of equal errors, the shorter plan is kept" {
 
 test "a gain too small for the report to show still counts" {
   chosen = best_of(planned(flat(41, 5000), 2, 1, 2))
-  expect chosen.hops() == 2 and chosen.error() == chosen.first_hops(1).error()
+  expect chosen.hops() == 2 and chosen.error() == planned(flat(41, 5000), 2, 1, 1).error()
 }
 
 test "a white picture gets no hops, even if the harm outgrows 64 bits" {
