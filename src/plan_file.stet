@@ -3,10 +3,11 @@ must only panic explicitly
 
 import codec
 import sha256
-import ./board { Board }
-import ./measure { Rig, Spare }
+import ./board { Board, HopCount }
+import ./chord { ThreadDarkness }
+import ./measure { Rig }
 import ./picture { Darkness, Picture, Side }
-import ./ring
+import ./ring { Nail, NailCount }
 import ./rules
 
 pub data Plan { board: Board, rig: Rig? }
@@ -163,86 +164,146 @@ pub fn replay(file: Str, take image: Picture) -> Plan {
     }
   }
 
-  lines = file.lines()
-  version = Version.all.first_where(known => lines.first() == known.first_line)
-    else fail Problem.bad_line(1, "string-art plan 1, 2 or 3")
-  recorded_picture = field(lines, 2, "picture ") else fail Problem.bad_line(2, "picture DIGEST")
-  recorded_residual = field(lines, 3, "residual ") else fail Problem.bad_line(3, "residual DIGEST")
-  nail_count = number(lines, 4, "nails ", 2, ring.max_nails, "nails N, from 2 to 4096")
-  darkness = number(lines, 5, "darkness ", 1, picture.black, "darkness N, from 1 to 10000")
-  hops = number(lines, 6, "hops ", 0, board.max_hops, "hops N, from 0 to 100000")
-  var maybe_rig: Rig? = none, length = 0
-  if version != :plain {
-    expected: Literal = "ring N, from 10 to 10000"
-    diameter = number(lines, 7, "ring ", ring.min_diameter, ring.max_diameter, expected)
-    length = number(lines, 8, "length ", 0, Int.max_value(), "length N")
-    knot: Spare? = if version == :with_knot {
-      number(lines, 9, "knot ", 0, measure.max_spare, "knot N, from 0 to 10000")
-    } else {
-      none
+  var reader = Reader { lines: file.lines() }
+  header = read_header(edit reader)
+  if not reader.ends_after(header.hops + 1) { fail Problem.wrong_line_count }
+  if reader.next_line() != "0" { fail reader.bad_line("nail 0") }
+  if picture_digest(image) != header.picture_digest { fail Problem.other_picture }
+
+  var wound = Board(image, header.nail_count, header.darkness)
+  wind_hops(edit reader, edit wound, header.hops)
+  header.verify(wound)
+  Plan { board: wound, rig: header.rig() }
+}
+
+// What a plan records, ahead of its nails.
+data Header {
+  picture_digest: Str,
+  residual_digest: Str,
+  nail_count: NailCount,
+  darkness: ThreadDarkness,
+  hops: HopCount,
+  measured: Measured?,  // This is none if the plan isn't for a real ring.
+}
+
+// A rig, and how much thread the plan takes on it.
+data Measured { rig: Rig, length: Int }
+
+fn Header.rig(self) -> Rig? { @measured?.rig }
+
+fn read_header(edit reader: Reader) -> Header {
+  first_line = reader.next_line()
+  version = Version.all.first_where(known => first_line == known.first_line)
+    else fail reader.bad_line("string-art plan 1, 2 or 3")
+
+  Header {
+    picture_digest: reader.field("picture ", "picture DIGEST"),
+    residual_digest: reader.field("residual ", "residual DIGEST"),
+    nail_count: reader.number("nails ", 2, ring.max_nails, "nails N, from 2 to 4096"),
+    darkness: reader.number("darkness ", 1, picture.black, "darkness N, from 1 to 10000"),
+    hops: reader.number("hops ", 0, board.max_hops, "hops N, from 0 to 100000"),
+    measured: read_measured(edit reader, version),
+  }
+}
+
+fn read_measured(edit reader: Reader, version: Version) -> Measured? {
+  if version == :plain { return none }
+
+  diameter =
+    reader.number("ring ", ring.min_diameter, ring.max_diameter, "ring N, from 10 to 10000")
+  length = reader.number("length ", 0, Int.max_value(), "length N")
+  if version == :with_ring { return Measured { rig: Rig { diameter }, length } }
+
+  knot = reader.number("knot ", 0, measure.max_spare, "knot N, from 0 to 10000")
+  Measured { rig: Rig { diameter, knot }, length }
+}
+
+// Reads the nails that follow nail 0, and takes the thread round each.
+fn wind_hops(edit reader: Reader, edit wound: Board, hops: HopCount) {
+  spec job = old wound.job()
+  spec lines = old reader.lines
+  spec start = old reader.line_number - 1
+  proved require wound.path == [0], 0 <= start, start + hops < lines.size, lines[start] == "0"
+  claim never panics
+  claim reader.lines == lines, wound.job() == job
+  claim if succeeds {
+    wound.hops() == hops and lists_nails(lines, start, wound.path)
+  }
+
+  claim every saved: Board {
+    if saved.job() == job and saved.hops() == hops and lists_nails(lines, start, saved.path) {
+      succeeds and wound.path == saved.path
     }
-
-    maybe_rig = Rig { diameter, knot }
   }
 
-  start = version.header_lines
-  end = start + 1 + hops
-  if lines.size < end or not lines[end..].all(line => is_blank(line)) {
-    fail Problem.wrong_line_count
-  }
+  for hop in 0..hops {
+    invariant reader.lines == lines, reader.line_number == start + 1 + hop
+    invariant wound.job() == job, wound.hops() == hop, lists_nails(lines, start, wound.path)
 
-  if lines[start] != "0" { fail Problem.bad_line(start + 1, "nail 0") }
-  if picture_digest(image) != recorded_picture { fail Problem.other_picture }
-
-  var wound = Board(image, nail_count, darkness)
-  spec job = wound.job()
-  for at in start + 1..end {
-    invariant wound.path.size == at - start, wound.job() == job
-    invariant every hop, nail in wound.path { lines[start + hop].parse_digits(10) == nail }
-
-    if lines[at].parse_digits(10) is some(nail)
-        and nail < nail_count
+    if reader.next_line()?.parse_digits(10) is some(nail)
+        and nail < wound.nail_count
         and nail != wound.current_nail() {
       wound.wind(nail)
     } else {
-      fail Problem.bad_line(at + 1, "another nail on the ring")
+      fail reader.bad_line("another nail on the ring")
     }
   }
+}
 
-  prove every saved: Plan {
-    if saved.board.image == job.image and records(lines, saved.board, saved.rig) {
-      saved.board.job() == job and saved.board.path == wound.path and saved.rig == maybe_rig
-    }
-  }
+spec fn lists_nails(lines: [Str], start: Int, path: [Nail]) -> Bool {
+  every hop, nail in path { lines.get(start + hop)?.parse_digits(10) == nail }
+}
 
-  if residual_digest(wound) != recorded_residual { fail Problem.other_residual }
-  if maybe_rig is some(rig) and measure.length(rig, nail_count, wound.path) != length {
+// Fails unless a board has the residual that's recorded, and takes any length that's recorded.
+fn Header.verify(self, wound: Board) {
+  if residual_digest(wound) != @residual_digest { fail Problem.other_residual }
+  if @measured is some(recorded)
+      and measure.length(recorded.rig, wound.nail_count, wound.path) != recorded.length {
     fail Problem.other_length
   }
-
-  Plan { board: wound, rig: maybe_rig }
 }
 
-fn is_blank(line: [u8]) -> Bool { line.all(byte => byte == ' ' or byte == '\t') }
-
-// Returns what follows the label on a line of the header. Lines are numbered from 1.
-fn field(lines: [Str], line: Size, label: Str) -> Str? {
-  (try lines.get(line - 1)).strip_prefix(label)
+// Hands out a plan's lines in turn, and counts them so that a problem can say where it is.
+type Reader {
+  lines: List<Str>,
+  line_number: Size = 0,  // This is the line that was read last, counting from 1.
 }
 
-fn number(lines: [Str], line: Size, label: Str, low: Int, high: Int, expected: Literal) -> Int {
-  require 1 <= line
+// Returns none for a line that's missing.
+fn Reader.next_line(edit self) -> Str? {
+  @line_number += 1
+  @lines.get(@line_number - 1)
+}
+
+fn Reader.bad_line(self, expected: Literal) -> Problem { :bad_line(@line_number, expected) }
+
+// Returns what follows the label on the next line.
+fn Reader.field(edit self, label: Str, expected: Literal) -> Str {
+  @next_line()?.strip_prefix(label) else fail @bad_line(expected)
+}
+
+fn Reader.number(edit self, label: Str, low: Int, high: Int, expected: Literal) -> Int {
+  spec at = old @line_number
+  claim @lines == old @lines, @line_number == at + 1
   claim if succeeds {
-    low <= result <= high and line <= lines.size and has_number(lines[line - 1], label, result)
+    low <= result <= high and at < @lines.size and has_number(@lines[at], label, result)
   }
 
   claim every value in low..=high {
-    if line <= lines.size and has_number(lines[line - 1], label, value) { succeeds }
+    if at < @lines.size and has_number(@lines[at], label, value) { succeeds }
   }
 
-  if field(lines, line, label)?.parse_digits(10) is some(n) and low <= n <= high { return n }
-  fail Problem.bad_line(line, expected)
+  if @field(label, expected).parse_digits(10) is some(n) and low <= n <= high { return n }
+  fail @bad_line(expected)
 }
+
+// Whether there are that many more lines, and then only blank ones.
+fn Reader.ends_after(self, count: Size) -> Bool {
+  end = @line_number + count
+  end <= @lines.size and @lines[end..].all(line => is_blank(line))
+}
+
+fn is_blank(line: [u8]) -> Bool { line.all(byte => byte == ' ' or byte == '\t') }
 
 fn picture_digest(image: Picture) -> Text {
   claim result == digest_of(image.darknesses())

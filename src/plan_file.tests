@@ -1,4 +1,3 @@
-import ./chord { ThreadDarkness }
 import ./dog
 import ./pictures
 import ./planner
