@@ -6,25 +6,30 @@ import cores
 import error
 import file_details
 import io
-import system
 import unix { FileInfo }
 import ./board { Board }
-import ./choice { Choice }
+import ./choice
 import ./chord { ThreadDarkness }
 import ./dog
-import ./measure { Rig, Spool, Tail }
+import ./measure { Rig, Tail }
 import ./pgm
 import ./picture { Picture }
 import ./plan_file
 import ./plan_options { PlanOptions, default_hops }
-import ./planner { Outcome }
+import ./planner
 import ./png
 import ./rules
+import ./search
 
 const sample_side = 500
 
 // Only `plan` can replace a file.
 claim never uses files except [files.read, io.save_new, plan]
+
+// All the planning is in `search.run`, so its claims cover it.
+claim never uses planner.plan except [search.run]
+claim never uses planner.suitable_darkness except [search.run]
+claim never uses choice.choose except [search.run]
 
 // Plans a portrait that's wound from one thread around a ring of nails.
 type Command =
@@ -184,48 +189,18 @@ fn plan(source: cli.File?, options: PlanOptions) {
 
   // They've passed since the planning, which may have taken minutes.
   claim before io.save(_, _, _) {
-    after planner.plan returned _ {
+    after search.run returned _ {
       may_save(:plan, options.plan_path()) returned true
         and may_save(:preview, options.preview_path()) returned true
     }
   }
 
-  claim before io.save(_, _, _) {
-    after choice.choose returned _ {
-      may_save(:plan, options.plan_path()) returned true
-        and may_save(:preview, options.preview_path()) returned true
-    }
-  }
-
-  // The plan that's saved is the one that the rules give for that picture and these options.
+  // The plan that's saved is the one that was found for that picture and these options.
   claim before plan_file.encode(wound, rig) {
-    last read_picture returned image
-      and wound.image == image
-      and rig?.diameter == options.diameter
-      and rig?.knot == options.knot
-      and wound.nail_count == options.nails
-      and wound.darkness == (options.darkness else wound.darkness)
-      and is_real_darkness(wound, options)
-      and wound.job().is_plan(wound.path)
-      and if options.chooses_count() {
-        wound.job().is_best_plan(wound.path, options.hops_to_search(), options.spool())
-      } else {
-        wound.hops() == options.hops_to_search()
-      }
-  }
-
-  // It takes no more thread than the spool has.
-  claim before plan_file.encode(wound, maybe_rig) {
-    if options.spool_length is some(length) {
-      maybe_rig is some(rig)
-        and rules.thread_used(rig, wound.nail_count, wound.path) <= length.count
-    }
-  }
-
-  // A darkness that's picked to suit some count of hops is never for a plan that a spool cuts
-  // short.
-  claim before planner.suitable_darkness(_, hops) {
-    options.spool_length is none or options.hops == hops
+    last read_picture(source) returned image
+      and last search.run(image, options) returned found
+      and wound == found.plan.board
+      and rig == found.plan.rig
   }
 
   // The report and the preview are of that plan.
@@ -261,27 +236,16 @@ fn plan(source: cli.File?, options: PlanOptions) {
   image = read_picture(source)
   check_may_save_both(plan_path, preview_path)
 
-  if options.workers is some(most_workers) { cores.at_most(most_workers) }
-  workers = min(cores.count(), planner.most_useful_workers(image.side, options.nails))
-  cores.at_most(workers)
-  hops = options.hops_to_search()
-  darkness = options.darkness_for(image)
-  check_spare_fits(options.spool())
-  outcome = planner.plan(image, options.nails, darkness, hops, workers)
-  Outcome { board: searched, idle_hops } = take outcome
-  Choice { board: wound, without_spool } = if options.chooses_count() {
-    choice.choose(searched, options.spool())
-  } else {
-    check_fits(searched, options.spool())
-    Choice { board: searched }
-  }
+  found = search.run(image, options)
+  search.Found { plan: planned, idle_hops, without_spool } = take found
+  plan_file.Plan { board: wound, rig } = take planned
 
   // A folder may have gone meanwhile, or another file may have taken either name.
   check_folders(plan_path, preview_path)
   check_may_save_both(plan_path, preview_path)
-  save_plan(plan_path, plan_file.encode(wound, options.rig()))
-  report = summary(wound, options.rig())
-  kept_hops = wound.hops()
+  save_plan(plan_path, plan_file.encode(wound, rig))
+  report = summary(wound, rig)
+  (darkness, kept_hops) = (wound.darkness, wound.hops())
   preview = wound.preview()
   save_preview(plan_path, preview_path, preview) catch e { fail AfterSaving { reason: "{e}" } }
 
@@ -292,30 +256,6 @@ fn plan(source: cli.File?, options: PlanOptions) {
   }
 
   advise(options, darkness, kept_hops, idle_hops)
-}
-
-spec fn is_real_darkness(wound: Board, options: PlanOptions) -> Bool {
-  (some(thickness), some(diameter)) = (options.thickness, options.diameter) else return true
-  measure.darkness(thickness, wound.image.side, diameter) == wound.darkness
-}
-
-// Even a plan of no hops takes the spare.
-fn check_spare_fits(maybe_spool: Spool?) {
-  if maybe_spool is some(spool) and spool.rig.knot is some(spare) and spare > spool.length {
-    needed = system.unquoted_line(measure.in_metres(spare))
-    fail error.other("the knot takes {needed} of thread, which is more than the spool has")
-  }
-}
-
-fn check_fits(wound: Board, maybe_spool: Spool?) {
-  claim succeeds == rules.fits(maybe_spool, wound.nail_count, wound.path)
-
-  spool = maybe_spool else return
-  length = measure.length(spool.rig, wound.nail_count, wound.path)
-  if length > spool.length {
-    needed = system.unquoted_line(measure.in_metres(length))
-    fail error.other("the plan takes {needed} of thread, which is more than the spool has")
-  }
 }
 
 fn advise(options: PlanOptions, darkness: ThreadDarkness, kept_hops: Size, idle_hops: Size) {
