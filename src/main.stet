@@ -9,16 +9,14 @@ import io
 import unix { FileInfo }
 import ./board { Board }
 import ./choice
-import ./chord { ThreadDarkness }
 import ./dog
-import ./measure { Rig, Tail }
 import ./pgm
 import ./picture { Picture }
 import ./plan_file
-import ./plan_options { PlanOptions, default_hops }
+import ./plan_options { PlanOptions }
 import ./planner
 import ./png
-import ./rules
+import ./report
 import ./search
 
 const sample_side = 500
@@ -204,7 +202,7 @@ fn plan(source: cli.File?, options: PlanOptions) {
   }
 
   // The report and the preview are of that plan.
-  claim before summary(wound, rig) { plan_file.encode(wound, rig) returned _ }
+  claim before report.summary(plan) { last search.run returned found and plan == found.plan }
   claim before png.encode(shown) {
     last plan_file.encode(wound, _) returned _ and Board.preview(wound) returned shown
   }
@@ -237,53 +235,16 @@ fn plan(source: cli.File?, options: PlanOptions) {
   check_may_save_both(plan_path, preview_path)
 
   found = search.run(image, options)
-  search.Found { plan: planned, idle_hops, without_spool } = take found
-  plan_file.Plan { board: wound, rig } = take planned
+  wording = report.of_search(found, options)
+  plan_file.Plan { board: wound, rig } = take found.plan
 
   // A folder may have gone meanwhile, or another file may have taken either name.
   check_folders(plan_path, preview_path)
   check_may_save_both(plan_path, preview_path)
   save_plan(plan_path, plan_file.encode(wound, rig))
-  report = summary(wound, rig)
-  (darkness, kept_hops) = (wound.darkness, wound.hops())
   preview = wound.preview()
   save_preview(plan_path, preview_path, preview) catch e { fail AfterSaving { reason: "{e}" } }
-
-  Console.print(report)
-  if without_spool is some(better) {
-    length = measure.in_metres(better.length)
-    Console.print("With {length}, the error would be {percent(better.error)}.")
-  }
-
-  advise(options, darkness, kept_hops, idle_hops)
-}
-
-fn advise(options: PlanOptions, darkness: ThreadDarkness, kept_hops: Size, idle_hops: Size) {
-  // A few idle hops are normal, as the thread moves to where it's needed.
-  if not options.chooses_count() and idle_hops > options.hops_to_search() / 10 {
-    idle = idle_hops.with_commas()
-    Console.print("No chord helped at {idle} of the hops. Try {remedy(options, darkness)}.")
-  }
-
-  if options.thickness is some(thickness)
-      and options.diameter is some(diameter)
-      and darkness > measure.coarse_darkness {
-    side = measure.suitable_side(thickness, diameter)
-    unit = if side == 1 { "pixel" } else { "pixels" }
-    Console.print("Shrink the picture to about {side} {unit} for this thread.")
-  }
-
-  if options.chooses_count() and options.max_hops is none and kept_hops == default_hops {
-    Console.print("The search stopped at {kept_hops.with_commas()} hops. Try a higher --max-hops.")
-  }
-}
-
-fn remedy(options: PlanOptions, darkness: ThreadDarkness) -> Text {
-  if options.thickness is not none { return "--max-hops in place of --hops" }
-
-  // Without --darkness, fewer hops would get a darker thread, and might waste more.
-  fewer = "fewer hops with --darkness {darkness}"
-  if darkness > 1 { "a lower darkness, or {fewer}" } else { fewer }
+  Console.print(wording)
 }
 
 fn replay(file: cli.File, source: cli.File?) {
@@ -292,17 +253,14 @@ fn replay(file: cli.File, source: cli.File?) {
   claim before Console.print(_) { has_replayed(file, source) }
 
   // The report is of the plan that replayed.
-  claim before summary(wound, rig) {
-    last plan_file.replay returned saved and saved.board == wound and saved.rig == rig
-  }
+  claim before report.summary(plan) { last plan_file.replay returned plan }
 
   text = io.read_text(file.path())
   saved = plan_file.replay(text, read_picture(source)) catch plan_file.Problem(problem) {
     fail error.other("{file}: {problem.message()}")
   }
 
-  Console.print(summary(saved.board, saved.rig))
-  Console.print("The residual matches the plan's exactly.")
+  Console.print(report.of_replay(saved))
 }
 
 spec fn has_replayed(file: cli.File, source: cli.File?) -> Bool {
@@ -310,35 +268,6 @@ spec fn has_replayed(file: cli.File, source: cli.File?) -> Bool {
     and last read_picture(source) returned image
     and plan_file.replay(text, image) returned _
 }
-
-fn summary(wound: Board, maybe_rig: Rig?) -> Text {
-  hops = wound.hops().with_noun("hop", "hops")
-  miss = percent(wound.error())
-  line =
-    "{hops} among {wound.nail_count} nails at darkness {wound.darkness}, with an error of {miss}"
-  rig = maybe_rig else return line
-  "{line}\n{thread_report(wound, rig)}"
-}
-
-fn thread_report(wound: Board, rig: Rig) -> Text {
-  claim every used: Size {
-    if used == rules.thread_used(rig, wound.nail_count, wound.path) {
-      result.starts_with("It takes " + measure.in_metres(used))
-    }
-  }
-
-  length = measure.in_metres(measure.length(rig, wound.nail_count, wound.path))
-  line = "It takes {length} of thread on a {rig.diameter} mm ring."
-  tail = rig.tail(wound.nail_count, wound.current_nail()) else return line
-  "{line}\nThat includes {measure.in_metres(tail.length)} to {purpose(tail)}."
-}
-
-fn purpose(tail: Tail) -> Text {
-  direction = tail.direction else return "tie off at nail 0"
-  "go {direction.name} to nail 0 and tie off"
-}
-
-fn percent(darkness: Int) -> Text { "{darkness / 100}.{(darkness % 100).zero_pad(2)}%" }
 
 fn run(command: Command) {
   match command {

@@ -3,6 +3,7 @@ import codec
 import server/scenarios {
   CommandResult, read_file, read_file_bytes, run_command, set_disk_fault, write_file,
 }
+import ./chord { ThreadDarkness }
 
 // A black stroke from the top nail to the bottom one, of four.
 const stroke = "P2 3 3 9\n9 0 9\n9 0 9\n9 0 9\n"
