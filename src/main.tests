@@ -3,7 +3,9 @@ import codec
 import server/scenarios {
   CommandResult, read_file, read_file_bytes, run_command, set_disk_fault, write_file,
 }
+import ./board { Board }
 import ./chord { ThreadDarkness }
+import ./png
 
 // A black stroke from the top nail to the bottom one, of four.
 const stroke = "P2 3 3 9\n9 0 9\n9 0 9\n9 0 9\n"
@@ -246,8 +248,8 @@ fn argument(label: Str, name: Name?) -> Text {
 fn Typed.line(self) -> Text {
   match self {
     :plan(source, out, preview) => {
-      outputs = argument("--out ", out) + argument("--preview ", preview)
-      "plan --hops 1{argument("", source)}{outputs}"
+      named = argument("--out ", out) + argument("--preview ", preview)
+      "plan --hops 1{argument("", source)}{named}"
     }
     :replay(file, source) => "replay {file.file}{argument("", source)}"
     :sample(file) => "sample {file.file}"
@@ -499,7 +501,7 @@ test "an output that's a folder, or in none, is refused before the search" with 
   with_tool(() => {
     write_file("art/notes.txt", "buy nails\n")
     expect run_command("plan in.pgm --nails 4 --hops 1").exit_code == 0
-    earlier = outputs()
+    earlier = saved_outputs()
 
     (name, reason) = each(
       ("nowhere/new", "no such file or folder"),
@@ -518,7 +520,7 @@ test "an output that's a folder, or in none, is refused before the search" with 
     spool = each("", " --ring 600 --spool 0.001")
     expect run_command("plan in.pgm --nails 4 --hops 2 {named}{spool}")
       == refusal("\"{name}\": {reason}")
-    expect outputs() == earlier
+    expect saved_outputs() == earlier
   })
 }
 
@@ -676,7 +678,9 @@ test "--max-hops keeps the count with the least error, and gives no advice" with
   })
 }
 
-fn outputs() -> (Text?, List<u8>?) { (read_file("nails.txt"), read_file_bytes("preview.png")) }
+fn saved_outputs() -> (Text?, List<u8>?) {
+  (read_file("nails.txt"), read_file_bytes("preview.png"))
+}
 
 test "a chosen count has the plan and the preview that --hops gives for it" (
   side: Few,
@@ -691,11 +695,11 @@ test "a chosen count has the plan and the preview that --hops gives for it" (
     used = darkness_option(number_after(longest, "at darkness "))
 
     report = run_command("{command} --max-hops {max_hops}{darkness_option(darkness)}").stdout
-    chosen = outputs()
+    chosen = saved_outputs()
     hops = number_after(saved_text("nails.txt"), "\nhops ") else panic("a plan gives its hops")
     expect report.lines().size == 1
     expect run_command("{command} --hops {hops}{used}").stdout.starts_with(report)
-    expect outputs() == chosen
+    expect saved_outputs() == chosen
   })
 }
 
@@ -711,7 +715,7 @@ test "options that can't go together, or that need a ring, are refused" with sce
       "--knot 0",
     ] {
       refused = run_command("plan in.pgm {options}")
-      expect refused.exit_code == 2 and refused.stdout == "" and outputs() == (none, none)
+      expect refused.exit_code == 2 and refused.stdout == "" and saved_outputs() == (none, none)
     }
   })
 }
@@ -747,7 +751,7 @@ test "a thread that's too fine or too thick for the picture is refused" with sce
   with_tool(() => {
     expect run_command("plan in.pgm {each("--ring 61 --thread 0.001", "--ring 14 --thread 5")}")
       == refusal("on this ring and picture, that thread's darkness isn't from 1 to 10000")
-    expect outputs() == (none, none)
+    expect saved_outputs() == (none, none)
   })
 }
 
@@ -821,7 +825,7 @@ test "--hops is refused if it doesn't fit the spool, and nothing is saved" with 
     write_file("cross.pgm", cross)
     expect run_command("{coarse_cross} --spool 0.702")
       == refusal("the plan takes 0.703 m of thread, which is more than the spool has")
-    expect outputs() == (none, none)
+    expect saved_outputs() == (none, none)
 
     expect run_command("{coarse_cross} --spool 0.703")
       == CommandResult { stdout: coarse_cross_report }
@@ -831,7 +835,7 @@ test "--hops is refused if it doesn't fit the spool, and nothing is saved" with 
 test "a spool is refused without a thread, a darkness or a count" with scenarios {
   with_tool(() => {
     refused = run_command("plan --ring 600 --spool 500{each("", " --max-hops 5", " --knot 300")}")
-    expect refused.exit_code == 2 and refused.stdout == "" and outputs() == (none, none)
+    expect refused.exit_code == 2 and refused.stdout == "" and saved_outputs() == (none, none)
     expect refused.stderr.contains("--spool needs --thread, --darkness or --hops")
   })
 }
@@ -972,7 +976,7 @@ test "a knot of 0 still has a tail, which adds no nail and no darkness" with sce
 
     expect run_command("{command} --knot 0") == CommandResult { stdout: report }
     tied = untied.replace("plan 2", "plan 3").replace("length 10005", "length 25713\nknot 0")
-    expect outputs() == (tied, preview)
+    expect saved_outputs() == (tied, preview)
   })
 }
 
@@ -997,7 +1001,7 @@ test "--hops has to fit the spool with its tail, whose line comes before the adv
     write_file("cross.pgm", cross)
     expect run_command("{coarse_cross} --knot 10000 --spool 10.785")
       == refusal("the plan takes 10.786 m of thread, which is more than the spool has")
-    expect outputs() == (none, none)
+    expect saved_outputs() == (none, none)
 
     report = """
       12 hops among 8 nails at darkness 3071, with an error of 44.38%
@@ -1024,7 +1028,7 @@ test "a knot that's more than the spool has is refused, and nothing is saved" wi
 
     expect run_command("plan {given} --knot 300 --spool 0.299")
       == refusal("the knot takes 0.300 m of thread, which is more than the spool has")
-    expect outputs() == (none, none)
+    expect saved_outputs() == (none, none)
   })
 }
 

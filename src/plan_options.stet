@@ -6,6 +6,7 @@ import error
 import ./board { HopCount }
 import ./chord { ThreadDarkness }
 import ./measure { Rig, Spare, Spool, SpoolLength, Thickness }
+import ./outputs { Outputs }
 import ./picture { Picture }
 import ./planner { Workers }
 import ./ring { Diameter, NailCount }
@@ -43,9 +44,9 @@ pub PlanOptions is cli.Cli {
   knot as "--knot MM"
 }
 
-pub fn PlanOptions.plan_path(self) -> Path { @out?.path() else "nails.txt" }
-
-pub fn PlanOptions.preview_path(self) -> Path { @preview?.path() else "preview.png" }
+pub fn PlanOptions.outputs(self) -> Outputs {
+  Outputs { plan: @out?.path() else "nails.txt", preview: @preview?.path() else "preview.png" }
+}
 
 pub fn PlanOptions.chooses_count(self) -> Bool {
   @hops is none and (@max_hops is not none or @thickness is not none or @spool_length is not none)
