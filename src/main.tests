@@ -10,9 +10,62 @@ import ./png
 // A black stroke from the top nail to the bottom one, of four.
 const stroke = "P2 3 3 9\n9 0 9\n9 0 9\n9 0 9\n"
 
+const cross = """
+  P2
+  5 5
+  255
+  255 255 0 255 255
+  255 200 0 200 255
+  40 40 0 40 40
+  255 200 0 200 255
+  255 255 0 255 255
+
+  """
+
+const bar = """
+  P2
+  5 5
+  255
+  255 255 255 255 255
+  255 255 255 255 255
+  0 0 0 0 0
+  255 255 255 255 255
+  255 255 255 255 255
+
+  """
+
 fn with_tool(scene: fn()) {
-  scenarios.run(main, autostart: false, files: [("in.pgm", stroke), ("bad.pgm", "P5 9")], scene)
+  scenarios.run(
+    main,
+    autostart: false,
+    files: [("in.pgm", stroke), ("cross.pgm", cross), ("bar.pgm", bar), ("bad.pgm", "P5 9")],
+    scene,
+  )
 }
+
+const plan_cross = "plan cross.pgm --nails 8 --hops 3 --darkness 2000"
+
+// What `plan_cross` saves with --ring 200, with no ring, and with --ring 200 --knot 50.
+const ringed_plan = """
+  string-art plan 2
+  picture 0691283ebecb2f0915d28ccbd94f4e878c173e42e66dd36148c1706e2a28157f
+  residual 53f42be23e1660629219af6ec7007020a621bb7437a11137c4fa8947d842dcd4
+  nails 8
+  darkness 2000
+  hops 3
+  ring 200
+  length 600
+  0
+  4
+  0
+  3
+
+  """
+
+const plain_plan = ringed_plan.replace("plan 2", "plan 1").replace("ring 200\nlength 600\n", "")
+
+const tied_plan =
+  ringed_plan.replace("plan 2", "plan 3").replace("length 600", "length 886\nknot 50")
 
 fn refusal(message: Str) -> CommandResult {
   CommandResult { exit_code: 1, stderr: "string-art: {message}\n" }
@@ -23,6 +76,10 @@ fn not_replaced(name: Str, noun: Str) -> CommandResult {
 }
 
 fn saved_text(name: Str) -> Text { read_file(name) else panic("{name} wasn't saved") }
+
+fn saved_outputs() -> (List<u8>?, List<u8>?) {
+  (read_file_bytes("nails.txt"), read_file_bytes("preview.png"))
+}
 
 test "sample saves the dog" with scenarios {
   with_tool(() => {
@@ -48,11 +105,19 @@ test "plan saves the nails and a preview" with scenarios {
   })
 }
 
+test "a plan's version and header follow its ring and knot" with scenarios {
+  with_tool(() => {
+    (rig, saved) =
+      each(("", plain_plan), (" --ring 200", ringed_plan), (" --ring 200 --knot 50", tied_plan))
+    expect run_command(plan_cross + rig).exit_code == 0 and read_file("nails.txt") == saved
+  })
+}
+
 test "a picture that can't be read is refused, and nothing is saved" with scenarios {
   with_tool(() => {
     expect run_command("plan bad.pgm") == refusal("bad.pgm: it ends before its last pixel")
     expect run_command("plan none.pgm") == refusal("\"none.pgm\": no such file or folder")
-    expect read_file("nails.txt") is none and read_file_bytes("preview.png") is none
+    expect saved_outputs() == (none, none)
   })
 }
 
@@ -79,7 +144,7 @@ test "a photo that's named as an output is kept, and nothing is saved" with scen
     (option, noun) = each(("--preview", "preview"), ("-o", "plan"))
     expect run_command("plan in.pgm --hops 1 {option} dog.png") == not_replaced("dog.png", noun)
     expect read_file("dog.png") == "my only photo\n"
-    expect read_file("nails.txt") is none and read_file_bytes("preview.png") is none
+    expect saved_outputs() == (none, none)
   })
 }
 
@@ -95,23 +160,8 @@ test "plan replaces an earlier plan and preview, or an empty file" with scenario
   })
 }
 
-const cross = """
-  P2
-  5 5
-  255
-  255 255 0 255 255
-  255 200 0 200 255
-  40 40 0 40 40
-  255 200 0 200 255
-  255 255 0 255 255
-
-  """
-
-const plan_cross = "plan dog.pgm --nails 8 --hops 3 --darkness 2000"
-
 test "a default name is no more free to replace than another" with scenarios {
   with_tool(() => {
-    write_file("dog.pgm", cross)
     write_file("nails.txt", "buy 240 nails\n")
     expect run_command(plan_cross) == not_replaced("nails.txt", "plan")
   })
@@ -120,7 +170,6 @@ test "a default name is no more free to replace than another" with scenarios {
 test "notes that begin with a plan's words are kept" with scenarios {
   with_tool(() => {
     notes = "string-art planning notes: buy nails\n"
-    write_file("cross.pgm", cross)
     write_file("notes.txt", notes)
     expect run_command("plan cross.pgm --nails 8 --hops 2 --darkness 3000 -o notes.txt")
       == not_replaced("notes.txt", "plan")
@@ -130,11 +179,11 @@ test "notes that begin with a plan's words are kept" with scenarios {
 
 test "plan replaces its own work, but only with the same kind" with scenarios {
   with_tool(() => {
-    write_file("dog.pgm", "{cross}\n# the end\n")
+    write_file("cross.pgm", "{cross}\n# the end\n")
     for name in ["nails.txt", "preview.png"] { write_file(name, "") }
     expect run_command(plan_cross).stdout
       == "3 hops among 8 nails at darkness 2000, with an error of 43.94%\n"
-    expect run_command("plan dog.pgm --nails 8 --hops 2 --darkness 3000").stdout
+    expect run_command("plan cross.pgm --nails 8 --hops 2 --darkness 3000").stdout
       == "2 hops among 8 nails at darkness 3000, with an error of 45.37%\n"
 
     expect run_command("{plan_cross} -o other.txt --preview nails.txt")
@@ -147,20 +196,19 @@ test "plan replaces its own work, but only with the same kind" with scenarios {
 
 test "a picture with pixels left over is refused, and nothing is saved" with scenarios {
   with_tool(() => {
-    write_file("dog.pgm", cross)
-    expect run_command("{plan_cross} -o dog.txt --preview dog.png").exit_code == 0
+    expect run_command("{plan_cross} -o cross.txt --preview cross.png").exit_code == 0
 
     crlf = "P5\r\n5 5\r\n255\r\n~~!~~~x!x~00!00~x!x~~~!~~"
-    write_file("dog.pgm", each(cross.replace("\n5 5\n", "\n4 5\n"), crlf, "{cross}0"))
-    expect run_command(each(plan_cross, "replay dog.txt dog.pgm"))
-      == refusal("dog.pgm: it has more after its last pixel")
-    expect read_file("nails.txt") is none and read_file_bytes("preview.png") is none
+    write_file("cross.pgm", each(cross.replace("\n5 5\n", "\n4 5\n"), crlf, "{cross}0"))
+    expect run_command(each(plan_cross, "replay cross.txt cross.pgm"))
+      == refusal("cross.pgm: it has more after its last pixel")
+    expect saved_outputs() == (none, none)
   })
 }
 
 test "a second picture in the file isn't read" with scenarios {
   with_tool(() => {
-    write_file("dog.pgm", "P5\n5 5\n255\n~~!~~~x!x~00!00~x!x~~~!~~\nP5\n1 1\n255\n!")
+    write_file("cross.pgm", "P5\n5 5\n255\n~~!~~~x!x~00!00~x!x~~~!~~\nP5\n1 1\n255\n!")
     expect run_command(plan_cross) == CommandResult {
       stdout: "3 hops among 8 nails at darkness 2000, with an error of 54.23%\n",
     }
@@ -292,7 +340,7 @@ test "plan saves both outputs if it may replace both files, and otherwise neithe
     write_file("nails.txt", at_plan.bytes())
     write_file("preview.png", at_preview.bytes())
     ended = run_command(command)
-    left = (read_file_bytes("nails.txt"), read_file_bytes("preview.png"))
+    left = saved_outputs()
 
     if at_plan.gives_way_to_plan() and at_preview.gives_way_to_preview() {
       expect ended == planned and left == (read_file_bytes("new.txt"), read_file_bytes("new.png"))
@@ -396,7 +444,6 @@ const wide_plan = """
 test "a wide picture's plan is of its middle square, and of no other picture" with scenarios {
   with_tool(() => {
     write_file("wide.pgm", wide)
-    write_file("cross.pgm", cross)
     report = """
       4 hops among 7 nails at darkness 3527, with an error of 27.60%
       No chord helped at 1 of the hops. Try a lower darkness, or fewer hops with --darkness 3527.
@@ -569,17 +616,16 @@ test "if a failing disk hides whether the plan was saved, the message says that"
 test "a full disk leaves the earlier plan and preview as they were" with scenarios {
   with_tool(() => {
     expect run_command("plan in.pgm --hops 1").exit_code == 0
-    earlier = (read_file("nails.txt"), read_file_bytes("preview.png"))
+    earlier = saved_outputs()
 
     set_disk_fault(:full)
     expect run_command("plan in.pgm --hops 2") == refusal("\"nails.txt\": the disk is full")
-    expect (read_file("nails.txt"), read_file_bytes("preview.png")) == earlier
+    expect saved_outputs() == earlier
   })
 }
 
 test "a typo in the preview's folder leaves the earlier plan" with scenarios {
   with_tool(() => {
-    write_file("cross.pgm", cross)
     expect run_command("plan cross.pgm --nails 8 --hops 3 --darkness 2000").exit_code == 0
     expect run_command("plan cross.pgm --nails 8 --hops 2 --darkness 3000 --preview no/p.png")
       == refusal("\"no/p.png\": no such file or folder")
@@ -628,58 +674,24 @@ test "replay says how much thread a plan for a ring takes" with scenarios {
   })
 }
 
-const edited_plan = """
-  string-art plan 2
-  picture 0691283ebecb2f0915d28ccbd94f4e878c173e42e66dd36148c1706e2a28157f
-  residual 53f42be23e1660629219af6ec7007020a621bb7437a11137c4fa8947d842dcd4
-  nails 8
-  darkness 2000
-  hops 3
-  ring 200
-  length 307
-  0
-  4
-  0
-  3
-
-  """
-
 test "replay refuses a plan whose length isn't what its nails take" with scenarios {
   with_tool(() => {
-    write_file("cross.pgm", cross)
-    write_file("edited.txt", edited_plan)
+    write_file("edited.txt", ringed_plan.replace("length 600", "length 307"))
     expect run_command("replay edited.txt cross.pgm")
       == refusal("edited.txt: its nails don't take the length that it records")
 
-    write_file("edited.txt", edited_plan.replace("length 307", "length 600"))
+    write_file("edited.txt", ringed_plan)
     expect run_command("replay edited.txt cross.pgm").exit_code == 0
   })
 }
 
-const bar = """
-  P2
-  5 5
-  255
-  255 255 255 255 255
-  255 255 255 255 255
-  0 0 0 0 0
-  255 255 255 255 255
-  255 255 255 255 255
-
-  """
-
 // The first hop only does harm, on the way to the bar.
 test "--max-hops keeps the count with the least error, and gives no advice" with scenarios {
   with_tool(() => {
-    write_file("bar.pgm", bar)
     expect run_command("plan bar.pgm --nails 4 --darkness 5000 --max-hops 12") == CommandResult {
       stdout: "2 hops among 4 nails at darkness 5000, with an error of 31.18%\n",
     }
   })
-}
-
-fn saved_outputs() -> (Text?, List<u8>?) {
-  (read_file("nails.txt"), read_file_bytes("preview.png"))
 }
 
 test "a chosen count has the plan and the preview that --hops gives for it" (
@@ -767,7 +779,6 @@ const coarse_cross_report = """
 
 test "the advice for a real thread is to choose the count, and shrink the picture" with scenarios {
   with_tool(() => {
-    write_file("cross.pgm", cross)
     expect run_command(coarse_cross) == CommandResult { stdout: coarse_cross_report }
   })
 }
@@ -812,7 +823,6 @@ test "a short spool changes the count, and the report says what more would do" w
 
 test "an option that's given twice takes its last value" with scenarios {
   with_tool(() => {
-    write_file("cross.pgm", cross)
     expect run_command("{coarse_cross} --spool 0.702 --spool 0.703")
       == CommandResult { stdout: coarse_cross_report }
     expect run_command("{coarse_cross} --spool 0.703 --spool 0.702")
@@ -822,7 +832,6 @@ test "an option that's given twice takes its last value" with scenarios {
 
 test "--hops is refused if it doesn't fit the spool, and nothing is saved" with scenarios {
   with_tool(() => {
-    write_file("cross.pgm", cross)
     expect run_command("{coarse_cross} --spool 0.702")
       == refusal("the plan takes 0.703 m of thread, which is more than the spool has")
     expect saved_outputs() == (none, none)
@@ -852,7 +861,6 @@ test "a spool with a darkness has the count chosen" with scenarios {
 // The one hop that fits would only do harm.
 test "a spool may leave no hops, and its line comes before the advice" with scenarios {
   with_tool(() => {
-    write_file("bar.pgm", bar)
     report = """
       0 hops among 4 nails at darkness 5000, with an error of 48.79%
       It takes 0.000 m of thread on a 50 mm ring.
@@ -866,12 +874,8 @@ test "a spool may leave no hops, and its line comes before the advice" with scen
   })
 }
 
-const tied_plan =
-  edited_plan.replace("plan 2", "plan 3").replace("length 307", "length 886\nknot 50")
-
 test "a side of one is \"1 pixel\"" with scenarios {
   with_tool(() => {
-    write_file("cross.pgm", cross)
     write_file("nails.txt", tied_plan.replace("\n", "\r\n"))
     report = """
       1 hop among 8 nails at darkness 5000, with an error of 45.14%
@@ -887,7 +891,6 @@ test "a side of one is \"1 pixel\"" with scenarios {
 
 test "in any report, a noun is singular just when its count is 1" with scenarios {
   with_tool(() => {
-    write_file("cross.pgm", cross)
     options = "--nails {each(2, 11)} --hops {each(0, 1, 21)} --ring {each(10, 11)} --thread 1"
     words = run_command("plan cross.pgm {options}").stdout.words().list()
     var counted = 0
@@ -905,7 +908,6 @@ test "in any report, a noun is singular just when its count is 1" with scenarios
 
 test "replay reports a plan's tail, and refuses a length that leaves it out" with scenarios {
   with_tool(() => {
-    write_file("cross.pgm", cross)
     write_file("tied.txt", tied_plan)
     report = """
       3 hops among 8 nails at darkness 2000, with an error of 43.94%
@@ -925,7 +927,6 @@ test "replay reports a plan's tail, and refuses a length that leaves it out" wit
 
 test "replay ignores blank lines after the last nail, but not in its place" with scenarios {
   with_tool(() => {
-    write_file("cross.pgm", cross)
     write_file("tied.txt", "{tied_plan}\n \t\n".replace("\n", "\r\n"))
     report = """
       3 hops among 8 nails at darkness 2000, with an error of 43.94%
@@ -937,8 +938,7 @@ test "replay ignores blank lines after the last nail, but not in its place" with
 
     expect run_command("replay tied.txt cross.pgm") == CommandResult { stdout: report }
 
-    plain = edited_plan.replace("plan 2", "plan 1").replace("ring 200\nlength 307\n", "")
-    write_file("short.txt", plain.replace("\n3\n", "\n\n"))
+    write_file("short.txt", plain_plan.replace("\n3\n", "\n\n"))
     expect run_command("replay short.txt cross.pgm")
       == refusal("short.txt: line 10 should be another nail on the ring")
   })
@@ -963,7 +963,6 @@ test "with a knot, plan and replay include the tail" with scenarios {
 
 test "a knot of 0 still has a tail, which adds no nail and no darkness" with scenarios {
   with_tool(() => {
-    write_file("cross.pgm", cross)
     command = "plan cross.pgm --nails 8 --hops 1 --darkness 2000 --ring 10000"
     expect run_command(command).exit_code == 0
     (untied, preview) = (saved_text("nails.txt"), read_file_bytes("preview.png"))
@@ -976,13 +975,12 @@ test "a knot of 0 still has a tail, which adds no nail and no darkness" with sce
 
     expect run_command("{command} --knot 0") == CommandResult { stdout: report }
     tied = untied.replace("plan 2", "plan 3").replace("length 10005", "length 25713\nknot 0")
-    expect saved_outputs() == (tied, preview)
+    expect saved_outputs() == (tied.into_bytes(), preview)
   })
 }
 
 test "a thread that's already at nail 0 is just tied off" with scenarios {
   with_tool(() => {
-    write_file("cross.pgm", cross)
     command = "plan cross.pgm --nails 8 --darkness 2000 --ring 200 --knot 300"
     report = """
       2 hops among 8 nails at darkness 2000, with an error of 47.95%
@@ -998,7 +996,6 @@ test "a thread that's already at nail 0 is just tied off" with scenarios {
 test "--hops has to fit the spool with its tail, whose line comes before the advice"
     with scenarios {
   with_tool(() => {
-    write_file("cross.pgm", cross)
     expect run_command("{coarse_cross} --knot 10000 --spool 10.785")
       == refusal("the plan takes 10.786 m of thread, which is more than the spool has")
     expect saved_outputs() == (none, none)
@@ -1019,7 +1016,6 @@ test "--hops has to fit the spool with its tail, whose line comes before the adv
 
 test "a knot that's more than the spool has is refused, and nothing is saved" with scenarios {
   with_tool(() => {
-    write_file("cross.pgm", cross)
     given = each(
       "in.pgm --ring 50 --darkness 500",
       "in.pgm --ring 50 --hops 0",
@@ -1035,7 +1031,6 @@ test "a knot that's more than the spool has is refused, and nothing is saved" wi
 // The best plan has 95 mm of hops, and 40 mm to go home.
 test "a knot may take the whole spool, and what more would do includes a tail" with scenarios {
   with_tool(() => {
-    write_file("bar.pgm", bar)
     report = """
       0 hops among 4 nails at darkness 5000, with an error of 48.79%
       It takes 0.300 m of thread on a 50 mm ring.
@@ -1052,7 +1047,6 @@ test "a knot may take the whole spool, and what more would do includes a tail" w
 
 test "a count whose hops fit the spool is passed over if its tail doesn't" with scenarios {
   with_tool(() => {
-    write_file("cross.pgm", cross)
     report = """
       2 hops among 8 nails at darkness 2000, with an error of 47.95%
       It takes 0.460 m of thread on a 200 mm ring.
