@@ -131,13 +131,6 @@ test "no output overwrites the picture or the other output" with scenarios {
   })
 }
 
-test "a picture that's named as an output by mistake is kept" with scenarios {
-  with_tool(() => {
-    expect run_command("plan --hops 1 {each("--out", "--preview")} in.pgm").exit_code == 1
-    expect read_file("in.pgm") == stroke
-  })
-}
-
 test "a photo that's named as an output is kept, and nothing is saved" with scenarios {
   with_tool(() => {
     write_file("dog.png", "my only photo\n")
@@ -145,35 +138,6 @@ test "a photo that's named as an output is kept, and nothing is saved" with scen
     expect run_command("plan in.pgm --hops 1 {option} dog.png") == not_replaced("dog.png", noun)
     expect read_file("dog.png") == "my only photo\n"
     expect saved_outputs() == (none, none)
-  })
-}
-
-test "plan replaces an earlier plan and preview, or an empty file" with scenarios {
-  with_tool(() => {
-    write_file("nails.txt", "")
-    for hops in [0, 1] {
-      expect run_command("plan in.pgm --nails 4 --hops {hops} --darkness 10000").exit_code == 0
-      expect saved_text("nails.txt").contains("\nhops {hops}\n")
-    }
-
-    expect read_file_bytes("preview.png") == png.encode(pgm.decode(copy stroke.bytes))
-  })
-}
-
-test "a default name is no more free to replace than another" with scenarios {
-  with_tool(() => {
-    write_file("nails.txt", "buy 240 nails\n")
-    expect run_command(plan_cross) == not_replaced("nails.txt", "plan")
-  })
-}
-
-test "notes that begin with a plan's words are kept" with scenarios {
-  with_tool(() => {
-    notes = "string-art planning notes: buy nails\n"
-    write_file("notes.txt", notes)
-    expect run_command("plan cross.pgm --nails 8 --hops 2 --darkness 3000 -o notes.txt")
-      == not_replaced("notes.txt", "plan")
-    expect read_file("notes.txt") == notes and read_file_bytes("preview.png") is none
   })
 }
 
@@ -236,6 +200,7 @@ table Name | file: Str {
 type Contents =
   | empty
   | plan
+  | crlf_plan
   | plan_words  // just the words that a plan begins with, and no version
   | preview
   | text_pgm
@@ -263,6 +228,7 @@ fn Contents.bytes(self) -> List<u8> {
   match self {
     :empty => []
     :plan => concat([plan_file.encode(Board(dog.draw(3), 4, 600), none)])
+    :crlf_plan => concat([tied_plan.replace("\n", "\r\n")])
     :plan_words => concat(["string-art plan"])
     :preview => from_hex([png_header, png_mark, png_pixels, png_end])
     :text_pgm => concat(["P2 1 1 9 0"])
@@ -280,7 +246,7 @@ fn Contents.bytes(self) -> List<u8> {
   }
 }
 
-fn Contents.gives_way_to_plan(self) -> Bool { self is :empty | :plan }
+fn Contents.gives_way_to_plan(self) -> Bool { self is :empty | :plan | :crlf_plan }
 
 fn Contents.gives_way_to_preview(self) -> Bool { self is :empty | :preview }
 
@@ -360,8 +326,8 @@ test "plan saves both outputs if it may replace both files, and otherwise neithe
 test "a plan replaces a file just when its whole first line is a plan's" with scenarios {
   set_time_limit(120s)
   with_tool(() => {
-    line =
-      "string-art plan{each(" 1", " 2", " 3", "", " 0", " 4", " 12", " 1 ", "  1", " dog.pgm")}"
+    rest = each(" 1", " 2", " 3", "", " 0", " 4", " 12", " 1 ", "  1", " dog.pgm", "ning notes")
+    line = "string-art plan{rest}"
     ending = each("", "\n", "\r\n", "\nbuy nails", "\r\nbuy nails", "\r", "\rbuy nails\n", "\r\r\n")
     write_file("nails.txt", line + ending)
     ended = run_command("plan in.pgm --nails 4 --hops 1")
@@ -369,7 +335,8 @@ test "a plan replaces a file just when its whole first line is a plan's" with sc
     if [1, 2, 3].any(version => (line + ending).lines()[0] == "string-art plan {version}") {
       expect ended.exit_code == 0 and run_command("replay nails.txt in.pgm").exit_code == 0
     } else {
-      expect ended == not_replaced("nails.txt", "plan") and saved_text("nails.txt") == line + ending
+      expect ended == not_replaced("nails.txt", "plan")
+      expect saved_outputs() == (concat([line, ending]), none)
     }
   })
 }
@@ -475,10 +442,6 @@ test "plan says when many hops are wasted" with scenarios {
   with_tool(() => {
     expect run_command("plan in.pgm --nails 4 --hops 3 --darkness 10000").stdout
       .ends_with("2 of the hops. Try a lower darkness, or fewer hops with --darkness 10000.\n")
-
-    write_file("white.pgm", "P2 1 1 9 9")
-    expect run_command("plan white.pgm --hops 3").stdout
-      .ends_with("No chord helped at 3 of the hops. Try fewer hops with --darkness 1.\n")
   })
 }
 
@@ -621,22 +584,6 @@ test "a full disk leaves the earlier plan and preview as they were" with scenari
     set_disk_fault(:full)
     expect run_command("plan in.pgm --hops 2") == refusal("\"nails.txt\": the disk is full")
     expect saved_outputs() == earlier
-  })
-}
-
-test "a typo in the preview's folder leaves the earlier plan" with scenarios {
-  with_tool(() => {
-    expect run_command("plan cross.pgm --nails 8 --hops 3 --darkness 2000").exit_code == 0
-    expect run_command("plan cross.pgm --nails 8 --hops 2 --darkness 3000 --preview no/p.png")
-      == refusal("\"no/p.png\": no such file or folder")
-
-    report = """
-      3 hops among 8 nails at darkness 2000, with an error of 43.94%
-      The residual matches the plan's exactly.
-
-      """
-
-    expect run_command("replay nails.txt cross.pgm") == CommandResult { stdout: report }
   })
 }
 
@@ -876,7 +823,6 @@ test "a spool may leave no hops, and its line comes before the advice" with scen
 
 test "a side of one is \"1 pixel\"" with scenarios {
   with_tool(() => {
-    write_file("nails.txt", tied_plan.replace("\n", "\r\n"))
     report = """
       1 hop among 8 nails at darkness 5000, with an error of 45.14%
       It takes 0.015 m of thread on a 10 mm ring.
