@@ -63,6 +63,16 @@ const plain_plan = ringed_plan.replace("plan 2", "plan 1").replace("ring 200\nle
 pub const tied_plan =
   ringed_plan.replace("plan 2", "plan 3").replace("length 600", "length 886\nknot 50")
 
+pub const coarse_cross = "plan cross.pgm --nails 8 --hops 12 --ring 70 --thread 4.3"
+
+pub const coarse_cross_report = """
+  12 hops among 8 nails at darkness 3071, with an error of 44.38%
+  It takes 0.703 m of thread on a 70 mm ring.
+  No chord helped at 5 of the hops. Try --max-hops in place of --hops.
+  Shrink the picture to about 2 pixels for this thread.
+
+  """
+
 pub fn refusal(message: Str) -> CommandResult {
   CommandResult { exit_code: 1, stderr: "string-art: {message}\n" }
 }
@@ -72,6 +82,18 @@ pub fn saved_text(name: Str) -> Text { read_file(name) else panic("{name} wasn't
 pub fn saved_outputs() -> (List<u8>?, List<u8>?) {
   (read_file_bytes("nails.txt"), read_file_bytes("preview.png"))
 }
+
+// Returns the number that follows some words in a report, if it has them.
+pub fn number_after(report: Str, words: Str) -> Int? {
+  rest = try report.cut_text(words).1
+  rest[..rest.skip(0, ascii_set("0123456789"))].to_int()
+}
+
+pub fn darkness_option(darkness: Int?) -> Text {
+  if darkness is some(given) { " --darkness {given}" } else { "" }
+}
+
+pub type Few = Int where 2 <= it <= 60
 
 test "sample saves the dog" with scenarios {
   with_tool(() => {
@@ -130,29 +152,6 @@ test "a second picture in the file isn't read" with scenarios {
     write_file("cross.pgm", "P5\n5 5\n255\n~~!~~~x!x~00!00~x!x~~~!~~\nP5\n1 1\n255\n!")
     expect run_command(plan_cross) == CommandResult {
       stdout: "3 hops among 8 nails at darkness 2000, with an error of 54.23%\n",
-    }
-  })
-}
-
-test "an option that's out of range is refused" with scenarios {
-  with_tool(() => {
-    for option in [
-      "nails 1",
-      "nails 4097",
-      "hops 100001",
-      "darkness 0",
-      "darkness 10001",
-      "workers 0",
-      "ring 9",
-      "ring 10001",
-      "ring 600.5",
-      "max-hops -1",
-      "max-hops 100001",
-      "ring 600 --knot -1",
-      "ring 600 --knot 10001",
-      "ring 600 --knot 0.5",
-    ] {
-      expect run_command("plan in.pgm --{option}").exit_code == 2
     }
   })
 }
@@ -238,17 +237,7 @@ test "plan says when many hops are wasted" with scenarios {
   })
 }
 
-// Returns the number that follows some words in a report, if it has them.
-fn number_after(report: Str, words: Str) -> Int? {
-  rest = try report.cut_text(words).1
-  rest[..rest.skip(0, ascii_set("0123456789"))].to_int()
-}
-
 fn wasted_hops(report: Str) -> Int? { number_after(report, "No chord helped at ") }
-
-fn darkness_option(darkness: Int?) -> Text {
-  if darkness is some(given) { " --darkness {given}" } else { "" }
-}
 
 test "the advice to try fewer hops doesn't waste more of the sample's" with scenarios {
   set_time_limit(120s)
@@ -260,8 +249,6 @@ test "the advice to try fewer hops doesn't waste more of the sample's" with scen
     expect (wasted_hops(run_command("plan --hops 250{advised}").stdout) else 0) <= 144
   })
 }
-
-type Few = Int where 2 <= it <= 60
 
 test "all advice can be followed, and fewer hops never waste more" (
   side: Few,
@@ -334,98 +321,6 @@ test "replay refuses a plan whose length isn't what its nails take" with scenari
   })
 }
 
-// The first hop only does harm, on the way to the bar.
-test "--max-hops keeps the count with the least error, and gives no advice" with scenarios {
-  with_tool(() => {
-    expect run_command("plan bar.pgm --nails 4 --darkness 5000 --max-hops 12") == CommandResult {
-      stdout: "2 hops among 4 nails at darkness 5000, with an error of 31.18%\n",
-    }
-  })
-}
-
-test "a chosen count has the plan and the preview that --hops gives for it" (
-  side: Few,
-  nails: Few,
-  max_hops: Few,
-  darkness: ThreadDarkness?,
-) with scenarios {
-  with_tool(() => {
-    write_file("dog.pgm", pgm.encode(dog.draw(side)))
-    command = "plan dog.pgm --nails {nails}"
-    longest = run_command("{command} --hops {max_hops}{darkness_option(darkness)}").stdout
-    used = darkness_option(number_after(longest, "at darkness "))
-
-    report = run_command("{command} --max-hops {max_hops}{darkness_option(darkness)}").stdout
-    chosen = saved_outputs()
-    hops = number_after(saved_text("nails.txt"), "\nhops ") else panic("a plan gives its hops")
-    expect report.lines().size == 1
-    expect run_command("{command} --hops {hops}{used}").stdout.starts_with(report)
-    expect saved_outputs() == chosen
-  })
-}
-
-test "options that can't go together, or that need a ring, are refused" with scenarios {
-  with_tool(() => {
-    for options in [
-      "--hops 5 --max-hops 5",
-      "--thread 0.15",
-      "--ring 600 --thread 0.15 --darkness 1250",
-      "--spool 500",
-      "--spool 500 --hops 5",
-      "--knot 300",
-      "--knot 0",
-    ] {
-      refused = run_command("plan in.pgm {options}")
-      expect refused.exit_code == 2 and refused.stdout == "" and saved_outputs() == (none, none)
-    }
-  })
-}
-
-test "a thickness that's out of range or badly written is refused" with scenarios {
-  with_tool(() => {
-    for thickness in ["0", "0.000", "5.001", ".5", "1.", "0.1500", "+1", "1e0"] {
-      expect run_command("plan in.pgm --ring 20 --thread {thickness}").exit_code == 2
-    }
-
-    for thickness in ["0.001", "5"] {
-      expect run_command("plan in.pgm --ring 20 --thread {thickness} --hops 1").exit_code == 0
-    }
-  })
-}
-
-test "a real thread sets the darkness, and has the count chosen" with scenarios {
-  set_time_limit(120s)
-  with_tool(() => {
-    report = """
-      1,529 hops among 240 nails at darkness 1250, with an error of 24.79%
-      It takes 812.359 m of thread on a 600 mm ring.
-
-      """
-
-    expect run_command("plan --ring 600 --thread 0.15") == CommandResult { stdout: report }
-    expect run_command("replay nails.txt").stdout
-      == "{report}The residual matches the plan's exactly.\n"
-  })
-}
-
-test "a thread that's too fine or too thick for the picture is refused" with scenarios {
-  with_tool(() => {
-    expect run_command("plan in.pgm {each("--ring 61 --thread 0.001", "--ring 14 --thread 5")}")
-      == refusal("on this ring and picture, that thread's darkness isn't from 1 to 10000")
-    expect saved_outputs() == (none, none)
-  })
-}
-
-const coarse_cross = "plan cross.pgm --nails 8 --hops 12 --ring 70 --thread 4.3"
-
-const coarse_cross_report = """
-  12 hops among 8 nails at darkness 3071, with an error of 44.38%
-  It takes 0.703 m of thread on a 70 mm ring.
-  No chord helped at 5 of the hops. Try --max-hops in place of --hops.
-  Shrink the picture to about 2 pixels for this thread.
-
-  """
-
 test "the advice for a real thread is to choose the count, and shrink the picture" with scenarios {
   with_tool(() => {
     expect run_command(coarse_cross) == CommandResult { stdout: coarse_cross_report }
@@ -439,87 +334,6 @@ test "only a real thread that's darker than 2,500 calls for a smaller picture" w
       .ends_with("ring.\nShrink the picture to about 2 pixels for this thread.\n")
     expect run_command("{command} {each("--thread 2.5", "--darkness 2501")}").stdout
       .ends_with("It takes 0.000 m of thread on a 30 mm ring.\n")
-  })
-}
-
-test "a spool that's out of range or badly written is refused" with scenarios {
-  with_tool(() => {
-    for metres in ["0", "1000000.001", ".5", "5.", "0.7030", "1,000"] {
-      expect run_command("plan in.pgm --ring 20 --darkness 500 --spool {metres}").exit_code == 2
-    }
-
-    for metres in ["0.001", "1000000"] {
-      command = "plan in.pgm --ring 20 --darkness 500 --spool {metres} --max-hops 1"
-      expect run_command(command).exit_code == 0
-    }
-  })
-}
-
-test "a short spool changes the count, and the report says what more would do" with scenarios {
-  set_time_limit(120s)
-  with_tool(() => {
-    report = """
-      906 hops among 240 nails at darkness 1250, with an error of 30.34%
-      It takes 499.814 m of thread on a 600 mm ring.
-      With 812.359 m, the error would be 24.79%.
-
-      """
-
-    expect run_command("plan --ring 600 --thread 0.15 --spool 500")
-      == CommandResult { stdout: report }
-  })
-}
-
-test "an option that's given twice takes its last value" with scenarios {
-  with_tool(() => {
-    expect run_command("{coarse_cross} --spool 0.702 --spool 0.703")
-      == CommandResult { stdout: coarse_cross_report }
-    expect run_command("{coarse_cross} --spool 0.703 --spool 0.702")
-      == refusal("the plan takes 0.703 m of thread, which is more than the spool has")
-  })
-}
-
-test "--hops is refused if it doesn't fit the spool, and nothing is saved" with scenarios {
-  with_tool(() => {
-    expect run_command("{coarse_cross} --spool 0.702")
-      == refusal("the plan takes 0.703 m of thread, which is more than the spool has")
-    expect saved_outputs() == (none, none)
-
-    expect run_command("{coarse_cross} --spool 0.703")
-      == CommandResult { stdout: coarse_cross_report }
-  })
-}
-
-test "a spool is refused without a thread, a darkness or a count" with scenarios {
-  with_tool(() => {
-    refused = run_command("plan --ring 600 --spool 500{each("", " --max-hops 5", " --knot 300")}")
-    expect refused.exit_code == 2 and refused.stdout == "" and saved_outputs() == (none, none)
-    expect refused.stderr.contains("--spool needs --thread, --darkness or --hops")
-  })
-}
-
-test "a spool with a darkness has the count chosen" with scenarios {
-  with_tool(() => {
-    write_file("dog.pgm", pgm.encode(dog.draw(30)))
-    command = "plan dog.pgm --nails 8 --ring 600 --darkness 100"
-    chosen = run_command("{command} --spool 1000000")
-    expect chosen.exit_code == 0 and chosen == run_command("{command} --max-hops 10000")
-  })
-}
-
-// The one hop that fits would only do harm.
-test "a spool may leave no hops, and its line comes before the advice" with scenarios {
-  with_tool(() => {
-    report = """
-      0 hops among 4 nails at darkness 5000, with an error of 48.79%
-      It takes 0.000 m of thread on a 50 mm ring.
-      With 0.095 m, the error would be 31.18%.
-      Shrink the picture to about 1 pixel for this thread.
-
-      """
-
-    expect run_command("plan bar.pgm --nails 4 --ring 50 --thread 5 --spool 0.094").stdout == report
-    expect run_command("replay nails.txt bar.pgm").exit_code == 0
   })
 }
 
@@ -638,90 +452,6 @@ test "a thread that's already at nail 0 is just tied off" with scenarios {
       """
 
     expect run_command("{command} --hops 2") == CommandResult { stdout: report }
-  })
-}
-
-test "--hops has to fit the spool with its tail, whose line comes before the advice"
-    with scenarios {
-  with_tool(() => {
-    expect run_command("{coarse_cross} --knot 10000 --spool 10.785")
-      == refusal("the plan takes 10.786 m of thread, which is more than the spool has")
-    expect saved_outputs() == (none, none)
-
-    report = """
-      12 hops among 8 nails at darkness 3071, with an error of 44.38%
-      It takes 10.786 m of thread on a 70 mm ring.
-      That includes 10.083 m to go anticlockwise to nail 0 and tie off.
-      No chord helped at 5 of the hops. Try --max-hops in place of --hops.
-      Shrink the picture to about 2 pixels for this thread.
-
-      """
-
-    expect run_command("{coarse_cross} --knot 10000{each("", " --spool 10.786")}")
-      == CommandResult { stdout: report }
-  })
-}
-
-test "a knot that's more than the spool has is refused, and nothing is saved" with scenarios {
-  with_tool(() => {
-    given = each(
-      "in.pgm --ring 50 --darkness 500",
-      "in.pgm --ring 50 --hops 0",
-      "cross.pgm --nails 8 --ring 200 --darkness 2000",
-    )
-
-    expect run_command("plan {given} --knot 300 --spool 0.299")
-      == refusal("the knot takes 0.300 m of thread, which is more than the spool has")
-    expect saved_outputs() == (none, none)
-  })
-}
-
-// The best plan has 95 mm of hops, and 40 mm to go home.
-test "a knot may take the whole spool, and what more would do includes a tail" with scenarios {
-  with_tool(() => {
-    report = """
-      0 hops among 4 nails at darkness 5000, with an error of 48.79%
-      It takes 0.300 m of thread on a 50 mm ring.
-      That includes 0.300 m to tie off at nail 0.
-      With 0.435 m, the error would be 31.18%.
-
-      """
-
-    command = "plan bar.pgm --nails 4 --ring 50 --darkness 5000 --max-hops 12 --knot 300"
-    expect run_command("{command} --spool {each("0.3", "0.434")}").stdout == report
-    expect run_command("{command} --spool 0.435").stdout.contains("an error of 31.18%")
-  })
-}
-
-test "a count whose hops fit the spool is passed over if its tail doesn't" with scenarios {
-  with_tool(() => {
-    report = """
-      2 hops among 8 nails at darkness 2000, with an error of 47.95%
-      It takes 0.460 m of thread on a 200 mm ring.
-      That includes 0.050 m to tie off at nail 0.
-      With 2.255 m, the error would be 16.01%.
-
-      """
-
-    command = "plan cross.pgm --nails 8 --max-hops 12 --darkness 2000 --ring 200 --knot 50"
-    expect run_command("{command} --spool 100 --spool 0.885") == CommandResult { stdout: report }
-  })
-}
-
-// One hop is best, but it's shorter to hop back across the ring than to go round it.
-test "a short spool may get more hops than the best plan has" with scenarios {
-  with_tool(() => {
-    write_file("dot.pgm", "P2\n1 1\n10000\n9860\n")
-    report = """
-      2 hops among 2 nails at darkness 100, with an error of 0.60%
-      It takes 1.210 m of thread on a 600 mm ring.
-      That includes 0.000 m to tie off at nail 0.
-      With 1.548 m, the error would be 0.40%.
-
-      """
-
-    command = "plan dot.pgm --nails 2 --max-hops 5 --darkness 100 --ring 600 --knot 0"
-    expect run_command("{command} --spool 1.21") == CommandResult { stdout: report }
   })
 }
 
