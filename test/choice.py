@@ -2,17 +2,12 @@
 """Winds the built program's longest plan by README.md's description, and checks the count that it
 chooses for several spools, with and without a knot, and the report, the plan and the preview."""
 import math
-import os
-import subprocess
 
 import model
+from program import SAMPLE_SIDE as SIDE, run, save_sample
 
-SIDE, NAILS, RING, MAX_HOPS, KNOT = 500, 240, 1000, 4000, 300
+NAILS, RING, MAX_HOPS, KNOT = 240, 1000, 4000, 300
 DARKNESS = 1000  # That of a 0.2 mm thread.
-
-
-def run(arguments):
-    return subprocess.check_output([os.environ["PROGRAM"], *arguments.split()], text=True)
 
 
 def outputs():
@@ -23,15 +18,13 @@ def metres(length):
     return f"{length // 1000:,}.{length % 1000:03}"
 
 
-run("sample dog.pgm")
 run(f"plan --darkness {DARKNESS} --hops {MAX_HOPS}")
 _, path = model.read_plan("nails.txt")
-residual = model.darknesses(open("dog.pgm", "rb").read()[-SIDE * SIDE :])
-offsets = [(2 * at + 1 - SIDE) ** 2 for at in range(SIDE)]
-is_inside = [across + down <= SIDE * SIDE for down in offsets for across in offsets]
+residual = model.darknesses(save_sample("dog.pgm"))
+is_inside = model.ring_pixels(SIDE)
 
 # These have an entry for each count.
-squares, in_hops = [sum(r * r for r, counts in zip(residual, is_inside) if counts)], [0]
+squares, in_hops = [model.squared_error(residual, is_inside)], [0]
 for ends in zip(path, path[1:]):
     points = [model.nail_point(SIDE, nail, NAILS) for nail in ends]
     pixels, ink = model.chord(SIDE, *points, DARKNESS)
@@ -50,7 +43,7 @@ def best_count(lengths, spool):
 
 
 def error(hops):
-    return "%d.%02d%%" % divmod(math.isqrt(squares[hops] // sum(is_inside)), 100)
+    return model.error_percent(squares[hops], is_inside)
 
 
 def check(knot, lengths, spool):

@@ -34,6 +34,21 @@ def chord(side, a, b, darkness):
     return pixels, (darkness * math.isqrt(65536**2 + slope**2) + 32768) >> 16
 
 
+def ring_pixels(side):
+    """Returns whether each pixel is inside the ring, row by row."""
+    offsets = [(2 * at + 1 - side) ** 2 for at in range(side)]
+    return [across + down <= side * side for down in offsets for across in offsets]
+
+
+def squared_error(residual, is_inside):
+    return sum(r * r for r, counts in zip(residual, is_inside) if counts)
+
+
+def error_percent(squares, is_inside):
+    """Returns the error that's reported for a sum of squared residuals in the ring."""
+    return "%d.%02d%%" % divmod(math.isqrt(squares // sum(is_inside)), 100)
+
+
 def hop_length(diameter, count, a, b):
     ends = [(math.sin(math.tau * nail / count), math.cos(math.tau * nail / count)) for nail in (a, b)]
     return round(math.dist(*ends) * diameter / 2) + 5

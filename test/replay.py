@@ -1,14 +1,11 @@
 #!/usr/bin/env python3
 """Replays the built program's full-size plan by README.md's description, in numbers that can't
 overflow, and checks the recorded residual and every pixel of the preview."""
-import os
 import struct
-import subprocess
 import zlib
 
 from model import chord, darknesses, digest, nail_point, read_plan
-
-SIDE = 500
+from program import SAMPLE_SIDE as SIDE, run, save_sample
 
 
 def png_rows(file):
@@ -24,14 +21,13 @@ def png_rows(file):
     return zlib.decompress(chunks[b"IDAT"])
 
 
-for arguments in (["sample", "dog.pgm"], ["plan", "dog.pgm"]):
-    subprocess.run([os.environ["PROGRAM"], *arguments], check=True)
+greys = save_sample("dog.pgm")
+run("plan dog.pgm")
 
 header, path = read_plan("nails.txt")
 points = [nail_point(SIDE, nail, int(header["nails"])) for nail in path]
 assert len(points) == 10_001
 
-greys = open("dog.pgm", "rb").read()[-SIDE * SIDE :]
 picture = darknesses(greys)
 assert digest(picture) == header["picture"]
 

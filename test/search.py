@@ -3,12 +3,10 @@
 residual of every chord at every hop. It checks the nails, the residual and the reported error."""
 import collections
 import functools
-import math
-import os
 import random
-import subprocess
 
 import model
+from program import run
 
 
 def search(side, picture, nails, darkness, hops):
@@ -34,13 +32,6 @@ def search(side, picture, nails, darkness, hops):
     return path, residual
 
 
-def error(side, residual):
-    offsets = [(2 * at + 1 - side) ** 2 for at in range(side)]
-    is_inside = (across + down <= side * side for down in offsets for across in offsets)
-    squares = [r * r for r, counts in zip(residual, is_inside) if counts]
-    return math.isqrt(sum(squares) // len(squares))
-
-
 def save_picture(width, height, white):
     """Saves grainy patches, and returns the darkness of the square in their middle."""
     grain, side, size = random.Random(width), min(width, height), 1 if white < 256 else 2
@@ -63,12 +54,12 @@ def check(width, height, white, nails, darkness, hops):
     side = min(width, height)
     path, residual = search(side, save_picture(width, height, white), nails, darkness, hops)
     assert min(residual) < 10_000 - 65_535, "some pixel should outgrow its 16-bit cell"
-    digest, percent = model.digest(residual), "%d.%02d%%" % divmod(error(side, residual), 100)
+    digest, is_inside = model.digest(residual), model.ring_pixels(side)
+    percent = model.error_percent(model.squared_error(residual, is_inside), is_inside)
 
     for workers in (1, 2, 3):
         options = f"--nails {nails} --darkness {darkness} --hops {hops} --workers {workers}"
-        command = [os.environ["PROGRAM"], "plan", "in.pgm", *options.split()]
-        report = subprocess.check_output(command, env={**os.environ, "STET_CORES": "3"}, text=True)
+        report = run(f"plan in.pgm {options}", cores=3)
         header, planned = model.read_plan("nails.txt")
         assert planned == path, options
         assert header["residual"] == digest, options
